@@ -1,0 +1,41 @@
+// The routes by which offices post their records.
+import error
+import format
+import json { Json }
+import time { Date }
+import server/http { Request, Response, SignedIn }
+import server/verbs { Verbs }
+import ./filing { Filing, FilingId }
+import ./office
+import ./state { database }
+
+pub fn add_routes(edit router: http.Router<Text>) {
+  router.with(http.Options { max_body: 4 << 20 }, group => {
+    // allow(mass-assignment): a Filing holds only what its office says about it.
+    group.write("POST /office/filings", post_filings)
+  })
+}
+
+const max_batch_size = 1_000
+
+data FilingRecord is Json { id: FilingId, filing: format.Flat<Filing> }
+
+data FilingBatch is Json { filings: List<FilingRecord> }
+  where filings.size <= max_batch_size, "can have at most 1,000 filings"
+
+// Above all, this keeps a filing from being shown ahead of its publication date.
+fn refuse_future(list: Str, dates: [Date], now: Moment) {
+  if dates.find_where(date => date > time.date(now)) is some(index) {
+    refusal = error.bad_request("a date is in the future", code: "future_date")
+    fail error.with_field(refusal, "{list}[{index}]")
+  }
+}
+
+fn post_filings(caller: SignedIn<Text>, request: Request, batch: FilingBatch) -> Response {
+  filings = batch.filings.map(record => (record.id, record.filing.value))
+  database.write(request, caller, (state, tx) => {
+    refuse_future("filings", filings.map(((_, filing)) => filing.latest_date()), tx.now)
+    state.post_filings(office.signed_in(caller), filings)
+    http.empty(204)
+  })
+}
