@@ -1,6 +1,8 @@
 // A patent filing, as its office describes it.
+import format
 import json { Json }
 import time { Date }
+import ./ownership { Ownership }
 
 // Identifiers and fields have one spelling, so that "h04l" and "H04L" can't be ranked apart.
 fn is_code(text: Str) -> Bool { text.bytes.all(byte => byte is 'A'..='Z' | '0'..='9') }
@@ -20,8 +22,16 @@ pub type Field = Text
 
 pub type Title = Text where 1 <= it.size <= 2_000
 
-pub data Filing is Json { title: Title, field: Field, filed: Date, published: Date? = none }
-  where (published else filed) >= filed, "can't be published before it was filed"
+pub data Filing is Json {
+  title: Title,
+  field: Field,
+  filed: Date,
+  published: Date? = none,
+  ownership: format.Flat<Ownership>,
+} where (published else filed) >= filed, "can't be published before it was filed"
 
 // The last date on which the filing says that something happened.
-pub fn Filing.latest_date(self) -> Date { @published else @filed }
+pub fn Filing.latest_date(self) -> Date {
+  last_transfer = @ownership.value.transfers.last()?.date else @filed
+  max(@published else @filed, last_transfer)
+}

@@ -15,12 +15,23 @@ fn as_office(code: Str) -> TestClient {
   as_user(code).with_header("authorization", "Bearer {token_of(code)}")
 }
 
-// A filing's JSON.
-fn record(id: Str, filed: Str = "2010-01-01", published: Str? = "2020-01-01") -> Text {
+// A filing's JSON. It has an owner of its own, unless one is given. `sales` has each transfer's
+// date and buyer.
+fn record(
+  id: Str,
+  filed: Str = "2010-01-01",
+  published: Str? = "2020-01-01",
+  owner: Str? = none,
+  sales: [(Str, Str)] = [],
+) -> Text {
   var object = json.object().put("id", id).put("title", "Title of {id}").put("field", "H04L")
   if published is some(date) { object = object.put("published", date) }
-  object.put("filed", filed).finish()
+  owners: List<Text> = [owner else "Owner of {id}"]
+  transfers = sales.map(((date, buyer)) => Sale { date, owners: [buyer] })
+  object.put("filed", filed).put("owners", owners).put("transfers", transfers).finish()
 }
+
+data Sale is json.Json { date: Text, owners: List<Text> }
 
 fn post_batch(client: TestClient, list: Str, items: [Text]) -> Reply {
   client.post("/office/{list}", "\{\"{list}\":[{items.join(",")}]}")
@@ -45,6 +56,10 @@ test "a malformed filing is refused" {
       record("EP1", filed: "2010-02-30"),
       record("EP1", filed: "2020-01-02", published: "2020-01-01"),
       record("EP1").replace("H04L", "h04l"),
+      record("EP1", owner: " "),
+      record("EP1", sales: [("2016-01-01", "Acme"), ("2015-01-01", "Bolt")]),
+      record("EP1", sales: [("2016-01-01", "Acme"), ("2016-01-01", "Bolt")]),
+      record("EP1", sales: [("2027-03-02", "Acme")]),
     ] {
       expect post_batch(as_office("EP"), "filings", [bad]).status() == 400
     }

@@ -1,0 +1,60 @@
+// Who owned a filing on each date, which decides what's a self-citation.
+import json { Json }
+import time { Date }
+import unicode
+
+pub type Owner = Text
+  where it.size <= 300 and not unicode.trim(it).is_empty(), "must be a name of 1 to 300 bytes"
+
+pub type Owners = List<Owner> where 1 <= it.size <= 100, "must have 1 to 100 owners"
+
+// From this date on, including the date itself, these are all of the owners.
+pub data Transfer is Json { date: Date, owners: Owners }
+
+// `owners` are those before the first transfer.
+pub data Ownership is Json { owners: Owners, transfers: List<Transfer> = [] }
+  where is_in_order(transfers), "must have its transfers in order of date, with no two on one day"
+
+fn is_in_order(transfers: [Transfer]) -> Bool {
+  every i in 1..transfers.size { transfers[i - 1].date < transfers[i].date }
+}
+
+pub fn Ownership.owners_on(self, date: Date) -> Owners {
+  // With no transfer yet, the first owners have it.
+  claim if every transfer in @transfers { date < transfer.date } { result == @owners }
+
+  // Otherwise each transfer decides from its own date until the next one's.
+  claim every i in 0..@transfers.size {
+    if @transfers[i].date <= date
+        and every j in i + 1..@transfers.size { date < @transfers[j].date } {
+      result == @transfers[i].owners
+    }
+  }
+
+  index = @transfers.find_last_where(transfer => transfer.date <= date) else return @owners
+  @transfers[index].owners
+}
+
+// Whether a citation between two filings, made on this date, is a self-citation. Offices write
+// names differently, so case and the spaces around a name are ignored.
+pub fn share_an_owner(citing: Ownership, cited: Ownership, date: Date) -> Bool {
+  claim result == any first in citing.owners_on(date) {
+    any second in cited.owners_on(date) { unicode.name_key(first) == unicode.name_key(second) }
+  }
+
+  keys = cited.owners_on(date).map(owner => unicode.name_key(owner))
+  citing.owners_on(date).any(owner => keys.has(unicode.name_key(owner)))
+}
+
+// A sale can't turn an earlier citation into a self-citation, or clear one that was.
+pub proof fn later_sale_changes_nothing(
+  before: Ownership,
+  after: Ownership,
+  sale: Transfer,
+  date: Date,
+) {
+  require after.owners == before.owners, after.transfers == before.transfers + [sale]
+  require date < sale.date
+
+  claim after.owners_on(date) == before.owners_on(date)
+}
