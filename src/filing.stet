@@ -30,6 +30,8 @@ pub data Filing is Json {
   ownership: format.Flat<Ownership>,
 } where (published else filed) >= filed, "can't be published before it was filed"
 
+pub type PublishedFiling = Filing where it.published is not none
+
 // The last date on which the filing says that something happened.
 pub fn Filing.latest_date(self) -> Date {
   last_transfer = @ownership.value.transfers.last()?.date else @filed

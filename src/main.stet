@@ -10,10 +10,12 @@ import server/http
 import server/saved_state
 import ./office
 import ./office_routes
+import ./public_routes
 import ./state { database }
 
 fn add_routes(edit router: http.Router<Text>) {
   office_routes.add_routes(edit router)
+  public_routes.add_routes(edit router)
   router.health("/healthz", () => true)
 }
 

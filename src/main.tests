@@ -74,3 +74,57 @@ test "a filing can't be dated in the future" {
     expect post_batch(ep, "filings", [today]).status() == 204
   })
 }
+
+// Posts filings, each as its own office.
+fn post_filings(records: [Text]) {
+  for text in records {
+    code = json.parse(text).at("id").text().first_bytes(2)
+    expect post_batch(as_office(code), "filings", [text]).status() == 204
+  }
+}
+
+fn get(path: Str) -> Reply { anonymous().get(path) }
+
+test "only its own office can tell that an unpublished filing exists" {
+  with_server(() => {
+    post_filings([record("EP1", published: none)])
+    expect as_office("EP").get("/office/filings/EP1").text_at("title") == "Title of EP1"
+    expect as_office("EP").get("/office/filings/EP2").status() == 404
+    for id in ["EP1", "EP2"] {
+      expect get("/filings/{id}").status() == 404
+      expect get("/office/filings/{id}").status() == 401
+      expect as_office("US").get("/office/filings/{id}").status() == 403
+    }
+  })
+}
+
+test "a filing is published, corrected and taken back by posting it again" {
+  with_server(() => {
+    post_filings([record("EP1", published: none), record("EP1")])
+    expect get("/filings/EP1").text_at("published") == "2020-01-01"
+
+    post_filings([record("EP1", sales: [("2021-01-01", "Acme")])])
+    expect get("/filings/EP1").text_at("transfers.0.owners.0") == "Acme"
+
+    post_filings([record("EP1", published: none)])
+    expect get("/filings/EP1").status() == 404
+  })
+}
+
+test "if a batch has a filing twice, the later one stands" {
+  with_server(() => {
+    (shown, hidden) = (record("EP1"), record("EP1", published: none))
+    for (batch, status) in [([hidden, shown], 200), ([shown, hidden], 404)] {
+      expect post_batch(as_office("EP"), "filings", batch).status() == 204
+      expect get("/filings/EP1").status() == status
+    }
+  })
+}
+
+test "none of a batch is saved if part of it is refused" {
+  with_server(() => {
+    expect post_batch(as_office("EP"), "filings", [record("EP1"), record("US1")]).status() == 403
+    expect as_office("EP").get("/office/filings/EP1").status() == 404
+    expect get("/filings/EP1").status() == 404
+  })
+}

@@ -1,4 +1,4 @@
-// The routes by which offices post their records.
+// The routes by which offices post their records, and read them back.
 import error
 import format
 import json { Json }
@@ -10,6 +10,8 @@ import ./office
 import ./state { database }
 
 pub fn add_routes(edit router: http.Router<Text>) {
+  router.read("GET /office/filings/:id", show_filing)
+
   router.with(http.Options { max_body: 4 << 20 }, group => {
     // allow(mass-assignment): a Filing holds only what its office says about it.
     group.write("POST /office/filings", post_filings)
@@ -35,7 +37,14 @@ fn post_filings(caller: SignedIn<Text>, request: Request, batch: FilingBatch) ->
   filings = batch.filings.map(record => (record.id, record.filing.value))
   database.write(request, caller, (state, tx) => {
     refuse_future("filings", filings.map(((_, filing)) => filing.latest_date()), tx.now)
-    state.post_filings(office.signed_in(caller), filings)
+    state.post_filings(office.signed_in(caller), Map.of_pairs(filings))
     http.empty(204)
+  })
+}
+
+fn show_filing(caller: SignedIn<Text>, request: Request, id: FilingId) -> FilingRecord {
+  database.read(request, state => {
+    filing = error.found(state.register.filing(office.signed_in(caller), id))
+    FilingRecord { id, filing: format.Flat(filing) }
   })
 }

@@ -1,4 +1,4 @@
-fn day(text: Str) -> Date { Date.read(text) else panic("that's not a date") }
+import ./samples { day }
 
 fn owned_by(owners: Owners) -> Ownership { Ownership { owners } }
 

@@ -1,24 +1,54 @@
 // The stored data. Each change is synced to a log on disk before its response is sent.
+//
+// Offices post to the register. The methods here pass on the published part of that to the catalog,
+// in the same change.
+import error
+import server/http
 import server/saved_state { Tx }
 import server/store
-import ./filing { Filing, FilingId }
+import ./catalog { Catalog }
+import ./filing { Filing, FilingId, PublishedFiling }
 import ./office { Office }
 import ./register { Register }
 
-pub type State { pub readonly register: Register = Register() }
+pub type State {
+  pub readonly register: Register = Register(),
+  pub readonly catalog: Catalog = Catalog(),
+}
+
 pub State is store.Tables
 
 pub const database = saved_state.Database<State>.new()
 
-pub fn State.post_filings(edit self, by: Office, filings: [(FilingId, Filing)]) {
-  for (id, filing) in filings { @register.put_filing(by, id, filing) }
+// The only way that public routes read, as package.stet requires.
+pub fn read_catalog<T: Copy + Owned>(
+  request: http.Request,
+  read: pure fn(Catalog) -> T fails error.Error,
+) -> T {
+  database.read(request, state => read(state.catalog))
+}
+
+pub fn State.post_filings(edit self, by: Office, filings: Map<FilingId, Filing>) {
+  var published = List<(FilingId, PublishedFiling)>(), retracted = List<FilingId>()
+  for id, filing in filings {
+    @register.put_filing(by, id, filing)
+    if filing.published is not none {
+      published.push((id, filing))
+    } else if @catalog.filings.has(id) {
+      retracted.push(id)
+    }
+  }
+
+  @catalog.retract(retracted)
+  @catalog.publish(published)
 }
 
 pub State is saved_state.Stored {
   // This runs after every change. If a rule is broken, nothing is saved.
   fn rules(before: State, after: State, edit tx: Tx) {
-    State { register } = after  // A new part won't compile until it's listed here.
+    State { register, catalog } = after  // A new part won't compile until it's listed here.
 
     register.guard_rules(before.register, edit tx)
+    register.guard_catalog(before.register, catalog, before.catalog, edit tx)
   }
 }

@@ -1,0 +1,1 @@
+pub fn for_test(code: Str) -> Office { Office { code } }

@@ -1,0 +1,17 @@
+// Values that the tests of several modules use.
+import format
+import time { Date }
+import ./filing { Filing }
+import ./ownership { Ownership }
+
+pub fn day(text: Str) -> Date { Date.read(text) else panic("that's not a date") }
+
+pub fn sample_filing(owner: Str = "Acme") -> Filing {
+  Filing {
+    title: "A widget",
+    field: "H04L",
+    filed: day("2010-01-01"),
+    published: day("2020-01-01"),
+    ownership: format.Flat(Ownership { owners: [owner] }),
+  }
+}

@@ -1,0 +1,30 @@
+// These tests break each rule on purpose. The routes never do, so nothing else would notice if a
+// rule were weakened or removed.
+import ./samples { sample_filing }
+
+// The name of the rule that's broken if EP makes this edit, or "" if there's none.
+fn broken_by(before: State, make_edit: fn(edit State)) -> Text {
+  var after = copy before, tx = saved_state.fake_tx("EP", Moment.epoch())
+  make_edit(edit after)
+  saved_state.run_rules(before, after, edit tx)
+  tx.broken_rule?.text() else ""
+}
+
+fn State.post_filing(edit self, id: FilingId, filing: Filing) {
+  @post_filings(office.for_test(id.first_bytes(2)), Map.of_pairs([(id, filing)]))
+}
+
+test "an office changes only its own records" {
+  expect broken_by(State {}, state => state.post_filing("EP1", sample_filing())) == ""
+  expect broken_by(State {}, state => state.post_filing("US1", sample_filing())).contains("its own")
+}
+
+test "the catalog has just the published filings" {
+  filing = sample_filing()
+  expect broken_by(State {}, state => state.catalog.publish([("EP1", filing)]))
+    .contains("just the published")
+  expect broken_by(
+    State {},
+    state => state.register.put_filing(office.for_test("EP"), "EP1", filing),
+  ).contains("just the published")
+}
