@@ -128,3 +128,61 @@ test "none of a batch is saved if part of it is refused" {
     expect get("/filings/EP1").status() == 404
   })
 }
+
+fn links_body(filing: Str, other: Str) -> Text {
+  `{"links":[` + json.object().put("filing", filing).put("other", other).finish() + "]}"
+}
+
+fn post_link(filing: Str, other: Str, path: Str = "/office/links") {
+  expect as_office(filing.first_bytes(2)).post(path, links_body(filing, other)).status() == 204
+}
+
+fn withdraw_link(filing: Str, other: Str) { post_link(filing, other, "/office/links/withdraw") }
+
+fn family_of(id: Str) -> Text { get("/filings/{id}").text_at("family") }
+
+test "a link joins two offices' filings until each office that posted it withdraws it" {
+  with_server(() => {
+    post_filings([record("EP1"), record("US1", filed: "2009-01-01")])
+    post_link("EP1", "US1")
+    post_link("US1", "EP1")
+    expect get("/families/EP1").json_at("filings") == `["EP1","US1"]`
+    expect as_office("EP").get("/office/filings/EP1/links").json_at("items")
+      == `[{"filing":"EP1","other":"US1"}]`
+
+    withdraw_link("EP1", "US1")
+    expect family_of("EP1") == "US1"
+    withdraw_link("US1", "EP1")
+    expect family_of("EP1") == "EP1"
+  })
+}
+
+test "an office can link only filings that it has posted" {
+  with_server(() => {
+    post_filings([record("EP1")])
+    expect as_office("EP").post("/office/links", links_body("EP2", "EP1")).text_at("error")
+      == "unknown_filing"
+    for path in ["/office/links", "/office/links/withdraw"] {
+      expect as_office("US").post(path, links_body("EP1", "US1")).status() == 403
+    }
+
+    expect as_office("US").get("/office/filings/EP1/links").status() == 403
+  })
+}
+
+test "a filing joins two families only while it's published" {
+  with_server(() => {
+    post_filings([record("EP1"), record("EP2")])
+    post_link("EP1", "US1")
+    post_filings([record("US1", filed: "2001-01-01", published: none)])
+    post_link("US1", "EP2")
+    expect ["EP1", "EP2"].all(id => family_of(id) == id)
+
+    post_filings([record("US1", filed: "2001-01-01")])
+    expect ["EP1", "EP2"].all(id => family_of(id) == "US1")
+
+    post_filings([record("US1", filed: "2001-01-01", published: none)])
+    expect ["EP1", "EP2"].all(id => family_of(id) == id)
+    expect get("/families/US1").status() == 404
+  })
+}

@@ -6,15 +6,20 @@ import time { Date }
 import server/http { Request, Response, SignedIn }
 import server/verbs { Verbs }
 import ./filing { Filing, FilingId }
+import ./link { Link }
 import ./office
+import ./paging { Page, PageWanted }
 import ./state { database }
 
 pub fn add_routes(edit router: http.Router<Text>) {
   router.read("GET /office/filings/:id", show_filing)
+  router.read("GET /office/filings/:id/links", list_links)
 
   router.with(http.Options { max_body: 4 << 20 }, group => {
     // allow(mass-assignment): a Filing holds only what its office says about it.
     group.write("POST /office/filings", post_filings)
+    group.write("POST /office/links", post_links)
+    group.write("POST /office/links/withdraw", withdraw_links)
   })
 }
 
@@ -46,5 +51,33 @@ fn show_filing(caller: SignedIn<Text>, request: Request, id: FilingId) -> Filing
   database.read(request, state => {
     filing = error.found(state.register.filing(office.signed_in(caller), id))
     FilingRecord { id, filing: format.Flat(filing) }
+  })
+}
+
+data LinkBatch is Json { links: List<Link> }
+  where links.size <= max_batch_size, "can have at most 1,000 links"
+
+fn post_links(caller: SignedIn<Text>, request: Request, batch: LinkBatch) -> Response {
+  database.write(request, caller, (state, _) => {
+    state.post_links(office.signed_in(caller), batch.links)
+    http.empty(204)
+  })
+}
+
+fn withdraw_links(caller: SignedIn<Text>, request: Request, batch: LinkBatch) -> Response {
+  database.write(request, caller, (state, _) => {
+    state.withdraw_links(office.signed_in(caller), batch.links)
+    http.empty(204)
+  })
+}
+
+fn list_links(
+  caller: SignedIn<Text>,
+  request: Request,
+  id: FilingId,
+  wanted: PageWanted,
+) -> Page<Link> {
+  database.read(request, state => {
+    Page(state.register.links_from(office.signed_in(caller), id, wanted.from, wanted.limit))
   })
 }

@@ -1,13 +1,22 @@
 // All that the offices have posted, whether it's published or not.
+import error
 import server/saved_state { Tx }
 import server/store
 import ./catalog { Catalog }
 import ./filing { Filing, FilingId, PublishedFiling }
+import ./link { Link, LinkTable, links_at }
 import ./office { Office, is_filed_at }
 
-// The tables are private. Each way to read or change them takes an Office, or gives only what the
-// catalog may have.
-pub type Register { filings: store.Table<FilingId, Filing> = store.Table() }
+// The tables are private. Each way to read or change them takes an Office, or only feeds the
+// catalog.
+//
+// A link may name a filing that's unpublished or was never posted. Nothing here looks at which, so
+// an office can't use one to probe for another's filings.
+pub type Register {
+  filings: store.Table<FilingId, Filing> = store.Table(),
+  links: LinkTable = store.Table(),
+}
+
 pub Register is store.Tables
 
 pub fn Register.new() -> Register { Register {} }
@@ -23,10 +32,46 @@ pub fn Register.filing(self, by: Office, id: FilingId) -> Filing? {
   @filings.get(id)
 }
 
+// Fails unless this office has posted this filing.
+fn Register.permit_posted(self, by: Office, id: FilingId) {
+  by.permit(id)
+  if not @filings.has(id) {
+    fail error.conflict("post a filing before its links and citations", code: "unknown_filing")
+  }
+}
+
+pub fn Register.add_link(edit self, by: Office, link: Link) {
+  @permit_posted(by, link.filing)
+  @links.put(link.key(), ())
+}
+
+pub fn Register.remove_link(edit self, by: Office, link: Link) {
+  by.permit(link.filing)
+  @links.remove(link.key())
+}
+
+// A page of the links that the office posted for its filing.
+pub fn Register.links_from(
+  self,
+  by: Office,
+  id: FilingId,
+  cursor: Str,
+  limit: Int,
+) -> store.Page<Link> {
+  by.permit(id)
+  @links.all().under(id).page(cursor, limit, (key, _) => Link.from_key(key))
+}
+
+// Offers the catalog all that was posted about these filings before they were published.
+pub fn Register.offer_waiting(self, ids: [FilingId], edit catalog: Catalog) {
+  catalog.add_links(ids.flat_map(id => links_at(@links, id)))
+}
+
 pub fn Register.guard_rules(self, before: Register, edit tx: Tx) {
-  Register { filings } = self  // A new table won't compile until it's listed here.
+  Register { filings, links } = self  // A new table won't compile until it's listed here.
 
   only_own = filings.all_changes(before.filings, (id, _, _) => is_filed_at(id, tx.user_id))
+    and links.all_changes(before.links, ((id, _), _, _) => is_filed_at(id, tx.user_id))
   tx.guard_rule("an office changes only its own records", only_own)
 }
 

@@ -8,6 +8,7 @@ import server/saved_state { Tx }
 import server/store
 import ./catalog { Catalog }
 import ./filing { Filing, FilingId, PublishedFiling }
+import ./link { Link }
 import ./office { Office }
 import ./register { Register }
 
@@ -39,8 +40,20 @@ pub fn State.post_filings(edit self, by: Office, filings: Map<FilingId, Filing>)
     }
   }
 
+  newcomers = published.map(((id, _)) => id).filter(id => not @catalog.filings.has(id))
   @catalog.retract(retracted)
   @catalog.publish(published)
+  @register.offer_waiting(newcomers, edit @catalog)
+}
+
+pub fn State.post_links(edit self, by: Office, links: [Link]) {
+  for link in links { @register.add_link(by, link) }
+  @catalog.add_links(links)
+}
+
+pub fn State.withdraw_links(edit self, by: Office, links: [Link]) {
+  for link in links { @register.remove_link(by, link) }
+  @catalog.remove_links(links)
 }
 
 pub State is saved_state.Stored {
@@ -50,5 +63,6 @@ pub State is saved_state.Stored {
 
     register.guard_rules(before.register, edit tx)
     register.guard_catalog(before.register, catalog, before.catalog, edit tx)
+    catalog.guard_rules(before.catalog, edit tx)
   }
 }

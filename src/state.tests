@@ -17,6 +17,12 @@ fn State.post_filing(edit self, id: FilingId, filing: Filing) {
 test "an office changes only its own records" {
   expect broken_by(State {}, state => state.post_filing("EP1", sample_filing())) == ""
   expect broken_by(State {}, state => state.post_filing("US1", sample_filing())).contains("its own")
+
+  var before = State {}
+  before.post_filing("US1", sample_filing())
+  link = Link { filing: "US1", other: "EP1" }
+  expect broken_by(before, state => state.post_links(office.for_test("US"), [link]))
+    .contains("its own")
 }
 
 test "the catalog has just the published filings" {

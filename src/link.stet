@@ -1,0 +1,27 @@
+// Links between filings for the same invention.
+import json { Json }
+import server/store
+import ./filing { FilingId }
+
+// It's posted by `filing`'s office, but it joins the two filings both ways.
+pub data Link is Json { filing: FilingId, other: FilingId }
+
+pub type LinkKey = (FilingId, FilingId)
+
+pub fn Link.key(self) -> LinkKey { (@filing, @other) }
+
+pub fn Link.from_key(key: LinkKey) -> Link { Link { filing: key.0, other: key.1 } }
+
+pub data LinkIndexes { other: store.Index<FilingId> }
+
+pub LinkIndexes is store.Indexes<LinkKey, ()> {
+  fn add_keys(edit self, key: LinkKey, _row: ()) { @other.add(key.1) }
+}
+
+pub type LinkTable = store.Table<LinkKey, (), store.InMemory, LinkIndexes>
+
+// The links that have this filing at either end.
+pub fn links_at(links: LinkTable, id: FilingId) -> List<Link> {
+  keys = links.all().under(id).keys() + links.all_with_key(it => it.other, id).keys()
+  keys.map(key => Link.from_key(key))
+}
