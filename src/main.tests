@@ -186,3 +186,53 @@ test "a filing joins two families only while it's published" {
     expect get("/families/US1").status() == 404
   })
 }
+
+// A citation's JSON.
+fn cites(citing: Str, cited: Str, date: Str = "2021-01-01", source: Str = "examiner") -> Text {
+  json.object()
+    .put("citing", citing)
+    .put("cited", cited)
+    .put("date", date)
+    .put("source", source)
+    .finish()
+}
+
+// Posts citations, each as its citing filing's office.
+fn post_citations(items: [Text], path: Str = "/office/citations") {
+  for text in items {
+    code = json.parse(text).at("citing").text().first_bytes(2)
+    expect as_office(code).post(path, `{"citations":[` + text + "]}").status() == 204
+  }
+}
+
+fn withdraw_citations(items: [Text]) { post_citations(items, "/office/citations/withdraw") }
+
+test "an office posts, lists and withdraws its citations" {
+  with_server(() => {
+    (ep, path) = (as_office("EP"), "/office/filings/EP1/citations")
+    (first, second) = (cites("EP1", "US1"), cites("EP1", "US2", source: "applicant"))
+    post_filings([record("EP1")])
+    post_citations([second, first, first])
+    page = ep.get("{path}?limit=1")
+    expect page.json_at("items") == "[{first}]"
+    expect ep.get("{path}?from={page.text_at("next")}").json_at("items") == "[{second}]"
+
+    withdraw_citations([first, first])
+    expect ep.get(path).json_at("items") == "[{second}]"
+  })
+}
+
+test "a citation has to be the office's own, and well formed" {
+  with_server(() => {
+    (ep, us, good) = (as_office("EP"), as_office("US"), cites("EP1", "US1"))
+    post_filings([record("EP1")])
+    expect post_batch(us, "citations", [good]).status() == 403
+    expect us.post("/office/citations/withdraw", `{"citations":[` + good + "]}").status() == 403
+    expect us.get("/office/filings/EP1/citations").status() == 403
+    expect post_batch(ep, "citations", [cites("EP2", "US1")]).status() == 409
+    expect post_batch(ep, "citations", [cites("EP1", "US1", date: "2027-03-02")]).status() == 400
+    expect post_batch(ep, "citations", [cites("EP1", "US1", source: "rival")]).status() == 400
+    expect post_batch(ep, "citations", List.filled(1_001, good)).status() == 400
+    expect post_batch(ep, "citations", List.filled(1_000, good)).status() == 204
+  })
+}

@@ -5,6 +5,7 @@ import json { Json }
 import time { Date }
 import server/http { Request, Response, SignedIn }
 import server/verbs { Verbs }
+import ./citation { Citation }
 import ./filing { Filing, FilingId }
 import ./link { Link }
 import ./office
@@ -14,12 +15,15 @@ import ./state { database }
 pub fn add_routes(edit router: http.Router<Text>) {
   router.read("GET /office/filings/:id", show_filing)
   router.read("GET /office/filings/:id/links", list_links)
+  router.read("GET /office/filings/:id/citations", list_citations)
 
   router.with(http.Options { max_body: 4 << 20 }, group => {
     // allow(mass-assignment): a Filing holds only what its office says about it.
     group.write("POST /office/filings", post_filings)
     group.write("POST /office/links", post_links)
     group.write("POST /office/links/withdraw", withdraw_links)
+    group.write("POST /office/citations", post_citations)
+    group.write("POST /office/citations/withdraw", withdraw_citations)
   })
 }
 
@@ -79,5 +83,34 @@ fn list_links(
 ) -> Page<Link> {
   database.read(request, state => {
     Page(state.register.links_from(office.signed_in(caller), id, wanted.from, wanted.limit))
+  })
+}
+
+data CitationBatch is Json { citations: List<Citation> }
+  where citations.size <= max_batch_size, "can have at most 1,000 citations"
+
+fn post_citations(caller: SignedIn<Text>, request: Request, batch: CitationBatch) -> Response {
+  database.write(request, caller, (state, tx) => {
+    refuse_future("citations", batch.citations.map(citation => citation.date), tx.now)
+    state.post_citations(office.signed_in(caller), batch.citations)
+    http.empty(204)
+  })
+}
+
+fn withdraw_citations(caller: SignedIn<Text>, request: Request, batch: CitationBatch) -> Response {
+  database.write(request, caller, (state, _) => {
+    state.withdraw_citations(office.signed_in(caller), batch.citations)
+    http.empty(204)
+  })
+}
+
+fn list_citations(
+  caller: SignedIn<Text>,
+  request: Request,
+  id: FilingId,
+  wanted: PageWanted,
+) -> Page<Citation> {
+  database.read(request, state => {
+    Page(state.register.citations_from(office.signed_in(caller), id, wanted.from, wanted.limit))
   })
 }

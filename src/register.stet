@@ -3,6 +3,7 @@ import error
 import server/saved_state { Tx }
 import server/store
 import ./catalog { Catalog }
+import ./citation { Citation, CitationTable }
 import ./filing { Filing, FilingId, PublishedFiling }
 import ./link { Link, LinkTable, links_at }
 import ./office { Office, is_filed_at }
@@ -10,11 +11,12 @@ import ./office { Office, is_filed_at }
 // The tables are private. Each way to read or change them takes an Office, or only feeds the
 // catalog.
 //
-// A link may name a filing that's unpublished or was never posted. Nothing here looks at which, so
-// an office can't use one to probe for another's filings.
+// A link or a citation may name a filing that's unpublished or was never posted. Nothing here looks
+// at which, so an office can't use one to probe for another's filings.
 pub type Register {
   filings: store.Table<FilingId, Filing> = store.Table(),
   links: LinkTable = store.Table(),
+  citations: CitationTable = store.Table(),
 }
 
 pub Register is store.Tables
@@ -62,16 +64,40 @@ pub fn Register.links_from(
   @links.all().under(id).page(cursor, limit, (key, _) => Link.from_key(key))
 }
 
+pub fn Register.add_citation(edit self, by: Office, citation: Citation) {
+  @permit_posted(by, citation.citing)
+  @citations.put(citation.key(), ())
+}
+
+pub fn Register.remove_citation(edit self, by: Office, citation: Citation) {
+  by.permit(citation.citing)
+  @citations.remove(citation.key())
+}
+
+// A page of the citations that the office's filing makes.
+pub fn Register.citations_from(
+  self,
+  by: Office,
+  id: FilingId,
+  cursor: Str,
+  limit: Int,
+) -> store.Page<Citation> {
+  by.permit(id)
+  @citations.all().under(id).page(cursor, limit, (key, _) => Citation.from_key(key))
+}
+
 // Offers the catalog all that was posted about these filings before they were published.
 pub fn Register.offer_waiting(self, ids: [FilingId], edit catalog: Catalog) {
   catalog.add_links(ids.flat_map(id => links_at(@links, id)))
 }
 
 pub fn Register.guard_rules(self, before: Register, edit tx: Tx) {
-  Register { filings, links } = self  // A new table won't compile until it's listed here.
+  // A new table won't compile until it's listed here.
+  Register { filings, links, citations } = self
 
   only_own = filings.all_changes(before.filings, (id, _, _) => is_filed_at(id, tx.user_id))
     and links.all_changes(before.links, ((id, _), _, _) => is_filed_at(id, tx.user_id))
+    and citations.all_changes(before.citations, (key, _, _) => is_filed_at(key.0, tx.user_id))
   tx.guard_rule("an office changes only its own records", only_own)
 }
 

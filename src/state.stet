@@ -7,6 +7,7 @@ import server/http
 import server/saved_state { Tx }
 import server/store
 import ./catalog { Catalog }
+import ./citation { Citation }
 import ./filing { Filing, FilingId, PublishedFiling }
 import ./link { Link }
 import ./office { Office }
@@ -54,6 +55,14 @@ pub fn State.post_links(edit self, by: Office, links: [Link]) {
 pub fn State.withdraw_links(edit self, by: Office, links: [Link]) {
   for link in links { @register.remove_link(by, link) }
   @catalog.remove_links(links)
+}
+
+pub fn State.post_citations(edit self, by: Office, citations: [Citation]) {
+  for citation in citations { @register.add_citation(by, citation) }
+}
+
+pub fn State.withdraw_citations(edit self, by: Office, citations: [Citation]) {
+  for citation in citations { @register.remove_citation(by, citation) }
 }
 
 pub State is saved_state.Stored {

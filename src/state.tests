@@ -1,6 +1,6 @@
 // These tests break each rule on purpose. The routes never do, so nothing else would notice if a
 // rule were weakened or removed.
-import ./samples { sample_filing }
+import ./samples { day, sample_filing }
 
 // The name of the rule that's broken if EP makes this edit, or "" if there's none.
 fn broken_by(before: State, make_edit: fn(edit State)) -> Text {
@@ -22,6 +22,10 @@ test "an office changes only its own records" {
   before.post_filing("US1", sample_filing())
   link = Link { filing: "US1", other: "EP1" }
   expect broken_by(before, state => state.post_links(office.for_test("US"), [link]))
+    .contains("its own")
+
+  citation = Citation { citing: "US1", cited: "EP1", date: day("2020-01-01"), source: :examiner }
+  expect broken_by(before, state => state.post_citations(office.for_test("US"), [citation]))
     .contains("its own")
 }
 
