@@ -1,14 +1,20 @@
 // All that a public reader can see. It holds only what's published, and has no way to read the
 // register, so nothing that's worked out here can depend on an unpublished filing.
+//
+// Each edit brings up to date all that depends on it, so a read never has to.
 import server/saved_state { Tx }
 import server/store
+import ./citation { Citation }
 import ./families { Families }
 import ./filing { FilingId, PublishedFiling }
 import ./link { Link }
+import ./ruling { Party, Ruling, judge }
+import ./tally { Tally }
 
 pub type Catalog {
   pub readonly filings: store.Table<FilingId, PublishedFiling> = store.Table(),
   pub readonly families: Families = Families(),
+  pub readonly tally: Tally = Tally(),
 }
 
 pub Catalog is store.Tables
@@ -18,29 +24,60 @@ pub fn Catalog.new() -> Catalog { Catalog {} }
 // Adds these filings, or corrects those that are already here.
 pub fn Catalog.publish(edit self, filings: [(FilingId, PublishedFiling)]) {
   for (id, filing) in filings { @filings.put(id, filing) }
-  _ = @families.put_filings(filings.map(((id, filing)) => (id, filing.filed)))
+  moved = @families.put_filings(filings.map(((id, filing)) => (id, filing.filed)))
+  @revisit(filings.map(((id, _)) => id) + moved)
 }
 
 // Takes these filings back out, as if they had never been published.
 pub fn Catalog.retract(edit self, ids: [FilingId]) {
   for id in ids { @filings.remove(id) }
-  _ = @families.remove_filings(ids)
+  moved = @families.remove_filings(ids)
+  @revisit(ids + moved)
 }
 
 // A link is left out unless both of its ends are published. So two published filings that are both
 // linked to an unpublished one stay in separate families.
-pub fn Catalog.add_links(edit self, links: [Link]) { _ = @families.add_links(@public_links(links)) }
+pub fn Catalog.add_links(edit self, links: [Link]) {
+  moved = @families.add_links(@public_links(links))
+  @revisit(moved)
+}
 
 pub fn Catalog.remove_links(edit self, links: [Link]) {
-  _ = @families.remove_links(@public_links(links))
+  moved = @families.remove_links(@public_links(links))
+  @revisit(moved)
 }
 
 fn Catalog.public_links(self, links: [Link]) -> List<Link> {
   links.filter(link => @filings.has(link.filing) and @filings.has(link.other))
 }
 
+// A citation is left out unless both of its ends are published.
+pub fn Catalog.add_citations(edit self, citations: [Citation]) {
+  @tally.record(citations.map(citation => (citation, @ruling_on(citation))))
+}
+
+pub fn Catalog.remove_citations(edit self, citations: [Citation]) {
+  @tally.record(citations.map<(Citation, Ruling?)>(citation => (citation, none)))
+}
+
+// Judges again the citations of filings whose family, owners or publication may have changed.
+fn Catalog.revisit(edit self, ids: [FilingId]) { @add_citations(@tally.citations_at(ids)) }
+
+// Returns none unless both of the citation's ends are published.
+fn Catalog.ruling_on(self, citation: Citation) -> Ruling? {
+  judge(try @party(citation.citing), try @party(citation.cited), citation.date)
+}
+
+fn Catalog.party(self, id: FilingId) -> Party? {
+  filing = try @filings.get(id)
+  family = @families.family_of(id) else panic("each published filing is in a family")
+  Party { family, ownership: filing.ownership.value }
+}
+
 pub fn Catalog.guard_rules(self, before: Catalog, edit tx: Tx) {
-  Catalog { filings: _, families } = self  // A new part won't compile until it's listed here.
+  // A new part won't compile until it's listed here.
+  Catalog { filings: _, families, tally } = self
 
   families.guard_rules(before.families, edit tx)
+  tally.guard_rules(before.tally, families, edit tx)
 }

@@ -28,6 +28,8 @@ pub Families is store.Tables
 
 pub fn Families.new() -> Families { Families {} }
 
+pub fn Families.has(self, id: FilingId) -> Bool { @members.has(id) }
+
 // Returns none if the filing isn't published.
 pub fn Families.family_of(self, id: FilingId) -> FamilyId? { @members.get(id)?.family }
 

@@ -236,3 +236,53 @@ test "a citation has to be the office's own, and well formed" {
     expect post_batch(ep, "citations", List.filled(1_000, good)).status() == 204
   })
 }
+
+// One field of each item in a reply's list, joined by spaces.
+fn column(reply: Reply, field: Str) -> Text {
+  List.filled_by(reply.int_at("items.size"), i => reply.text_at("items.{i}.{field}")).join(" ")
+}
+
+fn verdicts_on(id: Str) -> Text { column(get("/filings/{id}/cited-by"), "verdict") }
+
+test "self-citation goes by the owners on the citation's date, even if a sale is posted late" {
+  with_server(() => {
+    post_filings([record("EP1", owner: "Acme"), record("US1", owner: "Bolt")])
+    post_citations(
+      ["2021-05-31", "2021-06-01", "2023-01-01"].map(date => cites("US1", "EP1", date))
+    )
+    expect verdicts_on("EP1") == "counts counts counts"
+
+    post_filings([record("EP1", owner: "Acme", sales: [("2021-06-01", "BOLT")])])
+    expect verdicts_on("EP1") == "counts same_owner same_owner"
+
+    post_filings([record("US1", owner: "Bolt", sales: [("2022-01-01", "Cog")])])
+    expect verdicts_on("EP1") == "counts same_owner counts"
+  })
+}
+
+test "a citation stops counting while its filings are in one family" {
+  with_server(() => {
+    post_filings([record("EP1"), record("US1")])
+    post_citations([cites("US1", "EP1"), cites("US1", "US1")])
+    expect verdicts_on("EP1") == "counts" and verdicts_on("US1") == "same_family"
+    post_link("EP1", "US1")
+    expect verdicts_on("EP1") == "same_family"
+    withdraw_link("EP1", "US1")
+    expect verdicts_on("EP1") == "counts"
+  })
+}
+
+test "a citation is shown only while both of its filings are published" {
+  with_server(() => {
+    post_filings([record("US1", published: none), record("US2")])
+    post_citations([cites("US1", "EP1"), cites("US2", "EP1")])
+    expect get("/filings/EP1/cited-by").status() == 404
+
+    post_filings([record("EP1")])
+    expect column(get("/filings/EP1/cited-by"), "citing") == "US2"
+    post_filings([record("US1"), record("US2", published: none)])
+    expect column(get("/filings/EP1/cited-by"), "citing") == "US1"
+    withdraw_citations([cites("US1", "EP1")])
+    expect verdicts_on("EP1") == ""
+  })
+}

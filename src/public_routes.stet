@@ -5,12 +5,16 @@ import json { Json }
 import server/http { Anyone, Request }
 import server/verbs { Verbs }
 import ./catalog { Catalog }
+import ./citation { Citation }
 import ./families { FamilyId }
 import ./filing { Filing, FilingId }
+import ./paging { Page, PageWanted }
+import ./ruling { Ruling }
 import ./state { read_catalog }
 
 pub fn add_routes(edit router: http.Router<Text>) {
   router.read("GET /filings/:id", show_filing)
+  router.read("GET /filings/:id/cited-by", list_citations)
   router.read("GET /families/:id", show_family)
 }
 
@@ -25,6 +29,34 @@ fn show_filing(_: Anyone, request: Request, id: FilingId) -> FilingReply {
   read_catalog(request, catalog => {
     filing: Filing = error.found(catalog.filings.get(id))
     FilingReply { id, family: find_family(catalog, id), filing: format.Flat(filing) }
+  })
+}
+
+type Verdict = counts | same_family | same_owner
+
+table verdict_of(ruling: Ruling) -> Verdict {
+  :counts(_)   => :counts
+  :same_family => :same_family
+  :same_owner  => :same_owner
+}
+
+data CitationReply is Json { citation: format.Flat<Citation>, verdict: Verdict }
+
+fn list_citations(
+  _: Anyone,
+  request: Request,
+  id: FilingId,
+  wanted: PageWanted,
+) -> Page<CitationReply> {
+  read_catalog(request, catalog => {
+    if not catalog.filings.has(id) { fail error.not_found() }
+    page = catalog.tally.citations_of(id, wanted.from, wanted.limit)
+    items = page.items.map(((citation, ruling)) => CitationReply {
+      citation: format.Flat(citation),
+      verdict: verdict_of(ruling),
+    })
+
+    Page { items, next: page.next }
   })
 }
 

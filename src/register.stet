@@ -3,7 +3,7 @@ import error
 import server/saved_state { Tx }
 import server/store
 import ./catalog { Catalog }
-import ./citation { Citation, CitationTable }
+import ./citation { Citation, CitationTable, citations_at }
 import ./filing { Filing, FilingId, PublishedFiling }
 import ./link { Link, LinkTable, links_at }
 import ./office { Office, is_filed_at }
@@ -89,6 +89,7 @@ pub fn Register.citations_from(
 // Offers the catalog all that was posted about these filings before they were published.
 pub fn Register.offer_waiting(self, ids: [FilingId], edit catalog: Catalog) {
   catalog.add_links(ids.flat_map(id => links_at(@links, id)))
+  catalog.add_citations(ids.flat_map(id => citations_at(@citations, id)))
 }
 
 pub fn Register.guard_rules(self, before: Register, edit tx: Tx) {

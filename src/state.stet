@@ -59,10 +59,12 @@ pub fn State.withdraw_links(edit self, by: Office, links: [Link]) {
 
 pub fn State.post_citations(edit self, by: Office, citations: [Citation]) {
   for citation in citations { @register.add_citation(by, citation) }
+  @catalog.add_citations(citations)
 }
 
 pub fn State.withdraw_citations(edit self, by: Office, citations: [Citation]) {
   for citation in citations { @register.remove_citation(by, citation) }
+  @catalog.remove_citations(citations)
 }
 
 pub State is saved_state.Stored {
