@@ -79,5 +79,5 @@ pub fn Catalog.guard_rules(self, before: Catalog, edit tx: Tx) {
   Catalog { filings: _, families, tally } = self
 
   families.guard_rules(before.families, edit tx)
-  tally.guard_rules(before.tally, families, edit tx)
+  tally.guard_rules(before.tally, families, before.families, edit tx)
 }

@@ -33,6 +33,9 @@ pub fn Families.has(self, id: FilingId) -> Bool { @members.has(id) }
 // Returns none if the filing isn't published.
 pub fn Families.family_of(self, id: FilingId) -> FamilyId? { @members.get(id)?.family }
 
+// Whether a family goes by this id now.
+pub fn Families.is_family(self, id: FilingId) -> Bool { @family_of(id) == id }
+
 pub fn Families.filings_in(self, family: FamilyId) -> List<FilingId> {
   @members.all_with_key(it => it.family, family).keys()
 }
@@ -87,6 +90,11 @@ fn Families.regroup(edit self, ids: [FilingId]) -> List<FilingId> {
 
 fn Families.member(self, id: FilingId) -> Member {
   @members.get(id) else panic("a link's ends are published")
+}
+
+// Whether `rule` holds of each filing that this change has added, moved or removed.
+pub fn Families.all_changed(self, before: Families, rule: fn(FilingId) -> Bool) -> Bool {
+  @members.all_changes(before.members, (id, _, _) => rule(id))
 }
 
 pub fn Families.guard_rules(self, before: Families, edit tx: Tx) {

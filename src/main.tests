@@ -286,3 +286,53 @@ test "a citation is shown only while both of its filings are published" {
     expect verdicts_on("EP1") == ""
   })
 }
+
+// How many families cite this one, by examiners and by anyone.
+fn totals_of(id: Str) -> (Int, Int) {
+  reply = get("/families/{id}")
+  (reply.int_at("cited_by.examiners"), reply.int_at("cited_by.anyone"))
+}
+
+test "one family citing another counts once, even when late links merge either of them" {
+  with_server(() => {
+    post_filings(["EP1", "EP2", "US1", "US2"].map(id => record(id)))
+    post_citations([
+      cites("US1", "EP1", "2022-01-01"),
+      cites("US1", "EP1", "2023-01-01"),
+      cites("US2", "EP1", "2021-01-01", "applicant"),
+      cites("US2", "EP2", "2024-01-01"),
+    ])
+    expect totals_of("EP1") == (1, 2) and totals_of("EP2") == (1, 1)
+
+    post_link("EP2", "EP1")
+    expect totals_of("EP2") == (2, 2)
+    post_link("US2", "US1")
+    expect totals_of("EP2") == (1, 1)
+    expect get("/families/EP2/cited-by").json_at("items")
+      == `[{"family":"US1","first_cited":"2022-01-01"}]`
+    expect column(get("/families/EP2/cited-by?by=anyone"), "first_cited") == "2021-01-01"
+
+    post_link("US1", "EP2")
+    expect totals_of("US1") == (0, 0)
+    for (filing, other) in [("US1", "EP2"), ("US2", "US1"), ("EP2", "EP1")] {
+      withdraw_link(filing, other)
+    }
+
+    expect totals_of("EP1") == (1, 2) and totals_of("EP2") == (1, 1)
+  })
+}
+
+test "a pair counts for as long as one of its citations does" {
+  with_server(() => {
+    post_filings([
+      record("EP1", owner: "Acme", sales: [("2022-01-01", "Bolt")]),
+      record("US1", owner: "Acme"),
+    ])
+    (own, applicant) =
+      (cites("US1", "EP1", "2021-01-01"), cites("US1", "EP1", "2022-01-01", "applicant"))
+    post_citations([own, applicant])
+    expect totals_of("EP1") == (0, 1)
+    withdraw_citations([applicant])
+    expect totals_of("EP1") == (0, 0)
+  })
+}

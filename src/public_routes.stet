@@ -2,6 +2,7 @@
 import error
 import format
 import json { Json }
+import time { Date }
 import server/http { Anyone, Request }
 import server/verbs { Verbs }
 import ./catalog { Catalog }
@@ -9,6 +10,7 @@ import ./citation { Citation }
 import ./families { FamilyId }
 import ./filing { Filing, FilingId }
 import ./paging { Page, PageWanted }
+import ./pairs { Basis }
 import ./ruling { Ruling }
 import ./state { read_catalog }
 
@@ -16,6 +18,7 @@ pub fn add_routes(edit router: http.Router<Text>) {
   router.read("GET /filings/:id", show_filing)
   router.read("GET /filings/:id/cited-by", list_citations)
   router.read("GET /families/:id", show_family)
+  router.read("GET /families/:id/cited-by", list_citing_families)
 }
 
 // Any of a family's filings leads to it, so a saved address still works after a merge.
@@ -60,11 +63,36 @@ fn list_citations(
   })
 }
 
-data FamilyReply is Json { family: FamilyId, filings: List<FilingId> }
+data Totals { examiners: Int, anyone: Int }
+data FamilyReply is Json { family: FamilyId, filings: List<FilingId>, cited_by: Totals }
 
 fn show_family(_: Anyone, request: Request, id: FilingId) -> FamilyReply {
   read_catalog(request, catalog => {
     family = find_family(catalog, id)
-    FamilyReply { family, filings: catalog.families.filings_in(family) }
+    pairs = catalog.tally.pairs
+    cited_by = Totals {
+      examiners: pairs.count_citing(:examiners, family),
+      anyone: pairs.count_citing(:anyone, family),
+    }
+
+    FamilyReply { family, filings: catalog.families.filings_in(family), cited_by }
+  })
+}
+
+data BasisWanted is http.Query { by: Basis = :examiners }
+data CitingFamily is Json { family: FamilyId, first_cited: Date }
+
+fn list_citing_families(
+  _: Anyone,
+  request: Request,
+  id: FilingId,
+  basis: BasisWanted,
+  wanted: PageWanted,
+) -> Page<CitingFamily> {
+  read_catalog(request, catalog => {
+    family = find_family(catalog, id)
+    page = catalog.tally.pairs.page_citing(basis.by, family, wanted.from, wanted.limit)
+    items = page.items.map(((citing, first_cited)) => CitingFamily { family: citing, first_cited })
+    Page { items, next: page.next }
   })
 }

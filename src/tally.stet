@@ -1,19 +1,38 @@
-// The citations between published filings, and the ruling on each.
+// The citations between published filings, the ruling on each, and the pairs of families that
+// they add up to.
+import time { Date }
 import server/saved_state { Tx }
 import server/store
 import ./citation { Citation, CitationKey }
-import ./families { Families }
+import ./families { Families, FamilyId }
 import ./filing { FilingId }
+import ./pairs { Basis, PairKey, Pairs, is_counted_by, key_of }
 import ./ruling { Ruling }
 
-data RulingIndexes { cited: store.Index<FilingId> }
+// The pairs that a citation with this ruling is evidence for, which is one for each basis.
+fn pairs_shown_by(citation: Citation, ruling: Ruling?) -> List<PairKey> {
+  some(:counts(pair)) = ruling else return []
+  Basis.all.filter(basis => is_counted_by(basis, citation.source)).map(basis => key_of(basis, pair))
+}
+
+data RulingIndexes {
+  cited: store.Index<FilingId>,
+  evidence: store.Index<(Text, FamilyId, FamilyId, Date)>,
+}
 
 RulingIndexes is store.Indexes<CitationKey, Ruling> {
-  fn add_keys(edit self, key: CitationKey, _ruling: Ruling) { @cited.add(key.1) }
+  fn add_keys(edit self, key: CitationKey, ruling: Ruling) {
+    citation = Citation.from_key(key)
+    @cited.add(citation.cited)
+    for (basis, cited, citing) in pairs_shown_by(citation, ruling) {
+      @evidence.add((basis, cited, citing, citation.date))
+    }
+  }
 }
 
 pub type Tally {
   rulings: store.Table<CitationKey, Ruling, store.InMemory, RulingIndexes> = store.Table(),
+  pub readonly pairs: Pairs = Pairs(),
 }
 
 pub Tally is store.Tables
@@ -22,11 +41,22 @@ pub fn Tally.new() -> Tally { Tally {} }
 
 // Gives each citation its ruling, or removes it if it has none.
 pub fn Tally.record(edit self, rulings: [(Citation, Ruling?)]) {
+  var stale = Set<PairKey>()
   for (citation, ruling) in rulings {
     key = citation.key()
-    if @rulings.get(key) == ruling { continue }
+    former = @rulings.get(key)
+    if former == ruling { continue }
     if ruling is some(new) { @rulings.put(key, new) } else { @rulings.remove(key) }
+    stale.extend(pairs_shown_by(citation, former) + pairs_shown_by(citation, ruling))
   }
+
+  for pair in stale { @pairs.set(pair, @first_evidence(pair)) }
+}
+
+// The date of the earliest citation that counts toward this pair.
+fn Tally.first_evidence(self, pair: PairKey) -> Date? {
+  earliest = @rulings.all_by(it => it.evidence).under(pair).limit(1).keys()
+  Citation.from_key(try earliest.first()).date
 }
 
 // The citations that have one of these filings at either end.
@@ -52,12 +82,19 @@ pub fn Tally.citations_of(
     .page(cursor, limit, (key, ruling) => (Citation.from_key(key), ruling))
 }
 
-pub fn Tally.guard_rules(self, before: Tally, families: Families, edit tx: Tx) {
-  Tally { rulings } = self  // A new table won't compile until it's listed here.
+pub fn Tally.guard_rules(
+  self,
+  before: Tally,
+  families: Families,
+  families_before: Families,
+  edit tx: Tx,
+) {
+  Tally { rulings, pairs } = self  // A new table won't compile until it's listed here.
 
   is_public = rulings.all_changes(before.rulings, ((citing, cited, _, _), _, ruling) => {
     ruling is none or (families.has(citing) and families.has(cited))
   })
 
   tx.guard_rule("a citation is shown only between published filings", is_public)
+  pairs.guard_rules(before.pairs, families, families_before, edit tx)
 }

@@ -1,0 +1,92 @@
+// Which families cite which. A pair of families is a row's key, so it can't be counted twice.
+import time { Date }
+import server/saved_state { Tx }
+import server/store
+import ./citation { Source }
+import ./families { Families, FamilyId }
+import ./ruling { Pair }
+
+// Whose citations a reader wants to go by.
+pub type Basis = examiners | anyone
+
+pub table is_counted_by(basis: Basis, source: Source) -> Bool {
+  :anyone    | _          => true
+  :examiners | :examiner  => true
+  :examiners | :applicant => false
+}
+
+// The name of a basis, the cited family and the citing one.
+pub type PairKey = (Text, FamilyId, FamilyId)
+
+pub fn key_of(basis: Basis, pair: Pair) -> PairKey { (basis.name, pair.cited, pair.citing) }
+
+data PairIndexes { citing: store.Index<(Text, FamilyId)> }
+
+PairIndexes is store.Indexes<PairKey, Date> {
+  fn add_keys(edit self, key: PairKey, _first_cited: Date) {
+    (basis, _, citing) = key
+    @citing.add((basis, citing))
+  }
+}
+
+pub type Pairs {
+  // The date of the earliest citation that counts.
+  first_cited: store.Table<PairKey, Date, store.InMemory, PairIndexes> = store.Table(),
+}
+
+pub Pairs is store.Tables
+
+pub fn Pairs.new() -> Pairs { Pairs {} }
+
+// A pair has no date once none of its citations counts.
+pub fn Pairs.set(edit self, key: PairKey, first_cited: Date?) {
+  if @first_cited.get(key) == first_cited { return }
+  if first_cited is some(date) { @first_cited.put(key, date) } else { @first_cited.remove(key) }
+}
+
+// How many families cite this one.
+pub fn Pairs.count_citing(self, basis: Basis, cited: FamilyId) -> Int {
+  @first_cited.count_under((basis.name, cited))
+}
+
+// A page of the families that cite this one, each with the date on which it first did.
+pub fn Pairs.page_citing(
+  self,
+  basis: Basis,
+  cited: FamilyId,
+  cursor: Str,
+  limit: Int,
+) -> store.Page<(FamilyId, Date)> {
+  @first_cited.all()
+    .under((basis.name, cited))
+    .page(cursor, limit, ((_, _, citing), date) => (citing, date))
+}
+
+// If a merged family's old name were left in a pair, that pair would be counted under both names.
+pub fn Pairs.guard_rules(
+  self,
+  before: Pairs,
+  families: Families,
+  families_before: Families,
+  edit tx: Tx,
+) {
+  Pairs { first_cited } = self  // A new table won't compile until it's listed here.
+
+  new_pairs_fit = first_cited.all_changes(before.first_cited, ((_, cited, citing), _, date) => {
+    date is none or (cited != citing and families.is_family(cited) and families.is_family(citing))
+  })
+
+  none_left_over =
+    families.all_changed(families_before, id => families.is_family(id) or not @mentions(id))
+  tx.guard_rule(
+    "a pair is two different families, by their present names",
+    new_pairs_fit and none_left_over,
+  )
+}
+
+fn Pairs.mentions(self, family: FamilyId) -> Bool {
+  Basis.all.any(basis => {
+    @count_citing(basis, family) > 0
+      or @first_cited.count_by(it => it.citing, (basis.name, family)) > 0
+  })
+}
