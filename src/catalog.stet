@@ -8,6 +8,7 @@ import ./citation { Citation }
 import ./families { Families }
 import ./filing { FilingId, PublishedFiling }
 import ./link { Link }
+import ./rankings { Cohort, Rankings }
 import ./ruling { Party, Ruling, judge }
 import ./tally { Tally }
 
@@ -15,6 +16,7 @@ pub type Catalog {
   pub readonly filings: store.Table<FilingId, PublishedFiling> = store.Table(),
   pub readonly families: Families = Families(),
   pub readonly tally: Tally = Tally(),
+  pub readonly rankings: Rankings = Rankings(),
 }
 
 pub Catalog is store.Tables
@@ -53,15 +55,29 @@ fn Catalog.public_links(self, links: [Link]) -> List<Link> {
 
 // A citation is left out unless both of its ends are published.
 pub fn Catalog.add_citations(edit self, citations: [Citation]) {
-  @tally.record(citations.map(citation => (citation, @ruling_on(citation))))
+  cited = @tally.record(citations.map(citation => (citation, @ruling_on(citation))))
+  @rescore(cited)
 }
 
 pub fn Catalog.remove_citations(edit self, citations: [Citation]) {
-  @tally.record(citations.map<(Citation, Ruling?)>(citation => (citation, none)))
+  cited = @tally.record(citations.map<(Citation, Ruling?)>(citation => (citation, none)))
+  @rescore(cited)
 }
 
-// Judges again the citations of filings whose family, owners or publication may have changed.
-fn Catalog.revisit(edit self, ids: [FilingId]) { @add_citations(@tally.citations_at(ids)) }
+// Brings up to date all that depends on these filings' families, owners, dates and fields.
+fn Catalog.revisit(edit self, ids: [FilingId]) {
+  @add_citations(@tally.citations_at(ids))
+  @rescore(ids)
+}
+
+// A family has the year and the field of its earliest filing, which is the one that it's named for.
+fn Catalog.rescore(edit self, ids: [FilingId]) {
+  for id in Set.of(ids) {
+    earliest = if @families.is_family(id) { @filings.get(id) } else { none }
+    cohort = earliest.map(filing => Cohort { year: filing.filed.year, field: filing.field })
+    @rankings.rescore(id, cohort, @tally.pairs)
+  }
+}
 
 // Returns none unless both of the citation's ends are published.
 fn Catalog.ruling_on(self, citation: Citation) -> Ruling? {
@@ -76,8 +92,16 @@ fn Catalog.party(self, id: FilingId) -> Party? {
 
 pub fn Catalog.guard_rules(self, before: Catalog, edit tx: Tx) {
   // A new part won't compile until it's listed here.
-  Catalog { filings: _, families, tally } = self
+  Catalog { filings: _, families, tally, rankings } = self
 
   families.guard_rules(before.families, edit tx)
   tally.guard_rules(before.tally, families, before.families, edit tx)
+  rankings.guard_rules(
+    before.rankings,
+    families,
+    before.families,
+    tally.pairs,
+    before.tally.pairs,
+    edit tx,
+  )
 }

@@ -290,7 +290,7 @@ test "a citation is shown only while both of its filings are published" {
 // How many families cite this one, by examiners and by anyone.
 fn totals_of(id: Str) -> (Int, Int) {
   reply = get("/families/{id}")
-  (reply.int_at("cited_by.examiners"), reply.int_at("cited_by.anyone"))
+  (reply.int_at("examiners.cited_by"), reply.int_at("anyone.cited_by"))
 }
 
 test "one family citing another counts once, even when late links merge either of them" {
@@ -309,7 +309,7 @@ test "one family citing another counts once, even when late links merge either o
     post_link("US2", "US1")
     expect totals_of("EP2") == (1, 1)
     expect get("/families/EP2/cited-by").json_at("items")
-      == `[{"family":"US1","first_cited":"2022-01-01"}]`
+      == `[{"family":"US1","title":"Title of US1","year":2010,"field":"H04L","first_cited":"2022-01-01"}]`
     expect column(get("/families/EP2/cited-by?by=anyone"), "first_cited") == "2021-01-01"
 
     post_link("US1", "EP2")
@@ -334,5 +334,29 @@ test "a pair counts for as long as one of its citations does" {
     expect totals_of("EP1") == (0, 1)
     withdraw_citations([applicant])
     expect totals_of("EP1") == (0, 0)
+  })
+}
+
+test "a family is ranked against those of its own year and field, by examiners unless asked" {
+  with_server(() => {
+    post_filings(["EP1", "EP2", "EP3"].map(id => record(id)))
+    post_filings([record("EP4").replace("H04L", "A61K"), record("EP5", published: none)])
+    post_filings(["US1", "US2"].map(id => record(id, filed: "2011-01-01")))
+    post_citations([cites("US1", "EP2"), cites("US1", "EP4"), cites("US2", "EP4")])
+    post_citations(["US1", "US2"].map(id => cites(id, "EP3", source: "applicant")))
+
+    path = "/rankings?year=2010&field=H04L"
+    expect column(get(path), "family") == "EP2 EP1 EP3" and column(get(path), "rank") == "1 2 2"
+    expect column(get("{path}&by=anyone"), "family") == "EP3 EP2 EP1"
+    expect column(get("{path}&from={get("{path}&limit=2").text_at("next")}"), "rank") == "2"
+    expect get("/families/EP2").json_at("anyone")
+      == `{"cited_by":1,"rank":2,"out_of":3,"percentile":33.3,"times_average":1.00}`
+
+    // The merged family takes its earliest filing's year, and leaves the other cohort.
+    post_link("US2", "EP1")
+    expect get("/families/US2").int_at("year") == 2010
+    expect column(get("/rankings?year=2011&field=H04L"), "family") == "US1"
+    expect column(get("/rankings?year=1066&field=H04L"), "family") == ""
+    expect get("/rankings?year=2010").status() == 400
   })
 }

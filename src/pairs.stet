@@ -45,7 +45,7 @@ pub fn Pairs.set(edit self, key: PairKey, first_cited: Date?) {
 }
 
 // How many families cite this one.
-pub fn Pairs.count_citing(self, basis: Basis, cited: FamilyId) -> Int {
+pub fn Pairs.count_citing(self, basis: Basis, cited: FamilyId) -> Size {
   @first_cited.count_under((basis.name, cited))
 }
 
@@ -60,6 +60,11 @@ pub fn Pairs.page_citing(
   @first_cited.all()
     .under((basis.name, cited))
     .page(cursor, limit, ((_, _, citing), date) => (citing, date))
+}
+
+// Whether `rule` holds of the cited family of each pair that this change has edited.
+pub fn Pairs.all_changed(self, before: Pairs, rule: fn(FamilyId) -> Bool) -> Bool {
+  @first_cited.all_changes(before.first_cited, ((_, cited, _), _, _) => rule(cited))
 }
 
 // If a merged family's old name were left in a pair, that pair would be counted under both names.

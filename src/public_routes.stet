@@ -8,9 +8,10 @@ import server/verbs { Verbs }
 import ./catalog { Catalog }
 import ./citation { Citation }
 import ./families { FamilyId }
-import ./filing { Filing, FilingId }
+import ./filing { Field, Filing, FilingId }
 import ./paging { Page, PageWanted }
 import ./pairs { Basis }
+import ./rankings { Cohort, Standing }
 import ./ruling { Ruling }
 import ./state { read_catalog }
 
@@ -19,6 +20,7 @@ pub fn add_routes(edit router: http.Router<Text>) {
   router.read("GET /filings/:id/cited-by", list_citations)
   router.read("GET /families/:id", show_family)
   router.read("GET /families/:id/cited-by", list_citing_families)
+  router.read("GET /rankings", list_ranking)
 }
 
 // Any of a family's filings leads to it, so a saved address still works after a merge.
@@ -63,24 +65,40 @@ fn list_citations(
   })
 }
 
-data Totals { examiners: Int, anyone: Int }
-data FamilyReply is Json { family: FamilyId, filings: List<FilingId>, cited_by: Totals }
+// What an examiner needs to recognize a family in a list. It's all from its earliest filing.
+data FamilyLabel is Json { family: FamilyId, title: Text, year: Int, field: Field }
+
+fn label(catalog: Catalog, family: FamilyId) -> format.Flat<FamilyLabel> {
+  earliest = catalog.filings.get(family) else panic("a family is named for a published filing")
+  format.Flat(FamilyLabel {
+    family,
+    title: earliest.title,
+    year: earliest.filed.year,
+    field: earliest.field,
+  })
+}
+
+data FamilyReply is Json {
+  label: format.Flat<FamilyLabel>,
+  filings: List<FilingId>,
+  examiners: Standing,
+  anyone: Standing,
+}
 
 fn show_family(_: Anyone, request: Request, id: FilingId) -> FamilyReply {
   read_catalog(request, catalog => {
     family = find_family(catalog, id)
-    pairs = catalog.tally.pairs
-    cited_by = Totals {
-      examiners: pairs.count_citing(:examiners, family),
-      anyone: pairs.count_citing(:anyone, family),
+    FamilyReply {
+      label: label(catalog, family),
+      filings: catalog.families.filings_in(family),
+      examiners: catalog.rankings.standing_of(:examiners, family),
+      anyone: catalog.rankings.standing_of(:anyone, family),
     }
-
-    FamilyReply { family, filings: catalog.families.filings_in(family), cited_by }
   })
 }
 
 data BasisWanted is http.Query { by: Basis = :examiners }
-data CitingFamily is Json { family: FamilyId, first_cited: Date }
+data CitingFamily is Json { label: format.Flat<FamilyLabel>, first_cited: Date }
 
 fn list_citing_families(
   _: Anyone,
@@ -92,7 +110,32 @@ fn list_citing_families(
   read_catalog(request, catalog => {
     family = find_family(catalog, id)
     page = catalog.tally.pairs.page_citing(basis.by, family, wanted.from, wanted.limit)
-    items = page.items.map(((citing, first_cited)) => CitingFamily { family: citing, first_cited })
+    items = page.items.map(((citing, first_cited)) => CitingFamily {
+      label: label(catalog, citing),
+      first_cited,
+    })
+
+    Page { items, next: page.next }
+  })
+}
+
+data CohortWanted is http.Query { year: Int, field: Field, by: Basis = :examiners }
+data RankedFamily is Json { label: format.Flat<FamilyLabel>, standing: format.Flat<Standing> }
+
+fn list_ranking(
+  _: Anyone,
+  request: Request,
+  asked: CohortWanted,
+  wanted: PageWanted,
+) -> Page<RankedFamily> {
+  read_catalog(request, catalog => {
+    cohort = Cohort { year: asked.year, field: asked.field }
+    page = catalog.rankings.page(asked.by, cohort, wanted.from, wanted.limit)
+    items = page.items.map(((family, standing)) => RankedFamily {
+      label: label(catalog, family),
+      standing: format.Flat(standing),
+    })
+
     Page { items, next: page.next }
   })
 }

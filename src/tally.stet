@@ -39,8 +39,9 @@ pub Tally is store.Tables
 
 pub fn Tally.new() -> Tally { Tally {} }
 
-// Gives each citation its ruling, or removes it if it has none.
-pub fn Tally.record(edit self, rulings: [(Citation, Ruling?)]) {
+// Gives each citation its ruling, or removes it if it has none. Returns the families whose totals
+// may have changed.
+pub fn Tally.record(edit self, rulings: [(Citation, Ruling?)]) -> List<FamilyId> {
   var stale = Set<PairKey>()
   for (citation, ruling) in rulings {
     key = citation.key()
@@ -51,6 +52,7 @@ pub fn Tally.record(edit self, rulings: [(Citation, Ruling?)]) {
   }
 
   for pair in stale { @pairs.set(pair, @first_evidence(pair)) }
+  stale.map(((_, cited, _)) => cited)
 }
 
 // The date of the earliest citation that counts toward this pair.

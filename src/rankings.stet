@@ -1,0 +1,125 @@
+// Compares each family with the others of its year and field, which are its cohort.
+import json { Json }
+import server/saved_state { Tx }
+import server/store
+import ./families { Families, FamilyId }
+import ./filing { Field }
+import ./pairs { Basis, Pairs }
+
+pub data Cohort { year: Int, field: Field }
+
+// `cited_by` is the number of families that cite this one.
+data Score { cohort: Cohort, cited_by: Size }
+
+// The name of a basis, and a family.
+type ScoreKey = (Text, FamilyId)
+
+data ScoreIndexes {
+  // By basis, field and year, and then the most cited first.
+  order: store.Index<(Text, Field, Int, Int)>,
+  cohort: store.Index<(Text, Field, Int)>,
+}
+
+ScoreIndexes is store.Indexes<ScoreKey, Score> {
+  fn add_keys(edit self, key: ScoreKey, score: Score) {
+    @order.add((key.0, score.cohort.field, score.cohort.year, -score.cited_by))
+    @cohort.add_amount((key.0, score.cohort.field, score.cohort.year), score.cited_by)
+  }
+}
+
+// Every family has a score on each basis, even if nobody cites it.
+pub type Rankings {
+  scores: store.Table<ScoreKey, Score, store.InMemory, ScoreIndexes> = store.Table(),
+}
+
+pub Rankings is store.Tables
+
+pub fn Rankings.new() -> Rankings { Rankings {} }
+
+// `cohort` is none if no family goes by this id any longer.
+pub fn Rankings.rescore(edit self, family: FamilyId, cohort: Cohort?, pairs: Pairs) {
+  for basis in Basis.all {
+    key: ScoreKey = (basis.name, family)
+    score =
+      cohort.map(found => Score { cohort: found, cited_by: pairs.count_citing(basis, family) })
+    if @scores.get(key) == score { continue }
+    if score is some(new) { @scores.put(key, new) } else { @scores.remove(key) }
+  }
+}
+
+pub type Percent = Decimal(1)
+pub type Multiple = Decimal(2)
+
+pub data Standing {
+  cited_by: Int,
+  rank: Int,  // Families that tie share a rank, and the next rank skips as many.
+  out_of: Int,
+  percentile: Percent,       // The share of the cohort that's cited less, rounded down.
+  times_average: Multiple?,  // This is none if nobody in the cohort is cited.
+}
+
+pub Standing is Json { writes_null = true }
+
+pub fn Rankings.standing_of(self, basis: Basis, family: FamilyId) -> Standing {
+  @standing(basis, @scores.get((basis.name, family)) else panic("every family has a score"))
+}
+
+// Counts what's on each side of the score in an index, and so takes no longer in a large cohort.
+fn Rankings.standing(self, basis: Basis, score: Score) -> Standing {
+  Score { cohort: Cohort { year, field }, cited_by } = score
+  cohort = (basis.name, field, year)
+  place = (basis.name, field, year, -cited_by)
+  ahead = @scores.all_by(it => it.order).under(cohort).before(place).count()
+  behind = @scores.all_by(it => it.order).under(cohort).after(place).count()
+  size = @scores.count_by(it => it.cohort, cohort)
+  total = @scores.sum_by(it => it.cohort, cohort)
+  Standing {
+    cited_by,
+    rank: ahead + 1,
+    out_of: size,
+    percentile: Percent.from_ratio(100 * behind, size, :down)
+      else panic("a score is in its cohort"),
+    times_average: Multiple.from_ratio(cited_by * size, total, :half_up),
+  }
+}
+
+// A page of a cohort, with the most cited first, and ties in order of id.
+pub fn Rankings.page(
+  self,
+  basis: Basis,
+  cohort: Cohort,
+  cursor: Str,
+  limit: Int,
+) -> store.Page<(FamilyId, Standing)> {
+  in_order = @scores.all_by(it => it.order).under((basis.name, cohort.field, cohort.year))
+  in_order.page(cursor, limit, ((_, family), score) => (family, @standing(basis, score)))
+}
+
+// Whether the family has a score just if it exists, which is the number of its pairs.
+fn Rankings.is_current(self, family: FamilyId, families: Families, pairs: Pairs) -> Bool {
+  Basis.all.all(basis => match @scores.get((basis.name, family)) {
+    some(score) =>
+      families.is_family(family) and score.cited_by == pairs.count_citing(basis, family)
+    none => not families.is_family(family)
+  })
+}
+
+pub fn Rankings.guard_rules(
+  self,
+  before: Rankings,
+  families: Families,
+  families_before: Families,
+  pairs: Pairs,
+  pairs_before: Pairs,
+  edit tx: Tx,
+) {
+  Rankings { scores } = self  // A new table won't compile until it's listed here.
+
+  is_current = scores.all_changes(
+    before.scores,
+    ((_, id), _, _) => @is_current(id, families, pairs),
+  )
+    and families.all_changed(families_before, id => @is_current(id, families, pairs))
+    and pairs.all_changed(pairs_before, id => @is_current(id, families, pairs))
+  tx.guard_rule("a family's score is the number of families that cite it", is_current)
+}
