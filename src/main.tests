@@ -360,3 +360,21 @@ test "a family is ranked against those of its own year and field, by examiners u
     expect get("/rankings?year=2010").status() == 400
   })
 }
+
+test "families are cited together once for each family that cites both" {
+  with_server(() => {
+    post_filings(["EP1", "EP2", "EP3", "US1", "US2", "US3"].map(id => record(id)))
+    post_citations(["US1", "US2", "US3"].flat_map(id => [cites(id, "EP1"), cites(id, "EP3")]))
+    post_citations([cites("US1", "EP2"), cites("US2", "EP2", source: "applicant")])
+
+    path = "/families/EP1/cited-with"
+    expect column(get(path), "family") == "EP3"
+    expect column(get("{path}?at_least=1"), "together") == "3 1"
+    expect column(get("{path}?by=anyone"), "family") == "EP3 EP2"
+    expect column(get("{path}?by=anyone"), "together") == "3 2"
+
+    post_link("US1", "US2")
+    expect column(get("{path}?by=anyone&at_least=1"), "together") == "2 1"
+    expect get("/families/EP9/cited-with").status() == 404
+  })
+}

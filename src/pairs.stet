@@ -49,6 +49,14 @@ pub fn Pairs.count_citing(self, basis: Basis, cited: FamilyId) -> Size {
   @first_cited.count_under((basis.name, cited))
 }
 
+pub fn Pairs.families_citing(self, basis: Basis, cited: FamilyId) -> List<FamilyId> {
+  @first_cited.all().under((basis.name, cited)).map(row => row.key().2)
+}
+
+pub fn Pairs.families_cited_by(self, basis: Basis, citing: FamilyId) -> List<FamilyId> {
+  @first_cited.all_with_key(it => it.citing, (basis.name, citing)).map(row => row.key().1)
+}
+
 // A page of the families that cite this one, each with the date on which it first did.
 pub fn Pairs.page_citing(
   self,

@@ -7,6 +7,7 @@ import server/http { Anyone, Request }
 import server/verbs { Verbs }
 import ./catalog { Catalog }
 import ./citation { Citation }
+import ./cocitation
 import ./families { FamilyId }
 import ./filing { Field, Filing, FilingId }
 import ./paging { Page, PageWanted }
@@ -20,6 +21,7 @@ pub fn add_routes(edit router: http.Router<Text>) {
   router.read("GET /filings/:id/cited-by", list_citations)
   router.read("GET /families/:id", show_family)
   router.read("GET /families/:id/cited-by", list_citing_families)
+  router.read("GET /families/:id/cited-with", list_companions)
   router.read("GET /rankings", list_ranking)
 }
 
@@ -116,6 +118,27 @@ fn list_citing_families(
     })
 
     Page { items, next: page.next }
+  })
+}
+
+type Times = Int where it >= 1
+data CompanionsWanted is http.Query { by: Basis = :examiners, at_least: Times = 2 }
+data CompanionReply is Json { label: format.Flat<FamilyLabel>, together: Int }
+
+fn list_companions(
+  _: Anyone,
+  request: Request,
+  id: FilingId,
+  asked: CompanionsWanted,
+  wanted: PageWanted,
+) -> Page<CompanionReply> {
+  read_catalog(request, catalog => {
+    family = find_family(catalog, id)
+    found = cocitation.companions(catalog.tally.pairs, asked.by, family, asked.at_least)
+    wanted.select(found, it => CompanionReply {
+      label: label(catalog, it.family),
+      together: it.together,
+    })
   })
 }
 
