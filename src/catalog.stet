@@ -5,7 +5,7 @@
 import server/saved_state { Tx }
 import server/store
 import ./citation { Citation }
-import ./families { Families }
+import ./families { Families, FamilyId }
 import ./filing { FilingId, PublishedFiling }
 import ./link { Link }
 import ./rankings { Cohort, Rankings }
@@ -22,6 +22,10 @@ pub type Catalog {
 pub Catalog is store.Tables
 
 pub fn Catalog.new() -> Catalog { Catalog {} }
+
+pub fn Catalog.earliest_filing(self, family: FamilyId) -> PublishedFiling {
+  @filings.get(family) else panic("a family is named for a published filing")
+}
 
 // Adds these filings, or corrects those that are already here.
 pub fn Catalog.publish(edit self, filings: [(FilingId, PublishedFiling)]) {

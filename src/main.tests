@@ -1,6 +1,6 @@
 // These tests run the real server on a simulated network, disk and clock, on 2027-03-01.
 import json
-import server/scenarios { Reply, TestClient, anonymous, as_user }
+import server/scenarios { Reply, TestClient, anonymous, as_user, wait }
 
 with scenarios
 
@@ -376,5 +376,23 @@ test "families are cited together once for each family that cites both" {
     post_link("US1", "US2")
     expect column(get("{path}?by=anyone&at_least=1"), "together") == "2 1"
     expect get("/families/EP9/cited-with").status() == 404
+  })
+}
+
+test "an old family that's suddenly cited is a revival, until the burst is two years old" {
+  with_server(() => {
+    citing = ["US1", "US2", "US3", "US4"]
+    post_filings(["EP1", "EP2"].map(id => record(id)) + citing.map(id => record(id)))
+    post_citations(citing[..3].map(id => cites(id, "EP1", "2025-03-02")))
+    post_citations(citing.map(id => cites(id, "EP2", "2026-01-01", "applicant")))
+    expect column(get("/revivals"), "family") == "EP1"
+    expect column(get("/revivals?by=anyone&field=H04L"), "family") == "EP2 EP1"
+    expect column(get("/revivals?field=A61K"), "family") == ""
+
+    wait(24h)
+    expect column(get("/revivals"), "family") == ""
+    expect column(get("/revivals?as_of=2027-03-01"), "recent") == "3"
+    expect get("/revivals?as_of=0001-01-01").status() == 400
+    expect get("/revivals?as_of=9999-12-31").status() == 200
   })
 }

@@ -20,12 +20,13 @@ pub type PairKey = (Text, FamilyId, FamilyId)
 
 pub fn key_of(basis: Basis, pair: Pair) -> PairKey { (basis.name, pair.cited, pair.citing) }
 
-data PairIndexes { citing: store.Index<(Text, FamilyId)> }
+data PairIndexes { citing: store.Index<(Text, FamilyId)>, date: store.Index<(Text, Date)> }
 
 PairIndexes is store.Indexes<PairKey, Date> {
-  fn add_keys(edit self, key: PairKey, _first_cited: Date) {
+  fn add_keys(edit self, key: PairKey, first_cited: Date) {
     (basis, _, citing) = key
     @citing.add((basis, citing))
+    @date.add((basis, first_cited))
   }
 }
 
@@ -55,6 +56,25 @@ pub fn Pairs.families_citing(self, basis: Basis, cited: FamilyId) -> List<Family
 
 pub fn Pairs.families_cited_by(self, basis: Basis, citing: FamilyId) -> List<FamilyId> {
   @first_cited.all_with_key(it => it.citing, (basis.name, citing)).map(row => row.key().1)
+}
+
+// How many families first cited this one in a period.
+pub fn Pairs.count_new(self, basis: Basis, cited: FamilyId, after: Date, through: Date) -> Size {
+  @first_cited.all().under((basis.name, cited)).values().count(date => after < date <= through)
+}
+
+// The same for every family that has any. It reads only that period's pairs.
+pub fn Pairs.count_new_by_family(
+  self,
+  basis: Basis,
+  after: Date,
+  through: Date,
+) -> Map<FamilyId, Int> {
+  var counts = Map<FamilyId, Int>()
+  in_period =
+    @first_cited.all_by(it => it.date).after((basis.name, after)).through((basis.name, through))
+  for row in in_period { counts.increment(row.key().1) }
+  counts
 }
 
 // A page of the families that cite this one, each with the date on which it first did.

@@ -13,6 +13,7 @@ import ./filing { Field, Filing, FilingId }
 import ./paging { Page, PageWanted }
 import ./pairs { Basis }
 import ./rankings { Cohort, Standing }
+import ./revivals { Periods }
 import ./ruling { Ruling }
 import ./state { read_catalog }
 
@@ -23,6 +24,7 @@ pub fn add_routes(edit router: http.Router<Text>) {
   router.read("GET /families/:id/cited-by", list_citing_families)
   router.read("GET /families/:id/cited-with", list_companions)
   router.read("GET /rankings", list_ranking)
+  router.read("GET /revivals", list_revivals)
 }
 
 // Any of a family's filings leads to it, so a saved address still works after a merge.
@@ -71,7 +73,7 @@ fn list_citations(
 data FamilyLabel is Json { family: FamilyId, title: Text, year: Int, field: Field }
 
 fn label(catalog: Catalog, family: FamilyId) -> format.Flat<FamilyLabel> {
-  earliest = catalog.filings.get(family) else panic("a family is named for a published filing")
+  earliest = catalog.earliest_filing(family)
   format.Flat(FamilyLabel {
     family,
     title: earliest.title,
@@ -160,5 +162,26 @@ fn list_ranking(
     })
 
     Page { items, next: page.next }
+  })
+}
+
+data RevivalsWanted is http.Query { by: Basis = :examiners, field: Field?, as_of: Date? }
+data RevivalReply is Json { label: format.Flat<FamilyLabel>, recent: Int, earlier: Int }
+
+fn list_revivals(
+  _: Anyone,
+  request: Request,
+  asked: RevivalsWanted,
+  wanted: PageWanted,
+) -> Page<RevivalReply> {
+  as_of = asked.as_of else time.date(Clock.now())
+  periods = error.check_field("as_of", Periods.ending(as_of), "is too early")
+  read_catalog(request, catalog => {
+    found = revivals.find(catalog, asked.by, periods, asked.field)
+    wanted.select(found, it => RevivalReply {
+      label: label(catalog, it.family),
+      recent: it.recent,
+      earlier: it.earlier,
+    })
   })
 }
