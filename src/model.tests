@@ -1,0 +1,138 @@
+// A slow and plain version of what readers should see, which is worked out from scratch for each
+// question. It's written from SPEC.md and NOTES.md, and uses none of the server's code. Dates are
+// text, which sorts in the same order.
+
+// `sales` has each transfer's date and buyer, in order.
+pub data ModelFiling {
+  field: Text,
+  filed: Text,
+  is_published: Bool,
+  owner: Text,
+  sales: List<(Text, Text)>,
+}
+
+pub data ModelCitation { citing: Text, cited: Text, date: Text, source: Text }
+
+// All that stands posted.
+pub data Model {
+  filings: Map<Text, ModelFiling> = Map(),
+  links: List<(Text, Text)> = [],
+  citations: List<ModelCitation> = [],
+}
+
+pub fn Model.is_published(self, id: Str) -> Bool { @filings.get(id)?.is_published else false }
+
+// The filings in this one's family, with the earliest first.
+pub fn Model.relatives(self, id: Str) -> List<Text> {
+  var found: List<Text> = [id]
+  for _ in 0..@filings.size {
+    for (a, b) in @links {
+      if @is_published(a) and @is_published(b) and (found.has(a) or found.has(b)) {
+        _ = found.push_unique(a)
+        _ = found.push_unique(b)
+      }
+    }
+  }
+
+  found.sorted_by(each_id => "{@filings[each_id].filed} {each_id}")
+}
+
+fn ModelFiling.owner_on(self, date: Str) -> Text {
+  var owner = copy @owner
+  for (sold, buyer) in @sales {
+    if sold <= date { owner = buyer }
+  }
+
+  owner.lower_ascii()
+}
+
+// What the public is shown, on one basis. `counted` has the citations that count, with the names of
+// families in place of filings.
+pub data View { model: Model, families: List<Text>, counted: List<ModelCitation> }
+
+fn Model.verdict(self, citation: ModelCitation) -> Str {
+  ModelCitation { citing, cited, date, .. } = citation
+  if not @is_published(citing) or not @is_published(cited) { return "hidden" }
+  if @relatives(citing).has(cited) { return "same_family" }
+  if @filings[citing].owner_on(date) == @filings[cited].owner_on(date) {
+    "same_owner"
+  } else {
+    "counts"
+  }
+}
+
+pub fn Model.verdicts_on(self, id: Str) -> List<Text> {
+  shown = @citations.filter(it => it.cited == id and @verdict(it) != "hidden")
+  shown.map(it => "{it.citing} {it.date} {it.source} {@verdict(it)}").sorted()
+}
+
+pub fn Model.view(self, by: Str) -> View {
+  families = @filings.keys().filter(id => @is_published(id) and @relatives(id)[0] == id).sorted()
+  counted = @citations
+    .filter(it => @verdict(it) == "counts" and (by == "anyone" or it.source == "examiner"))
+    .map(it => ModelCitation {
+      ..it,
+      citing: @relatives(it.citing)[0],
+      cited: @relatives(it.cited)[0],
+    })
+
+  View { model: self, families, counted }
+}
+
+fn View.first_cited(self, citing: Str, cited: Str) -> Text? {
+  dates =
+    @counted.filter(it => it.citing == citing and it.cited == cited).map(it => it.date).sorted()
+  copy try dates.first()
+}
+
+fn View.cites(self, citing: Str, cited: Str) -> Bool { @first_cited(citing, cited) is not none }
+
+pub fn View.cited_by(self, family: Str) -> List<Text> {
+  @families.filter_map(citing => "{citing} {try @first_cited(citing, family)}")
+}
+
+fn View.cohort(self, year: Str, field: Str) -> List<Text> {
+  @families.filter(
+    id => @model.filings[id].filed.starts_with(year) and @model.filings[id].field == field
+  )
+}
+
+// Its total, its rank, the size of its cohort and its percentile.
+pub fn View.standing(self, family: Str) -> Text {
+  earliest = @model.filings[family]
+  totals = @cohort(earliest.filed.first_bytes(4), earliest.field).map(id => @cited_by(id).size)
+  own = @cited_by(family).size
+  tenths = 1000 * totals.count(total => total < own) / totals.size
+  "{own} {1 + totals.count(total => total > own)} {totals.size} {tenths / 10}.{tenths % 10}"
+}
+
+pub fn View.ranking(self, year: Str, field: Str) -> List<Text> {
+  @cohort(year, field).sorted_by(id => -@cited_by(id).size).map(id => "{id} {@standing(id)}")
+}
+
+pub fn View.cited_with(self, family: Str) -> List<Text> {
+  @families
+    .map(
+      other => (other, @families.count(citing => @cites(citing, family) and @cites(citing, other)))
+    )
+    .filter(((other, count)) => other != family and count > 0)
+    .sorted_by(((_, count)) => -count)
+    .map(((other, count)) => "{other} {count}")
+}
+
+// As of 2027-03-01.
+pub fn View.revivals(self) -> List<Text> {
+  var found = List<(Int, Text)>()
+  for family in @families {
+    dates = @families.filter_map(citing => @first_cited(citing, family))
+    recent = dates.count(date => date > "2025-03-01")
+    earlier = dates.count(date => date > "2020-03-01" and date <= "2025-03-01")
+    (recent_per_decade, earlier_per_decade) = (recent * 5, earlier * 2)
+    is_old = @model.filings[family].filed <= "2017-03-01"
+    if is_old and recent >= 3 and recent_per_decade >= 3 * earlier_per_decade {
+      found.push((earlier_per_decade - recent_per_decade, "{family} {recent} {earlier}"))
+    }
+  }
+
+  found.sorted().map(((_, line)) => line)
+}
