@@ -1,7 +1,11 @@
 // These tests run the real server on a simulated network, disk and clock, on 2027-03-01.
 import json
 import random
+import tasks
+import server/access_test { Customer }
+import server/request_search
 import server/scenarios { Reply, TestClient, anonymous, as_user, wait }
+import server/two_worlds
 import ./model { Model, ModelCitation, ModelFiling }
 
 with scenarios
@@ -77,11 +81,16 @@ test "a filing can't be dated in the future" {
   })
 }
 
+// The office of the filing whose id is in this field of some JSON.
+fn office_named_in(text: Str, field: Str) -> TestClient {
+  id = json.parse(text).at(field).text() catch _ { panic("that has no id") }
+  as_office(id.first_bytes(2))
+}
+
 // Posts filings, each as its own office.
 fn post_filings(records: [Text]) {
   for text in records {
-    code = json.parse(text).at("id").text().first_bytes(2)
-    expect post_batch(as_office(code), "filings", [text]).status() == 204
+    expect post_batch(office_named_in(text, "id"), "filings", [text]).status() == 204
   }
 }
 
@@ -202,8 +211,8 @@ fn cites(citing: Str, cited: Str, date: Str = "2021-01-01", source: Str = "exami
 // Posts citations, each as its citing filing's office.
 fn post_citations(items: [Text], path: Str = "/office/citations") {
   for text in items {
-    code = json.parse(text).at("citing").text().first_bytes(2)
-    expect as_office(code).post(path, `{"citations":[` + text + "]}").status() == 204
+    expect office_named_in(text, "citing").post(path, `{"citations":[` + text + "]}").status()
+      == 204
   }
 }
 
@@ -397,6 +406,110 @@ test "an old family that's suddenly cited is a revival, until the burst is two y
     expect get("/revivals?as_of=0001-01-01").status() == 400
     expect get("/revivals?as_of=9999-12-31").status() == 200
   })
+}
+
+test "nobody else can tell that an office has an unpublished filing" {
+  set_time_limit(5m)
+  two_worlds.run(with_server, worlds => {
+    (ep, us) = (as_office("EP"), as_office("US"))
+    post_filings(["EP1", "US1", "US2", "US3"].map(id => record(id)))
+    post_citations([cites("US1", "EP1"), cites("US2", "EP1"), cites("US2", "EP9")])
+
+    // If it were published, it would merge two families, change their year and be cited by a third.
+    _ = worlds.secretly(owner: ep, outsiders: [us, anonymous()], () => {
+      post_filings([record("EP9", filed: "2001-01-01", published: none)])
+      post_link("EP9", "EP1")
+      post_link("EP9", "US3")
+      post_batch(ep, "citations", [cites("EP9", "US1"), cites("EP9", "US2")])
+    })
+
+    post_link("US1", "EP9")
+    post_citations([cites("US3", "EP9")])
+    post_filings([record("US3", filed: "2009-01-01")])
+    worlds.also_get([
+      "/rankings?year=2001&field=H04L",
+      "/rankings?year=2010&field=H04L&limit=1",
+      "/families/US1/cited-with?at_least=1",
+      "/families/EP9",
+      "/office/filings/EP9",
+    ])
+  })
+}
+
+test "links, citations and a publication that arrive at once are counted once" {
+  with_server(() => {
+    post_filings([record("EP1"), record("EP2", published: none), record("US1"), record("US2")])
+    simulate(
+      only: [],
+      () => tasks.all(
+        () => post_link("EP2", "EP1"),
+        () => post_link("US1", "US2"),
+        () => post_citations([cites("US1", "EP1"), cites("US2", "EP2")]),
+        () => post_filings([record("EP2")]),
+      ),
+    )
+
+    expect totals_of("EP2") == (1, 1) and family_of("EP2") == "EP1"
+  })
+}
+
+// This runs many times, with a crash, a power loss, a full disk or a failed sync at each step.
+test "whatever fails, a batch is saved whole or not at all, and is kept if it was acknowledged" {
+  set_time_limit(5m)
+  with_server(() => {
+    post_filings(["EP1", "EP2", "US1"].map(id => record(id)))
+    batch = [cites("US1", "EP1"), cites("US1", "EP2")]
+    reply = simulate(() => post_batch(as_office("US"), "citations", batch))
+
+    saved = as_office("US").get("/office/filings/US1/citations").int_at("items.size")
+    expect saved == 2 or (saved == 0 and reply.end is not :status(204))
+    expect ["EP1", "EP2"].all(id => totals_of(id) == (saved / 2, saved / 2))
+
+    // An office that got no reply can't tell what was saved, so it posts the batch again.
+    expect post_batch(as_office("US"), "citations", batch).status() == 204
+    expect ["EP1", "EP2"].all(id => totals_of(id) == (1, 1))
+  })
+}
+
+// One office, which has sent each kind of request. Only its unpublished filing bears `name`.
+fn set_up_office(name: Str) -> Customer {
+  code = if name == access_test.names[0] { "EP" } else { "US" }
+  (secret, first, second) = ("{code}{name.upper_ascii()}", "{code}1", "{code}2")
+  sales: List<(Str, Str)> = [("2015-01-01", "Acme"), ("2016-01-01", "Bolt")]
+  post_filings([
+    record(secret, published: none, owner: name, sales: sales),
+    record(first),
+    record(second),
+  ])
+  for id in [secret, first] {
+    post_link(id, second)
+    withdraw_link(id, second)
+    post_citations([cites(id, second), cites(id, second, source: "applicant")])
+    withdraw_citations([cites(id, second, source: "applicant")])
+  }
+
+  post_link(secret, first)
+  for path in ["", "/links", "/citations"] {
+    expect as_office(code).get("/office/filings/{secret}{path}").status() == 200
+  }
+
+  Customer { people: [as_office(code)] }
+}
+
+test "each office route keeps offices apart" {
+  set_time_limit(5m)
+  access_test.run(with_server, set_up_office, [
+    :shared("/filings/*"),
+    :shared("/families/*"),
+    :shared("/rankings"),
+    :shared("/revivals"),
+  ])
+}
+
+// This sends thousands of generated requests, and fails if one breaks a rule or gets a 500.
+test "no sequence of requests breaks a rule" (seed: request_search.Seed) {
+  set_time_limit(5m)
+  request_search.run(with_server, seed, set_up_office)
 }
 
 // There are few of each thing, so that random steps often meet.
