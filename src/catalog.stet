@@ -91,21 +91,16 @@ fn Catalog.ruling_on(self, citation: Citation) -> Ruling? {
 fn Catalog.party(self, id: FilingId) -> Party? {
   filing = try @filings.get(id)
   family = @families.family_of(id) else panic("each published filing is in a family")
-  Party { family, ownership: filing.ownership.value }
+  Party { family, ownership: filing.ownership() }
 }
 
 pub fn Catalog.guard_rules(self, before: Catalog, edit tx: Tx) {
   // A new part won't compile until it's listed here.
   Catalog { filings: _, families, tally, rankings } = self
 
+  regrouped = families.changed_since(before.families)
+  affected = regrouped.union(tally.pairs.cited_since(before.tally.pairs))
   families.guard_rules(before.families, edit tx)
-  tally.guard_rules(before.tally, families, before.families, edit tx)
-  rankings.guard_rules(
-    before.rankings,
-    families,
-    before.families,
-    tally.pairs,
-    before.tally.pairs,
-    edit tx,
-  )
+  tally.guard_rules(before.tally, families, regrouped, edit tx)
+  rankings.guard_rules(before.rankings, families, tally.pairs, affected, edit tx)
 }

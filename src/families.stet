@@ -92,9 +92,15 @@ fn Families.member(self, id: FilingId) -> Member {
   @members.get(id) else panic("a link's ends are published")
 }
 
-// Whether `rule` holds of each filing that this change has added, moved or removed.
-pub fn Families.all_changed(self, before: Families, rule: fn(FilingId) -> Bool) -> Bool {
-  @members.all_changes(before.members, (id, _, _) => rule(id))
+// The filings that this change has added, moved or removed.
+pub fn Families.changed_since(self, before: Families) -> Set<FilingId> {
+  var changed = Set<FilingId>()
+  _ = @members.all_changes(before.members, (id, _, _) => {
+    changed.add(id)
+    true
+  })
+
+  changed
 }
 
 pub fn Families.guard_rules(self, before: Families, edit tx: Tx) {

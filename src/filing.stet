@@ -1,8 +1,7 @@
 // A patent filing, as its office describes it.
-import format
 import json { Json }
 import time { Date }
-import ./ownership { Ownership }
+import ./ownership { Owners, Ownership, Transfers }
 
 // Identifiers and fields have one spelling, so that "h04l" and "H04L" can't be ranked apart.
 fn is_code(text: Str) -> Bool { text.bytes.all(byte => byte is 'A'..='Z' | '0'..='9') }
@@ -27,13 +26,16 @@ pub data Filing is Json {
   field: Field,
   filed: Date,
   published: Date? = none,
-  ownership: format.Flat<Ownership>,
+  owners: Owners,
+  transfers: Transfers = [],
 } where (published else filed) >= filed, "can't be published before it was filed"
 
 pub type PublishedFiling = Filing where it.published is not none
 
+pub fn Filing.ownership(self) -> Ownership { Ownership { owners: @owners, transfers: @transfers } }
+
 // The last date on which the filing says that something happened.
 pub fn Filing.latest_date(self) -> Date {
-  last_transfer = @ownership.value.transfers.last()?.date else @filed
+  last_transfer = @transfers.last()?.date else @filed
   max(@published else @filed, last_transfer)
 }

@@ -28,7 +28,10 @@ fn main() {
 
   // Check the settings first, since opening the data may upgrade it, and that can't be undone.
   http_config.validate(host)
-  with saved_state.Store = database.open() {
+
+  // A merge is one change, however many citations it moves.
+  with saved_state.Store =
+      database.open(saved_state.Options { max_change_bytes: system.no_limit }) {
     cores.each(config.core_count(port), _ => {
       http.serve(
         host,

@@ -2,6 +2,7 @@
 import error
 import format
 import json { Json }
+import system
 import time { Date }
 import server/http { Request, Response, SignedIn }
 import server/verbs { Verbs }
@@ -12,12 +13,21 @@ import ./office
 import ./paging { Page, PageWanted }
 import ./state { database }
 
+// One link can move every citation of a large family, and an office can't send less than one link.
+// So these routes get all the time and memory that the server can give.
+const batch_limits = http.Options {
+  max_body: 4 << 20,
+  cpu: 60s,
+  time_limit: 120s,
+  memory: system.no_limit,
+}
+
 pub fn add_routes(edit router: http.Router<Text>) {
   router.read("GET /office/filings/:id", show_filing)
   router.read("GET /office/filings/:id/links", list_links)
   router.read("GET /office/filings/:id/citations", list_citations)
 
-  router.with(http.Options { max_body: 4 << 20 }, group => {
+  router.with(batch_limits, group => {
     // allow(mass-assignment): a Filing holds only what its office says about it.
     group.write("POST /office/filings", post_filings)
     group.write("POST /office/links", post_links)

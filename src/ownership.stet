@@ -11,9 +11,11 @@ pub type Owners = List<Owner> where 1 <= it.size <= 100, "must have 1 to 100 own
 // From this date on, including the date itself, these are all of the owners.
 pub data Transfer is Json { date: Date, owners: Owners }
 
+pub type Transfers = List<Transfer>
+  where is_in_order(it), "must be in order of date, with no two on one day"
+
 // `owners` are those before the first transfer.
-pub data Ownership is Json { owners: Owners, transfers: List<Transfer> = [] }
-  where is_in_order(transfers), "must have its transfers in order of date, with no two on one day"
+pub data Ownership { owners: Owners, transfers: Transfers = [] }
 
 fn is_in_order(transfers: [Transfer]) -> Bool {
   every i in 1..transfers.size { transfers[i - 1].date < transfers[i].date }

@@ -4,6 +4,7 @@ import server/saved_state { Tx }
 import server/store
 import ./citation { Source }
 import ./families { Families, FamilyId }
+import ./filing { FilingId }
 import ./ruling { Pair }
 
 // Whose citations a reader wants to go by.
@@ -90,17 +91,24 @@ pub fn Pairs.page_citing(
     .page(cursor, limit, ((_, _, citing), date) => (citing, date))
 }
 
-// Whether `rule` holds of the cited family of each pair that this change has edited.
-pub fn Pairs.all_changed(self, before: Pairs, rule: fn(FamilyId) -> Bool) -> Bool {
-  @first_cited.all_changes(before.first_cited, ((_, cited, _), _, _) => rule(cited))
+// The families that this change has given a pair or taken one from, as the cited one.
+pub fn Pairs.cited_since(self, before: Pairs) -> Set<FamilyId> {
+  var changed = Set<FamilyId>()
+  _ = @first_cited.all_changes(before.first_cited, ((_, cited, _), _, _) => {
+    changed.add(cited)
+    true
+  })
+
+  changed
 }
 
 // If a merged family's old name were left in a pair, that pair would be counted under both names.
+// `regrouped` has the filings that this change has added, moved or removed.
 pub fn Pairs.guard_rules(
   self,
   before: Pairs,
   families: Families,
-  families_before: Families,
+  regrouped: Set<FilingId>,
   edit tx: Tx,
 ) {
   Pairs { first_cited } = self  // A new table won't compile until it's listed here.
@@ -109,8 +117,7 @@ pub fn Pairs.guard_rules(
     date is none or (cited != citing and families.is_family(cited) and families.is_family(citing))
   })
 
-  none_left_over =
-    families.all_changed(families_before, id => families.is_family(id) or not @mentions(id))
+  none_left_over = regrouped.all(id => families.is_family(id) or not @mentions(id))
   tx.guard_rule(
     "a pair is two different families, by their present names",
     new_pairs_fit and none_left_over,

@@ -15,7 +15,7 @@ test "a pair is two different families" {
   (before, families) = (Pairs(), three_families())
   var after = copy before, tx = saved_state.fake_tx("EP", Moment.epoch())
   after.set(("anyone", "EP1", citing), date)
-  after.guard_rules(before, families, families, edit tx)
+  after.guard_rules(before, families, Set(), edit tx)
   expect (tx.broken_rule is none) == is_allowed
 }
 
@@ -25,6 +25,6 @@ test "a merge can't leave a pair under an old name" {
   before = three_families()
   var merged = copy before
   _ = merged.add_links([Link { filing: "EP1", other: "EP2" }])
-  pairs.guard_rules(pairs, merged, before, edit tx)
+  pairs.guard_rules(pairs, merged, merged.changed_since(before), edit tx)
   expect tx.broken_rule is not none
 }

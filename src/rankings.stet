@@ -104,22 +104,22 @@ fn Rankings.is_current(self, family: FamilyId, families: Families, pairs: Pairs)
   })
 }
 
+// `affected` has the families whose filings or pairs this change has edited. Each is checked once,
+// because a count takes as long as the change has edits in its range.
 pub fn Rankings.guard_rules(
   self,
   before: Rankings,
   families: Families,
-  families_before: Families,
   pairs: Pairs,
-  pairs_before: Pairs,
+  affected: Set<FamilyId>,
   edit tx: Tx,
 ) {
   Rankings { scores } = self  // A new table won't compile until it's listed here.
 
-  is_current = scores.all_changes(
-    before.scores,
-    ((_, id), _, _) => @is_current(id, families, pairs),
-  )
-    and families.all_changed(families_before, id => @is_current(id, families, pairs))
-    and pairs.all_changed(pairs_before, id => @is_current(id, families, pairs))
+  is_current = affected.all(id => @is_current(id, families, pairs))
+    and scores.all_changes(
+      before.scores,
+      ((_, id), _, _) => affected.has(id) or @is_current(id, families, pairs),
+    )
   tx.guard_rule("a family's score is the number of families that cite it", is_current)
 }

@@ -41,6 +41,6 @@ test "a family's score is the number of families that cite it" {
   if is_cited_later { pairs.set(("anyone", "EP1", "EP2"), day("2020-01-01")) }
 
   var tx = saved_state.fake_tx("EP", Moment.epoch())
-  rankings.guard_rules(Rankings(), families, Families(), pairs, Pairs(), edit tx)
+  rankings.guard_rules(Rankings(), families, pairs, families.changed_since(Families()), edit tx)
   expect (tx.broken_rule is none) == (is_scored and not is_cited_later)
 }

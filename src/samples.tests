@@ -1,8 +1,6 @@
 // Values that the tests of several modules use.
-import format
 import time { Date }
 import ./filing { Filing }
-import ./ownership { Ownership }
 
 pub fn day(text: Str) -> Date { Date.read(text) else panic("that's not a date") }
 
@@ -12,6 +10,6 @@ pub fn sample_filing(owner: Str = "Acme") -> Filing {
     field: "H04L",
     filed: day("2010-01-01"),
     published: day("2020-01-01"),
-    ownership: format.Flat(Ownership { owners: [owner] }),
+    owners: [owner],
   }
 }

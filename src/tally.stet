@@ -88,7 +88,7 @@ pub fn Tally.guard_rules(
   self,
   before: Tally,
   families: Families,
-  families_before: Families,
+  regrouped: Set<FilingId>,
   edit tx: Tx,
 ) {
   Tally { rulings, pairs } = self  // A new table won't compile until it's listed here.
@@ -98,5 +98,5 @@ pub fn Tally.guard_rules(
   })
 
   tx.guard_rule("a citation is shown only between published filings", is_public)
-  pairs.guard_rules(before.pairs, families, families_before, edit tx)
+  pairs.guard_rules(before.pairs, families, regrouped, edit tx)
 }
