@@ -1,0 +1,102 @@
+// Runs the built server on real sockets and files: the largest batches, a merge of a much cited
+// family, and a crash. Tests of behavior, races and failures go in src/main.tests.
+import exec
+import json { Json }
+import settings
+import web
+
+const token = "a-long-token-for-the-test"
+const filing_count = 20_000
+const batch_size = 1_000
+
+data Filing is Json {
+  id: Text,
+  title: Text,
+  field: Text,
+  filed: Text,
+  published: Text,
+  owners: List<Text>,
+}
+
+data Citation is Json { citing: Text, cited: Text, date: Text, source: Text }
+data Link is Json { filing: Text, other: Text }
+
+// Starts the server, and waits until it says that it's ready.
+fn start() -> exec.Child {
+  program = settings.program("PROGRAM") else panic("PROGRAM isn't set")
+  options = exec.Start {
+    output: :pipe,
+    error: :inherit,
+    overrides: exec.any_environment(),
+    env: [exec.Variable { name: "OFFICE_TOKENS", value: "EP:{token}" }],
+  }
+
+  :started(server) = exec.start(program, options) else panic("the server didn't start")
+  if Exec.stream(server, :output)?.next() is none { panic("the server didn't start") }
+  server
+}
+
+fn post_all<T: Json>(api: web.Client, list: Str, items: [T]) {
+  for batch in items.chunks(batch_size) {
+    body = "\{\"{list}\":{json.encode(batch)}}"
+    _ = api.request("/office/{list}", web.Request {
+      method: "POST",
+      body: :bytes("application/json", copy body.bytes),
+    })
+  }
+}
+
+fn check(api: web.Client, path: Url, expected: Str) {
+  body = api.get_json<json.RawJson>(path).text()
+  if not body.contains(expected) { panic("a reply lacks {expected}") }
+}
+
+fn filing(n: Int) -> Filing {
+  Filing {
+    id: "EP{n}",
+    title: "t".repeat(2_000),
+    field: "H04L",
+    filed: if n < 3 { "2000-01-01" } else { "2020-01-01" },
+    published: "2021-01-01",
+    owners: ["Owner {n}"],
+  }
+}
+
+fn main() {
+  url = settings.url("URL") else panic("URL isn't set")
+  var api = web.Client { site: web.site(url) }, server = start()
+  api.auth = web.bearer_from_secret(token, url)
+
+  // EP0, EP1 and EP2 are old, and each of the rest cites the last two of them.
+  post_all(api, "filings", List.filled_by(filing_count + 3, n => filing(n)))
+  for cited in ["EP1", "EP2"] {
+    citations = List.filled_by(filing_count, n => Citation {
+      citing: "EP{n + 3}",
+      cited,
+      date: "2025-01-01",
+      source: "examiner",
+    })
+
+    post_all(api, "citations", citations)
+  }
+
+  check(api, "/families/EP1/cited-with", `"together":20000`)
+
+  // The citing filings merge in twos, and then one link moves all that cite EP1 and EP2.
+  post_all(api, "links", List.filled_by(filing_count / 2, n => Link {
+    filing: "EP{2 * n + 3}",
+    other: "EP{2 * n + 4}",
+  }))
+
+  post_all(api, "links", [
+    Link { filing: "EP1", other: "EP0" },
+    Link { filing: "EP2", other: "EP0" },
+  ])
+
+  _ = exec.stop(server, :kill, 0s)
+  server = start()
+  check(api, "/families/EP2", `"examiners":{"cited_by":10000,"rank":1,"out_of":1,`)
+  check(api, "/rankings?year=2020&field=H04L&limit=1000", `"out_of":10000`)
+  check(api, "/revivals?as_of=2026-01-01", `"recent":10000`)
+  if exec.stop(server, :term, 10s) is not :exited(0) { panic("the server didn't stop cleanly") }
+}
