@@ -8,6 +8,7 @@ import ./citation { Citation }
 import ./families { Families, FamilyId }
 import ./filing { FilingId, PublishedFiling }
 import ./link { Link }
+import ./ownership { share_an_owner }
 import ./rankings { Cohort, Rankings }
 import ./ruling { Party, Ruling, judge }
 import ./tally { Tally }
@@ -22,6 +23,16 @@ pub type Catalog {
 pub Catalog is store.Tables
 
 pub fn Catalog.new() -> Catalog { Catalog {} }
+
+pub spec fn Catalog.is_published(self, id: FilingId) -> Bool { @filings.row(id) is not none }
+
+pub spec fn Catalog.hides_link(self, link: Link) -> Bool {
+  not @is_published(link.filing) or not @is_published(link.other)
+}
+
+pub spec fn Catalog.hides_citation(self, citation: Citation) -> Bool {
+  not @is_published(citation.citing) or not @is_published(citation.cited)
+}
 
 pub fn Catalog.earliest_filing(self, family: FamilyId) -> PublishedFiling {
   @filings.get(family) else panic("a family is named for a published filing")
@@ -44,33 +55,70 @@ pub fn Catalog.retract(edit self, ids: [FilingId]) {
 // A link is left out unless both of its ends are published. So two published filings that are both
 // linked to an unpublished one stay in separate families.
 pub fn Catalog.add_links(edit self, links: [Link]) {
-  moved = @families.add_links(@public_links(links))
+  claim if every link in links { (old self).hides_link(link) } { identical(self, old self) }
+
+  shown = @public_links(links)
+  if shown.is_empty() { return }
+  moved = @families.add_links(shown)
   @revisit(moved)
 }
 
 pub fn Catalog.remove_links(edit self, links: [Link]) {
-  moved = @families.remove_links(@public_links(links))
+  claim if every link in links { (old self).hides_link(link) } { identical(self, old self) }
+
+  shown = @public_links(links)
+  if shown.is_empty() { return }
+  moved = @families.remove_links(shown)
   @revisit(moved)
 }
 
 fn Catalog.public_links(self, links: [Link]) -> List<Link> {
+  claim every link: Link {
+    result.has(link) == (links.has(link) and not @hides_link(link))
+  }
+
   links.filter(link => @filings.has(link.filing) and @filings.has(link.other))
 }
 
 // A citation is left out unless both of its ends are published.
 pub fn Catalog.add_citations(edit self, citations: [Citation]) {
-  cited = @tally.record(citations.map(citation => (citation, @ruling_on(citation))))
-  @rescore(cited)
+  claim if every citation in citations { (old self).hides_citation(citation) } {
+    identical(self, old self)
+  }
+
+  shown = @public_citations(citations)
+  if shown.is_empty() { return }
+  @judge_all(shown)
 }
 
 pub fn Catalog.remove_citations(edit self, citations: [Citation]) {
-  cited = @tally.record(citations.map<(Citation, Ruling?)>(citation => (citation, none)))
+  claim if every citation in citations { (old self).hides_citation(citation) } {
+    identical(self, old self)
+  }
+
+  shown = @public_citations(citations)
+  if shown.is_empty() { return }
+  cited = @tally.record(shown.map<(Citation, Ruling?)>(citation => (citation, none)))
+  @rescore(cited)
+}
+
+fn Catalog.public_citations(self, citations: [Citation]) -> List<Citation> {
+  claim every citation: Citation {
+    result.has(citation) == (citations.has(citation) and not @hides_citation(citation))
+  }
+
+  citations.filter(citation => @filings.has(citation.citing) and @filings.has(citation.cited))
+}
+
+// This drops any citation of a filing that has been taken back out.
+fn Catalog.judge_all(edit self, citations: [Citation]) {
+  cited = @tally.record(citations.map(citation => (citation, @ruling_on(citation))))
   @rescore(cited)
 }
 
 // Brings up to date all that depends on these filings' families, owners, dates and fields.
 fn Catalog.revisit(edit self, ids: [FilingId]) {
-  @add_citations(@tally.citations_at(ids))
+  @judge_all(@tally.citations_at(ids))
   @rescore(ids)
 }
 
@@ -85,6 +133,19 @@ fn Catalog.rescore(edit self, ids: [FilingId]) {
 
 // Returns none unless both of the citation's ends are published.
 fn Catalog.ruling_on(self, citation: Citation) -> Ruling? {
+  claim (result is none) == @hides_citation(citation)
+  claim if @filings.row(citation.citing) is some(citing)
+      and @filings.row(citation.cited) is some(cited) {
+    (result is some(:counts(_)))
+      == (@families.family_of(citation.citing) != @families.family_of(citation.cited)
+        and not share_an_owner(citing.ownership(), cited.ownership(), citation.date))
+  }
+
+  claim if result is some(:counts(pair)) {
+    @families.family_of(citation.citing) == pair.citing
+      and @families.family_of(citation.cited) == pair.cited
+  }
+
   judge(try @party(citation.citing), try @party(citation.cited), citation.date)
 }
 

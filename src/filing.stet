@@ -32,7 +32,11 @@ pub data Filing is Json {
 
 pub type PublishedFiling = Filing where it.published is not none
 
-pub fn Filing.ownership(self) -> Ownership { Ownership { owners: @owners, transfers: @transfers } }
+pub fn Filing.ownership(self) -> Ownership {
+  claim result.owners == @owners and result.transfers == @transfers
+
+  Ownership { owners: @owners, transfers: @transfers }
+}
 
 // The last date on which the filing says that something happened.
 pub fn Filing.latest_date(self) -> Date {

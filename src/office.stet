@@ -3,12 +3,17 @@ import error
 import settings
 import server/config
 import server/http
+import server/saved_state { Tx }
 import ./filing { is_office_code }
 
-// Only a signed-in request can make one, so a public route can't call what takes an Office.
+// Only a signed-in request can make one that owns any filing.
 pub check Office { pub readonly code: Text }
 
 pub fn signed_in(caller: http.SignedIn<Text>) -> Office { Office { code: caller.id } }
+
+// The office that a change is made for. A proof of the store's rules needs to know that it's the
+// same.
+pub fn making(tx: Tx) -> Office { Office { code: tx.user_id } }
 
 // Whether the filing with this id belongs to the office with this code.
 pub fn is_filed_at(id: Str, code: Str) -> Bool { id.first_bytes(2) == code }

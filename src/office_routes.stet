@@ -56,7 +56,7 @@ fn post_filings(caller: SignedIn<Text>, request: Request, batch: FilingBatch) ->
   filings = batch.filings.map(record => (record.id, record.filing.value))
   database.write(request, caller, (state, tx) => {
     refuse_future("filings", filings.map(((_, filing)) => filing.latest_date()), tx.now)
-    state.post_filings(office.signed_in(caller), Map.of_pairs(filings))
+    state.post_filings(office.making(tx), Map.of_pairs(filings))
     http.empty(204)
   })
 }
@@ -72,15 +72,15 @@ data LinkBatch is Json { links: List<Link> }
   where links.size <= max_batch_size, "can have at most 1,000 links"
 
 fn post_links(caller: SignedIn<Text>, request: Request, batch: LinkBatch) -> Response {
-  database.write(request, caller, (state, _) => {
-    state.post_links(office.signed_in(caller), batch.links)
+  database.write(request, caller, (state, tx) => {
+    state.post_links(office.making(tx), batch.links)
     http.empty(204)
   })
 }
 
 fn withdraw_links(caller: SignedIn<Text>, request: Request, batch: LinkBatch) -> Response {
-  database.write(request, caller, (state, _) => {
-    state.withdraw_links(office.signed_in(caller), batch.links)
+  database.write(request, caller, (state, tx) => {
+    state.withdraw_links(office.making(tx), batch.links)
     http.empty(204)
   })
 }
@@ -102,14 +102,14 @@ data CitationBatch is Json { citations: List<Citation> }
 fn post_citations(caller: SignedIn<Text>, request: Request, batch: CitationBatch) -> Response {
   database.write(request, caller, (state, tx) => {
     refuse_future("citations", batch.citations.map(citation => citation.date), tx.now)
-    state.post_citations(office.signed_in(caller), batch.citations)
+    state.post_citations(office.making(tx), batch.citations)
     http.empty(204)
   })
 }
 
 fn withdraw_citations(caller: SignedIn<Text>, request: Request, batch: CitationBatch) -> Response {
-  database.write(request, caller, (state, _) => {
-    state.withdraw_citations(office.signed_in(caller), batch.citations)
+  database.write(request, caller, (state, tx) => {
+    state.withdraw_citations(office.making(tx), batch.citations)
     http.empty(204)
   })
 }

@@ -30,6 +30,8 @@ pub fn Register.put_filing(edit self, by: Office, id: FilingId, filing: Filing) 
 }
 
 pub fn Register.filing(self, by: Office, id: FilingId) -> Filing? {
+  claim succeeds == is_filed_at(id, by.code)
+
   by.permit(id)
   @filings.get(id)
 }
@@ -60,6 +62,8 @@ pub fn Register.links_from(
   cursor: Str,
   limit: Int,
 ) -> store.Page<Link> {
+  claim succeeds == is_filed_at(id, by.code)
+
   by.permit(id)
   @links.all().under(id).page(cursor, limit, (key, _) => Link.from_key(key))
 }
@@ -82,6 +86,8 @@ pub fn Register.citations_from(
   cursor: Str,
   limit: Int,
 ) -> store.Page<Citation> {
+  claim succeeds == is_filed_at(id, by.code)
+
   by.permit(id)
   @citations.all().under(id).page(cursor, limit, (key, _) => Citation.from_key(key))
 }
@@ -92,14 +98,14 @@ pub fn Register.offer_waiting(self, ids: [FilingId], edit catalog: Catalog) {
   catalog.add_citations(ids.flat_map(id => citations_at(@citations, id)))
 }
 
-pub fn Register.guard_rules(self, before: Register, edit tx: Tx) {
+// Whether all the records that have changed belong to the office with this code.
+pub fn Register.has_changed_only_for(self, before: Register, code: Str) -> Bool {
   // A new table won't compile until it's listed here.
   Register { filings, links, citations } = self
 
-  only_own = filings.all_changes(before.filings, (id, _, _) => is_filed_at(id, tx.user_id))
-    and links.all_changes(before.links, ((id, _), _, _) => is_filed_at(id, tx.user_id))
-    and citations.all_changes(before.citations, (key, _, _) => is_filed_at(key.0, tx.user_id))
-  tx.guard_rule("an office changes only its own records", only_own)
+  filings.all_changes(before.filings, (id, _, _) => is_filed_at(id, code))
+    and links.all_changes(before.links, ((id, _), _, _) => is_filed_at(id, code))
+    and citations.all_changes(before.citations, (key, _, _) => is_filed_at(key.0, code))
 }
 
 // The rules that tie the catalog to what was posted.

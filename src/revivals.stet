@@ -29,6 +29,9 @@ pub fn Periods.ending(as_of: Date) -> Periods? {
 pub data Revival { family: FamilyId, recent: Size, earlier: Size }
 
 fn is_sudden(recent: Size, earlier: Size) -> Bool {
+  // A family whose yearly rate is steady or falling is never called a revival.
+  claim if result { recent * earlier_years > earlier * recent_years }
+
   recent >= min_recent and recent * earlier_years >= min_speedup * earlier * recent_years
 }
 

@@ -31,6 +31,13 @@ pub fn read_catalog<T: Copy + Owned>(
 }
 
 pub fn State.post_filings(edit self, by: Office, filings: Map<FilingId, Filing>) {
+  // Posting filings that aren't published, and weren't, leaves no trace in the catalog.
+  claim if every id, filing in filings {
+    filing.published is none and not (old @catalog).is_published(id)
+  } {
+    identical(@catalog, old @catalog)
+  }
+
   var published = List<(FilingId, PublishedFiling)>(), retracted = List<FilingId>()
   for id, filing in filings {
     @register.put_filing(by, id, filing)
@@ -41,6 +48,8 @@ pub fn State.post_filings(edit self, by: Office, filings: Map<FilingId, Filing>)
     }
   }
 
+  if published.is_empty() and retracted.is_empty() { return }
+
   newcomers = published.map(((id, _)) => id).filter(id => not @catalog.filings.has(id))
   @catalog.retract(retracted)
   @catalog.publish(published)
@@ -48,21 +57,37 @@ pub fn State.post_filings(edit self, by: Office, filings: Map<FilingId, Filing>)
 }
 
 pub fn State.post_links(edit self, by: Office, links: [Link]) {
+  claim if every link in links { (old @catalog).hides_link(link) } {
+    identical(@catalog, old @catalog)
+  }
+
   for link in links { @register.add_link(by, link) }
   @catalog.add_links(links)
 }
 
 pub fn State.withdraw_links(edit self, by: Office, links: [Link]) {
+  claim if every link in links { (old @catalog).hides_link(link) } {
+    identical(@catalog, old @catalog)
+  }
+
   for link in links { @register.remove_link(by, link) }
   @catalog.remove_links(links)
 }
 
 pub fn State.post_citations(edit self, by: Office, citations: [Citation]) {
+  claim if every citation in citations { (old @catalog).hides_citation(citation) } {
+    identical(@catalog, old @catalog)
+  }
+
   for citation in citations { @register.add_citation(by, citation) }
   @catalog.add_citations(citations)
 }
 
 pub fn State.withdraw_citations(edit self, by: Office, citations: [Citation]) {
+  claim if every citation in citations { (old @catalog).hides_citation(citation) } {
+    identical(@catalog, old @catalog)
+  }
+
   for citation in citations { @register.remove_citation(by, citation) }
   @catalog.remove_citations(citations)
 }
@@ -72,7 +97,10 @@ pub State is saved_state.Stored {
   fn rules(before: State, after: State, edit tx: Tx) {
     State { register, catalog } = after  // A new part won't compile until it's listed here.
 
-    register.guard_rules(before.register, edit tx)
+    only_own = register.has_changed_only_for(before.register, tx.user_id)
+    kept_only_own = tx.keeps_rule("an office changes only its own records", only_own)
+    proved require kept_only_own
+
     register.guard_catalog(before.register, catalog, before.catalog, edit tx)
     catalog.guard_rules(before.catalog, edit tx)
   }
