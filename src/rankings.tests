@@ -32,6 +32,22 @@ expect standings_of([0, 0]) == ["EP0 1/2 0.0 -", "EP1 1/2 0.0 -"]
 expect standings_of([7]) == ["EP0 1/1 0.0 1.00"]
 expect standings_of([]).is_empty()
 
+test "a family is never placed below one that's cited less" (counts: List<u8>) {
+  rankings = rankings_of(counts.map(count => Size(count)))
+  standings = rankings.page(:anyone, cohort, "", counts.size).items.map(((_, standing)) => standing)
+  expect standings.size == counts.size
+  for i in 1..standings.size {
+    (above, below) = (standings[i - 1], standings[i])
+    expect above.cited_by >= below.cited_by
+    if above.cited_by == below.cited_by {
+      expect above == below
+    } else {
+      // In a cohort of over a thousand, rounding can make two percentiles equal.
+      expect above.rank < below.rank and above.percentile >= below.percentile
+    }
+  }
+}
+
 test "a family's score is the number of families that cite it" {
   var families = Families(), pairs = Pairs(), rankings = Rankings()
   _ = families.put_filings([("EP1", day("2010-01-01"))])

@@ -97,6 +97,7 @@ pub fn Tally.guard_rules(
     ruling is none or (families.has(citing) and families.has(cited))
   })
 
-  tx.guard_rule("a citation is shown only between published filings", is_public)
+  none_left_over = regrouped.all(id => families.has(id) or @citations_at([id]).is_empty())
+  tx.guard_rule("a citation is shown only between published filings", is_public and none_left_over)
   pairs.guard_rules(before.pairs, families, regrouped, edit tx)
 }
