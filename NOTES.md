@@ -14,6 +14,8 @@ SPEC.md is a brief, so each of these was decided here. The owner may want anothe
   filing. A filing has one field.
 - **Should a filing become public by itself, on a date posted in advance?** Here it doesn't. A
   date in the future is refused, and the office posts the filing again once it's published.
+- **Does a link need both offices to agree?** Here it doesn't. An office may link its filing to
+  anyone's, and only that office can withdraw the link.
 - **What are "old" and "suddenly"?** Ten years old, and cited in the last two years by at least
   three new families, at three or more times the rate of the five years before.
 
@@ -29,3 +31,35 @@ SPEC.md is a brief, so each of these was decided here. The owner may want anothe
    cited less.
 6. An office can change only its own filings, and the links and citations that they make.
 7. What an office was told is saved stays saved, and a batch is saved whole or not at all.
+
+## Other rules
+- A family is all the published filings that a chain of links connects. A link to an unpublished
+  filing joins nothing. A link that both offices posted stands until both withdraw it.
+- A family goes by the id of its earliest filing, and by the lowest id if several share that day. So
+  a merge can rename it, but any of its filings' ids still finds it.
+- Ids and fields are capital letters and digits, up to 32 and 16 of them. Fields are compared whole,
+  so H04 and H04L are different. A title has up to 2,000 bytes.
+- A filing has 1 to 100 owners at a time, whose names have up to 300 bytes. Case and the spaces
+  around a name are ignored, but "Acme" and "Acme Inc." are different owners.
+- A transfer names all of the new owners, and takes effect on its own date. Transfers are listed in
+  order, with at most one on a day.
+- No date may be after today in UTC, and a filing can't be published before it's filed.
+- The latest posting of a filing stands, even within a batch. So one without `published` takes the
+  filing back out of public view, and one without `transfers` drops them. Its links and citations
+  are kept. A filing can't be deleted.
+- An office posts a filing before its links and citations, or gets 409. Their other end may be
+  unpublished or not yet posted, and they take effect once both ends are published.
+- Withdrawing something that isn't there succeeds. A citation is told from others by both its ends,
+  its date and its source.
+- A family counts as citing another if any one citation between them counts. It's dated by the
+  earliest such citation, and by examiners, by the earliest that came from an examiner.
+- Families that tie share a rank, as in 1, 2, 2, 4, and are listed by id. Uncited families are
+  ranked too. `percentile` is the share of the year and field that's cited less, rounded down.
+  `times_average` compares with their mean, and is null if none of them is cited.
+- Two families are cited together once for each family that counts as citing both.
+- A revival's `recent` and `earlier` count the families that first cited it in each period. It
+  needn't have been cited before. The furthest above its earlier rate comes first. `as_of` moves the
+  periods, but uses today's families.
+- A list is paged as it stands at each request, so a post between two pages can move an item across
+  them.
+- Tokens are read at startup, so adding or revoking one takes a restart.
