@@ -157,9 +157,13 @@ fn Catalog.party(self, id: FilingId) -> Party? {
 
 pub fn Catalog.guard_rules(self, before: Catalog, edit tx: Tx) {
   // A new part won't compile until it's listed here.
-  Catalog { filings: _, families, tally, rankings } = self
+  Catalog { filings, families, tally, rankings } = self
 
   regrouped = families.changed_since(before.families)
+  same_filings = regrouped.all(id => families.has(id) == filings.has(id))
+    and filings.all_changes(before.filings, (id, _, _) => families.has(id) == filings.has(id))
+  tx.guard_rule("a filing is in a family just if it's published", same_filings)
+
   affected = regrouped.union(tally.pairs.cited_since(before.tally.pairs))
   families.guard_rules(before.families, edit tx)
   tally.guard_rules(before.tally, families, regrouped, edit tx)
