@@ -1,46 +1,22 @@
 // These tests run the real server on a simulated network, disk and clock, on 2027-03-01.
-import json
 import random
 import tasks
 import server/access_test { Customer }
 import server/request_search
 import server/scenarios { Reply, TestClient, anonymous, as_user, wait }
 import server/two_worlds
-import ./model { Model, ModelCitation, ModelFiling }
+import ./histories { compare_with, take_random_step }
+import ./model { Model }
+import ./requests {
+  as_office, cites, get, links_body, post_batch, post_citations, post_filings, post_link, record,
+  token_of, withdraw_citations, withdraw_link,
+}
 
 with scenarios
 
 fn with_server(scene: fn()) {
   tokens = ["EP", "US"].map(code => "{code}:{token_of(code)}").join(",")
   scenarios.run(main, settings: ["OFFICE_TOKENS={tokens}"], scene)
-}
-
-fn token_of(code: Str) -> Text { "the-long-token-of-{code}" }
-
-fn as_office(code: Str) -> TestClient {
-  as_user(code).with_header("authorization", "Bearer {token_of(code)}")
-}
-
-// A filing's JSON. It has an owner of its own, unless one is given. `sales` has each transfer's
-// date and buyer.
-fn record(
-  id: Str,
-  filed: Str = "2010-01-01",
-  published: Str? = "2020-01-01",
-  owner: Str? = none,
-  sales: [(Str, Str)] = [],
-) -> Text {
-  var object = json.object().put("id", id).put("title", "Title of {id}").put("field", "H04L")
-  if published is some(date) { object = object.put("published", date) }
-  owners: List<Text> = [owner else "Owner of {id}"]
-  transfers = sales.map(((date, buyer)) => Sale { date, owners: [buyer] })
-  object.put("filed", filed).put("owners", owners).put("transfers", transfers).finish()
-}
-
-data Sale is json.Json { date: Text, owners: List<Text> }
-
-fn post_batch(client: TestClient, list: Str, items: [Text]) -> Reply {
-  client.post("/office/{list}", "\{\"{list}\":[{items.join(",")}]}")
 }
 
 test "only its own office can post a filing" {
@@ -80,21 +56,6 @@ test "a filing can't be dated in the future" {
     expect post_batch(ep, "filings", [today]).status() == 204
   })
 }
-
-// The office of the filing whose id is in this field of some JSON.
-fn office_named_in(text: Str, field: Str) -> TestClient {
-  id = json.parse(text).at(field).text() catch _ { panic("that has no id") }
-  as_office(id.first_bytes(2))
-}
-
-// Posts filings, each as its own office.
-fn post_filings(records: [Text]) {
-  for text in records {
-    expect post_batch(office_named_in(text, "id"), "filings", [text]).status() == 204
-  }
-}
-
-fn get(path: Str) -> Reply { anonymous().get(path) }
 
 test "only its own office can tell that an unpublished filing exists" {
   with_server(() => {
@@ -139,16 +100,6 @@ test "none of a batch is saved if part of it is refused" {
     expect get("/filings/EP1").status() == 404
   })
 }
-
-fn links_body(filing: Str, other: Str) -> Text {
-  `{"links":[` + json.object().put("filing", filing).put("other", other).finish() + "]}"
-}
-
-fn post_link(filing: Str, other: Str, path: Str = "/office/links") {
-  expect as_office(filing.first_bytes(2)).post(path, links_body(filing, other)).status() == 204
-}
-
-fn withdraw_link(filing: Str, other: Str) { post_link(filing, other, "/office/links/withdraw") }
 
 fn family_of(id: Str) -> Text { get("/filings/{id}").text_at("family") }
 
@@ -197,26 +148,6 @@ test "a filing joins two families only while it's published" {
     expect get("/families/US1").status() == 404
   })
 }
-
-// A citation's JSON.
-fn cites(citing: Str, cited: Str, date: Str = "2021-01-01", source: Str = "examiner") -> Text {
-  json.object()
-    .put("citing", citing)
-    .put("cited", cited)
-    .put("date", date)
-    .put("source", source)
-    .finish()
-}
-
-// Posts citations, each as its citing filing's office.
-fn post_citations(items: [Text], path: Str = "/office/citations") {
-  for text in items {
-    expect office_named_in(text, "citing").post(path, `{"citations":[` + text + "]}").status()
-      == 204
-  }
-}
-
-fn withdraw_citations(items: [Text]) { post_citations(items, "/office/citations/withdraw") }
 
 test "an office posts, lists and withdraws its citations" {
   with_server(() => {
@@ -510,116 +441,6 @@ test "each office route keeps offices apart" {
 test "no sequence of requests breaks a rule" (seed: request_search.Seed) {
   set_time_limit(5m)
   request_search.run(with_server, seed, set_up_office)
-}
-
-// There are few of each thing, so that random steps often meet.
-const model_ids: [Str] = ["EP1", "EP10", "EP2", "EP3", "EP4", "US1", "US2", "US3", "US4", "US5"]
-const model_dates: [Str] = ["2020-03-01", "2025-03-01", "2025-03-02", "2026-01-01", "2027-03-01"]
-
-fn pick(edit rng: random.Rng, choices: [Str]) -> Text { choices[rng.below(choices.size)] }
-
-fn post_random_filings(edit rng: random.Rng, edit model: Model, ids: [Text]) {
-  var batch = List<Text>()
-  for id in ids {
-    owners = ["Acme", "ACME", "Bolt", "Cog", "Dyn", "Eon"]
-    var sales = List<(Text, Text)>()
-    for date in model_dates {
-      if rng.below(5) == 0 { sales.push((date, pick(edit rng, owners))) }
-    }
-
-    it = ModelFiling {
-      field: pick(edit rng, ["H04", "H04L"]),
-      filed: pick(edit rng, ["2010-01-01", "2017-03-01", "2017-03-02"]),
-      is_published: rng.below(6) > 0,
-      owner: pick(edit rng, owners),
-      sales,
-    }
-
-    published: Str? = if it.is_published { "2020-01-01" } else { none }
-    sold = it.sales.map(((date, buyer)) => (date[..], buyer[..]))
-    batch.push(record(id, it.filed, published, it.owner, sold).replace("H04L", it.field))
-    model.filings[id] = it
-  }
-
-  expect post_batch(as_office(ids[0].first_bytes(2)), "filings", batch).status() == 204
-}
-
-fn ModelCitation.json(self) -> Text { cites(@citing, @cited, @date, @source) }
-
-// Takes one step, on both the server and the model.
-fn take_random_step(edit rng: random.Rng, edit model: Model) {
-  id = pick(edit rng, model_ids)
-  code = id.first_bytes(2)
-  match if model.filings.has(id) { rng.below(10) } else { 0 } {
-    0 | 1 => {
-      others = model_ids.filter(other => other.starts_with(code) and rng.below(4) == 0)
-      post_random_filings(edit rng, edit model, [id] + others.map(other => Text(other)))
-    }
-    2 => {
-      other = pick(edit rng, model_ids)
-      post_link(id, other)
-      _ = model.links.push_unique((id, other))
-    }
-    3 => if model.links.size > 1 {
-      (filing, other) = model.links.remove(rng.below(model.links.size))
-      withdraw_link(filing, other)
-    }
-    4 => if not model.citations.is_empty() {
-      withdraw_citations([model.citations.remove(rng.below(model.citations.size)).json()])
-    }
-    else => {
-      batch = List.filled_by(4, _ => ModelCitation {
-        citing: id,
-        cited: pick(edit rng, model_ids),
-        date: pick(edit rng, model_dates),
-        source: pick(edit rng, ["examiner", "applicant"]),
-      })
-
-      expect post_batch(as_office(code), "citations", batch.map(it => it.json())).status() == 204
-      for citation in batch { _ = model.citations.push_unique(citation) }
-    }
-  }
-}
-
-fn line_at(reply: Reply, at: Str, fields: Str) -> Text {
-  fields.words().map(field => reply.json_at("{at}.{field}").replace("\"", "")).join(" ")
-}
-
-// A line for each item of a list, with these of its fields.
-fn lines_at(path: Str, fields: Str) -> List<Text> {
-  reply = get(path)
-  List.filled_by(reply.int_at("items.size"), i => line_at(reply, "items.{i}", fields))
-}
-
-fn compare_with(model: Model) {
-  by_basis = ["examiners", "anyone"].map(by => (by, model.view(by)))
-  standing = "cited_by rank out_of percentile"
-  for id in model_ids {
-    reply = get("/families/{id}")
-    expect reply.status() == if model.is_published(id) { 200 } else { 404 }
-    if not model.is_published(id) { continue }
-
-    relatives = model.relatives(id)
-    family = relatives[0]
-    expect reply.text_at("family") == family
-      and reply.json_at("filings") == json.encode(relatives.sorted())
-    expect lines_at("/filings/{id}/cited-by", "citing date source verdict") == model.verdicts_on(id)
-    for (by, view) in by_basis {
-      expect line_at(reply, by, standing) == view.standing(family)
-      expect lines_at("/families/{id}/cited-by?by={by}", "family first_cited")
-        == view.cited_by(family)
-      expect lines_at("/families/{id}/cited-with?by={by}&at_least=1", "family together")
-        == view.cited_with(family)
-    }
-  }
-
-  for (by, view) in by_basis {
-    expect lines_at("/revivals?by={by}", "family recent earlier") == view.revivals()
-    for (year, field) in [("2010", "H04"), ("2010", "H04L"), ("2017", "H04"), ("2017", "H04L")] {
-      expect lines_at("/rankings?year={year}&field={field}&by={by}", "family {standing}")
-        == view.ranking(year, field)
-    }
-  }
 }
 
 // The model knows only what stands posted, and skips what's unpublished. So this also shows that
