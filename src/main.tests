@@ -5,7 +5,7 @@ import server/access_test { Customer }
 import server/request_search
 import server/scenarios { Reply, TestClient, anonymous, as_user, wait }
 import server/two_worlds
-import ./histories { compare_with, take_random_step }
+import ./histories { compare_with, play, random_post }
 import ./model { Model }
 import ./requests {
   as_office, cites, get, links_body, post_batch, post_citations, post_filings, post_link, record,
@@ -450,7 +450,7 @@ test "readers see what a plain model works out from scratch" (seed: u64) {
   with_server(() => {
     var rng = random.new(seed), model = Model {}
     for step in 1..=60 {
-      take_random_step(edit rng, edit model)
+      play(random_post(edit rng, model), edit model)
       if step % 20 == 0 { compare_with(model) }
     }
   })

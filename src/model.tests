@@ -1,32 +1,57 @@
 // A slow and plain version of what readers should see, which is worked out from scratch for each
 // question. It's written from SPEC.md and NOTES.md, and uses none of the server's code. Dates are
 // text, which sorts in the same order.
+import json { Json }
 
-// `sales` has each transfer's date and buyer, in order.
-pub data ModelFiling {
+pub data ModelTransfer { date: Text, owners: List<Text> }
+
+pub data ModelFiling is Json {
+  id: Text,
+  title: Text,
   field: Text,
   filed: Text,
-  is_published: Bool,
-  owner: Text,
-  sales: List<(Text, Text)>,
+  published: Text?,
+  owners: List<Text>,
+  transfers: List<ModelTransfer>,
 }
 
-pub data ModelCitation { citing: Text, cited: Text, date: Text, source: Text }
+pub data ModelLink is Json { filing: Text, other: Text }
+pub data ModelCitation is Json { citing: Text, cited: Text, date: Text, source: Text }
+
+// A batch from one office, with at least one record.
+pub type Post =
+  | filings(List<ModelFiling>)
+  | links(List<ModelLink>)
+  | withdrawn_links(List<ModelLink>)
+  | citations(List<ModelCitation>)
+  | withdrawn_citations(List<ModelCitation>)
 
 // All that stands posted.
 pub data Model {
   filings: Map<Text, ModelFiling> = Map(),
-  links: List<(Text, Text)> = [],
+  links: List<ModelLink> = [],
   citations: List<ModelCitation> = [],
 }
 
-pub fn Model.is_published(self, id: Str) -> Bool { @filings.get(id)?.is_published else false }
+pub fn Model.apply(edit self, post: Post) {
+  match post {
+    :filings(batch) => for filing in batch { @filings[filing.id] = filing }
+    :links(batch) => for link in batch { _ = @links.push_unique(link) }
+    :withdrawn_links(batch) => @links.retain(link => not batch.has(link))
+    :citations(batch) => for citation in batch { _ = @citations.push_unique(citation) }
+    :withdrawn_citations(batch) => @citations.retain(citation => not batch.has(citation))
+  }
+}
+
+pub fn Model.is_published(self, id: Str) -> Bool {
+  @filings.get(id) is some(filing) and filing.published is not none
+}
 
 // The filings in this one's family, with the earliest first.
 pub fn Model.relatives(self, id: Str) -> List<Text> {
   var found: List<Text> = [id]
   for _ in 0..@filings.size {
-    for (a, b) in @links {
+    for ModelLink { filing: a, other: b } in @links {
       if @is_published(a) and @is_published(b) and (found.has(a) or found.has(b)) {
         _ = found.push_unique(a)
         _ = found.push_unique(b)
@@ -37,13 +62,13 @@ pub fn Model.relatives(self, id: Str) -> List<Text> {
   found.sorted_by(each_id => "{@filings[each_id].filed} {each_id}")
 }
 
-fn ModelFiling.owner_on(self, date: Str) -> Text {
-  var owner = copy @owner
-  for (sold, buyer) in @sales {
-    if sold <= date { owner = buyer }
+fn ModelFiling.owners_on(self, date: Str) -> Set<Text> {
+  var owners = copy @owners
+  for transfer in @transfers {
+    if transfer.date <= date { owners = transfer.owners }
   }
 
-  owner.lower_ascii()
+  Set.of(owners.map(owner => owner.trim().lower_ascii()))
 }
 
 // What the public is shown, on one basis. `counted` has the citations that count, with the names of
@@ -54,7 +79,7 @@ fn Model.verdict(self, citation: ModelCitation) -> Str {
   ModelCitation { citing, cited, date, .. } = citation
   if not @is_published(citing) or not @is_published(cited) { return "hidden" }
   if @relatives(citing).has(cited) { return "same_family" }
-  if @filings[citing].owner_on(date) == @filings[cited].owner_on(date) {
+  if @filings[citing].owners_on(date).has_any(@filings[cited].owners_on(date)) {
     "same_owner"
   } else {
     "counts"
