@@ -2,7 +2,7 @@
 import json
 import random
 import server/scenarios { Reply }
-import ./model { Model, ModelCitation, ModelFiling, ModelLink, ModelTransfer, Post }
+import ./model { Model, ModelCitation, ModelFiling, ModelLink, ModelTransfer, Post, View }
 import ./requests { as_office, get }
 
 pub fn send(post: Post) -> Reply {
@@ -83,43 +83,117 @@ pub fn random_post(edit rng: random.Rng, model: Model) -> Post {
   }
 }
 
-fn line_at(reply: Reply, at: Str, names: Str) -> Text {
-  names.words().map(name => reply.json_at("{at}.{name}").replace("\"", "")).join(" ")
+// Few histories of random posts have a revival. In this one, a dozen families cite five old ones,
+// on days at the edges of the periods that end with each of `as_of_dates`.
+pub fn random_bursts(edit rng: random.Rng) -> List<Post> {
+  cited = List.filled_by(5, n => ModelFiling {
+    ..random_filing(edit rng, "EP{n}"),
+    filed: pick(edit rng, ["2010-01-01", "2014-02-28", "2014-03-01", "2017-03-01", "2017-03-02"]),
+  })
+
+  edges: List<Text> = [
+    "2017-02-28", "2017-03-01", "2020-03-01", "2020-03-02", "2022-02-28", "2022-03-01",
+    "2024-02-29", "2024-03-01", "2025-03-01", "2025-03-02", "2026-02-28", "2026-03-01",
+    "2027-03-01",
+  ]
+
+  citing = List.filled_by(12, n => random_filing(edit rng, "US{n}"))
+  citations = citing.flat_map(newer => cited.map(older => ModelCitation {
+    citing: newer.id,
+    cited: older.id,
+    date: pick(edit rng, edges),
+    source: pick(edit rng, ["examiner", "examiner", "examiner", "applicant"]),
+  }))
+
+  [:filings(cited), :filings(citing), :citations(citations)]
 }
 
-// A line for each item of a list, with these of its fields.
+// An empty one asks for today.
+const as_of_dates: [Str] = ["", "2024-02-29", "2025-03-01", "2026-02-28", "2028-02-29"]
+const today = "2027-03-01"
+
+const label = "family title year field"
+const standing = "cited_by rank out_of percentile times_average"
+
+// These fields of the object whose path is `prefix`, with spaces between them.
+fn line_at(reply: Reply, prefix: Str, names: Str) -> Text {
+  names.words().map(name => reply.json_at("{prefix}{name}").replace("\"", "")).join(" ")
+}
+
+// A line for each item of a list, with these of its fields. It's read two at a time, so that most
+// lists have several pages.
 fn lines_at(path: Str, names: Str) -> List<Text> {
-  reply = get(path)
-  List.filled_by(reply.int_at("items.size"), i => line_at(reply, "items.{i}", names))
+  separator = if path.has('?') { "&" } else { "?" }
+  var lines = List<Text>(), from = ""
+  loop {
+    reply = get("{path}{separator}limit=2&from={from}")
+    size = reply.int_at("items.size")
+    lines.append(List.filled_by(size, i => line_at(reply, "items.{i}.", names)))
+    expect size <= 2 and lines.size <= 1_000
+    if reply.json_at("next") == "null" { return lines }
+    expect size == 2
+    from = reply.text_at("next")
+  }
 }
 
 pub fn compare_with(model: Model) {
-  by_basis = ["examiners", "anyone"].map(by => (by, model.view(by)))
-  standing = "cited_by rank out_of percentile"
-  for id in ids {
-    reply = get("/families/{id}")
-    expect reply.status() == if model.is_published(id) { 200 } else { 404 }
-    if not model.is_published(id) { continue }
+  for id in Set.of(ids + model.filings.keys()) { compare_filing(model, id) }
+  for by in ["examiners", "anyone"] {
+    view = model.view(by)
+    for family in view.families { compare_family(view, by, family) }
+    compare_lists(view, by)
+  }
+}
 
-    relatives = model.relatives(id)
-    family = relatives[0]
-    expect reply.text_at("family") == family
-      and reply.json_at("filings") == json.encode(relatives.sorted())
-    expect lines_at("/filings/{id}/cited-by", "citing date source verdict") == model.verdicts_on(id)
-    for (by, view) in by_basis {
-      expect line_at(reply, by, standing) == view.standing(family)
-      expect lines_at("/families/{id}/cited-by?by={by}", "family first_cited")
-        == view.cited_by(family)
-      expect lines_at("/families/{id}/cited-with?by={by}&at_least=1", "family together")
-        == view.cited_with(family)
+fn compare_filing(model: Model, id: Str) {
+  if not model.is_published(id) {
+    for path in ["", "/cited-by"] { expect get("/filings/{id}{path}").status() == 404 }
+    for path in ["", "/cited-by", "/cited-with"] {
+      expect get("/families/{id}{path}").status() == 404
+    }
+
+    return
+  }
+
+  (filing, family, relatives) = (get("/filings/{id}"), get("/families/{id}"), model.relatives(id))
+  expect json.try_decode<ModelFiling>(filing.body) == model.filings[id]
+  expect filing.text_at("family") == relatives[0] and family.text_at("family") == relatives[0]
+  expect family.json_at("filings") == json.encode(relatives.sorted())
+  expect lines_at("/filings/{id}/cited-by", "citing date source verdict") == model.verdicts_on(id)
+
+  // Any of a family's filings leads to the same replies as its name does.
+  for by in ["examiners", "anyone"] {
+    for path in ["", "/cited-by?by={by}", "/cited-with?by={by}&at_least=1"] {
+      expect id == relatives[0]
+        or get("/families/{id}{path}").body == get("/families/{relatives[0]}{path}").body
+    }
+  }
+}
+
+fn compare_family(view: View, by: Str, family: Str) {
+  path = "/families/{family}"
+  reply = get(path)
+  expect line_at(reply, "", label) == view.label(family)
+  expect line_at(reply, "{by}.", standing) == view.standing(family)
+  expect lines_at("{path}/cited-by?by={by}", "{label} first_cited") == view.cited_by(family)
+  for at_least in [1, 2] {
+    expect lines_at("{path}/cited-with?by={by}&at_least={at_least}", "{label} together")
+      == view.cited_with(family, at_least)
+  }
+}
+
+fn compare_lists(view: View, by: Str) {
+  for field in fields {
+    for year in ["2010", "2014", "2017"] {
+      expect lines_at("/rankings?year={year}&field={field}&by={by}", "{label} {standing}")
+        == view.ranking(year, field)
     }
   }
 
-  for (by, view) in by_basis {
-    expect lines_at("/revivals?by={by}", "family recent earlier") == view.revivals()
-    for (year, field) in [("2010", "H04"), ("2010", "H04L"), ("2017", "H04"), ("2017", "H04L")] {
-      expect lines_at("/rankings?year={year}&field={field}&by={by}", "family {standing}")
-        == view.ranking(year, field)
+  for field in fields + [""] {
+    for as_of in as_of_dates {
+      expect lines_at("/revivals?by={by}&field={field}&as_of={as_of}", "{label} recent earlier")
+        == view.revivals(field, if as_of == "" { today } else { as_of })
     }
   }
 }

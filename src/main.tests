@@ -5,7 +5,7 @@ import server/access_test { Customer }
 import server/request_search
 import server/scenarios { Reply, TestClient, anonymous, as_user, wait }
 import server/two_worlds
-import ./histories { compare_with, play, random_post }
+import ./histories { compare_with, play, random_bursts, random_post }
 import ./model { Model }
 import ./requests {
   as_office, cites, get, links_body, post_batch, post_citations, post_filings, post_link, record,
@@ -453,5 +453,14 @@ test "readers see what a plain model works out from scratch" (seed: u64) {
       play(random_post(edit rng, model), edit model)
       if step % 20 == 0 { compare_with(model) }
     }
+  })
+}
+
+test "revivals are those of a plain model, in each field and as of each date" (seed: u64) {
+  set_time_limit(5m)
+  with_server(() => {
+    var rng = random.new(seed), model = Model {}
+    for post in random_bursts(edit rng) { play(post, edit model) }
+    compare_with(model)
   })
 }

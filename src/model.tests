@@ -112,8 +112,14 @@ fn View.first_cited(self, citing: Str, cited: Str) -> Text? {
 
 fn View.cites(self, citing: Str, cited: Str) -> Bool { @first_cited(citing, cited) is not none }
 
+// Its id, title, year and field.
+pub fn View.label(self, family: Str) -> Text {
+  earliest = @model.filings[family]
+  "{family} {earliest.title} {earliest.filed.first_bytes(4)} {earliest.field}"
+}
+
 pub fn View.cited_by(self, family: Str) -> List<Text> {
-  @families.filter_map(citing => "{citing} {try @first_cited(citing, family)}")
+  @families.filter_map(citing => "{@label(citing)} {try @first_cited(citing, family)}")
 }
 
 fn View.cohort(self, year: Str, field: Str) -> List<Text> {
@@ -122,40 +128,57 @@ fn View.cohort(self, year: Str, field: Str) -> List<Text> {
   )
 }
 
-// Its total, its rank, the size of its cohort and its percentile.
+// Its total, its rank, the size of its cohort, its percentile and its multiple of the average.
 pub fn View.standing(self, family: Str) -> Text {
   earliest = @model.filings[family]
   totals = @cohort(earliest.filed.first_bytes(4), earliest.field).map(id => @cited_by(id).size)
   own = @cited_by(family).size
   tenths = 1000 * totals.count(total => total < own) / totals.size
-  "{own} {1 + totals.count(total => total > own)} {totals.size} {tenths / 10}.{tenths % 10}"
+  rank = 1 + totals.count(total => total > own)
+  "{own} {rank} {totals.size} {tenths / 10}.{tenths % 10} {times_average(own, totals)}"
+}
+
+// To the nearest hundredth, with a half rounded up.
+fn times_average(own: Int, totals: [Int]) -> Text {
+  if totals.sum() == 0 { return "null" }
+  hundredths = (1000 * own * totals.size / totals.sum() + 5) / 10
+  "{hundredths / 100}.{(hundredths % 100).zero_pad(2)}"
 }
 
 pub fn View.ranking(self, year: Str, field: Str) -> List<Text> {
-  @cohort(year, field).sorted_by(id => -@cited_by(id).size).map(id => "{id} {@standing(id)}")
+  @cohort(year, field)
+    .sorted_by(id => -@cited_by(id).size)
+    .map(id => "{@label(id)} {@standing(id)}")
 }
 
-pub fn View.cited_with(self, family: Str) -> List<Text> {
+pub fn View.cited_with(self, family: Str, at_least: Int) -> List<Text> {
   @families
     .map(
       other => (other, @families.count(citing => @cites(citing, family) and @cites(citing, other)))
     )
-    .filter(((other, count)) => other != family and count > 0)
+    .filter(((other, count)) => other != family and count >= at_least)
     .sorted_by(((_, count)) => -count)
-    .map(((other, count)) => "{other} {count}")
+    .map(((other, count)) => "{@label(other)} {count}")
 }
 
-// As of 2027-03-01.
-pub fn View.revivals(self) -> List<Text> {
+// As text, 29 February sorts between its neighbors even in a year that doesn't have one.
+fn years_before(date: Str, years: Int) -> Text {
+  year = date.first_bytes(4).to_int() else panic("a date begins with its year")
+  "{year - years}{date[4..]}"
+}
+
+// An empty `field` stands for all of them.
+pub fn View.revivals(self, field: Str, as_of: Str) -> List<Text> {
   var found = List<(Int, Text)>()
   for family in @families {
+    if field != "" and @model.filings[family].field != field { continue }
     dates = @families.filter_map(citing => @first_cited(citing, family))
-    recent = dates.count(date => date > "2025-03-01")
-    earlier = dates.count(date => date > "2020-03-01" and date <= "2025-03-01")
+    recent = dates.count(date => years_before(as_of, 2) < date <= as_of)
+    earlier = dates.count(date => years_before(as_of, 7) < date <= years_before(as_of, 2))
     (recent_per_decade, earlier_per_decade) = (recent * 5, earlier * 2)
-    is_old = @model.filings[family].filed <= "2017-03-01"
+    is_old = @model.filings[family].filed <= years_before(as_of, 10)
     if is_old and recent >= 3 and recent_per_decade >= 3 * earlier_per_decade {
-      found.push((earlier_per_decade - recent_per_decade, "{family} {recent} {earlier}"))
+      found.push((earlier_per_decade - recent_per_decade, "{@label(family)} {recent} {earlier}"))
     }
   }
 

@@ -28,6 +28,7 @@ expect standings_of([1, 4, 0, 1])
   == ["EP1 1/4 75.0 2.67", "EP0 2/4 25.0 0.67", "EP3 2/4 25.0 0.67", "EP2 4/4 0.0 0.00"]
 
 expect standings_of([2, 1, 0]).first() == "EP0 1/3 66.6 2.00"
+expect standings_of([15, 1]) == ["EP0 1/2 50.0 1.88", "EP1 2/2 0.0 0.13"]  // A half rounds up.
 expect standings_of([0, 0]) == ["EP0 1/2 0.0 -", "EP1 1/2 0.0 -"]
 expect standings_of([7]) == ["EP0 1/1 0.0 1.00"]
 expect standings_of([]).is_empty()
