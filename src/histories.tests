@@ -23,6 +23,27 @@ pub fn play(post: Post, edit model: Model) {
   model.apply(post)
 }
 
+// A published filing with an owner of its own.
+pub fn published(id: Str, filed: Str = "2010-01-01") -> ModelFiling {
+  ModelFiling {
+    id,
+    title: "Title of {id}",
+    field: "H04L",
+    filed,
+    published: "2020-01-01",
+    owners: ["Owner of {id}"],
+    transfers: [],
+  }
+}
+
+pub fn unpublished(id: Str) -> ModelFiling { ModelFiling { ..published(id), published: none } }
+
+pub fn link_of(id: Str, other: Str) -> ModelLink { ModelLink { filing: id, other } }
+
+pub fn citation_of(citing: Str, cited: Str) -> ModelCitation {
+  ModelCitation { citing, cited, date: "2026-01-01", source: "examiner" }
+}
+
 // There are few of each thing, so that random posts often meet.
 const ids: List<Text> = ["EP1", "EP10", "EP2", "EP3", "EP4", "US1", "US2", "US3", "US4", "US5"]
 const dates: List<Text> = ["2020-03-01", "2025-03-01", "2025-03-02", "2026-01-01", "2027-03-01"]
@@ -136,7 +157,25 @@ fn lines_at(path: Str, names: Str) -> List<Text> {
   }
 }
 
+// Whether the offices read back just the records that the model has.
+pub fn stands_posted(model: Model) -> Bool {
+  Set.of(ids + model.filings.keys()).all(id => {
+    (office, path) = (as_office(id.first_bytes(2)), "/office/filings/{id}")
+    links = office.get("{path}/links?limit=1000")
+    citations = office.get("{path}/citations?limit=1000")
+    json.try_decode<ModelFiling>(office.get(path).body) == model.filings.get(id)
+      and lists_just(links, model.links.filter(link => link.filing == id))
+      and lists_just(citations, model.citations.filter(citation => citation.citing == id))
+  })
+}
+
+fn lists_just<T: json.Json>(reply: Reply, records: [T]) -> Bool {
+  reply.int_at("items.size") == records.size
+    and records.all(it => reply.body.contains(json.encode(it)))
+}
+
 pub fn compare_with(model: Model) {
+  expect stands_posted(model)
   for id in Set.of(ids + model.filings.keys()) { compare_filing(model, id) }
   for by in ["examiners", "anyone"] {
     view = model.view(by)

@@ -3,10 +3,13 @@ import random
 import tasks
 import server/access_test { Customer }
 import server/request_search
-import server/scenarios { Reply, TestClient, anonymous, as_user, wait }
+import server/scenarios { Reply, TestClient, anonymous, power_loss, start, wait }
 import server/two_worlds
-import ./histories { compare_with, play, random_bursts, random_post }
-import ./model { Model }
+import ./histories {
+  citation_of, compare_with, link_of, play, published, random_bursts, random_post, send,
+  stands_posted, unpublished,
+}
+import ./model { Model, ModelFiling, ModelTransfer, Post }
 import ./requests {
   as_office, cites, get, links_body, post_batch, post_citations, post_filings, post_link, record,
   token_of, withdraw_citations, withdraw_link,
@@ -400,6 +403,60 @@ test "whatever fails, a batch is saved whole or not at all, and is kept if it wa
     expect post_batch(as_office("US"), "citations", batch).status() == 204
     expect ["EP1", "EP2"].all(id => totals_of(id) == (1, 1))
   })
+}
+
+// Sends a post while the server crashes or its disk fails. Before it, EP2 holds a family of three
+// together, EP4 and each US filing stand alone, and EP10 would join EP4 to US3 if it were
+// published.
+fn send_under_faults(post: Post) {
+  with_server(() => {
+    var before = Model {}
+    play(
+      :filings(["EP1", "EP2", "EP3", "EP4"].map(id => published(id)) + [unpublished("EP10")]),
+      edit before,
+    )
+    play(:filings(["US1", "US2", "US3"].map(id => published(id))), edit before)
+    play(:links([link_of("EP1", "EP2"), link_of("EP2", "EP3")]), edit before)
+    play(:links([link_of("EP10", "EP4"), link_of("EP10", "US3")]), edit before)
+    for cited in ["EP2", "EP3", "EP4", "EP10"] {
+      play(:citations(["US1", "US2", "US3"].map(id => citation_of(id, cited))), edit before)
+    }
+
+    var after = copy before
+    after.apply(post)
+    reply = simulate(() => send(post))
+    is_saved = stands_posted(after)
+    expect is_saved or reply.end is not :status(204)
+    compare_with(if is_saved { after } else { before })
+
+    // The office posts it again. A restart then has to rebuild every index from what was synced.
+    expect send(post).status() == 204
+    power_loss()
+    start([])
+    compare_with(after)
+  })
+}
+
+test "whatever fails, a merge is saved with all that follows from it, or not at all" {
+  set_time_limit(5m)
+  send_under_faults(:links([link_of("US1", "US2"), link_of("US3", "EP3")]))
+}
+
+test "whatever fails, a split is saved with all that follows from it, or not at all" {
+  set_time_limit(5m)
+  send_under_faults(:withdrawn_links([link_of("EP1", "EP2"), link_of("EP2", "EP3")]))
+}
+
+test "whatever fails, a filing is taken back with all that follows from it, or not at all" {
+  set_time_limit(5m)
+  send_under_faults(:filings([unpublished("EP2")]))
+}
+
+test "whatever fails, a batch that publishes, sells and takes back is saved whole or not at all" {
+  set_time_limit(5m)
+  sale = ModelTransfer { date: "2025-01-01", owners: ["Owner of US1"] }
+  sold = ModelFiling { ..published("EP3"), transfers: [sale] }
+  send_under_faults(:filings([published("EP10"), sold, unpublished("EP1")]))
 }
 
 // One office, which has sent each kind of request. Only its unpublished filing bears `name`.
