@@ -17,6 +17,13 @@ pub fn send(post: Post) -> Reply {
   as_office(id.first_bytes(2)).post("/office/{path}", "\{\"{path.cut('/').0}\":{list}}")
 }
 
+// Returns the last post's reply.
+pub fn send_all(posts: [Post]) -> Reply {
+  replies = posts.map(post => send(post))
+  expect replies.all(reply => reply.status() == 204)
+  replies[replies.size - 1]
+}
+
 // Makes a post to both the server and the model.
 pub fn play(post: Post, edit model: Model) {
   expect send(post).status() == 204
@@ -127,6 +134,24 @@ pub fn random_bursts(edit rng: random.Rng) -> List<Post> {
   }))
 
   [:filings(cited), :filings(citing), :citations(citations)]
+}
+
+// The few posts that lead straight to what stands posted, but without EP's unpublished filings or
+// anything that EP has said about them.
+pub fn posts_without_secrets(model: Model) -> List<Post> {
+  var posts = List<Post>()
+  for code in ["EP", "US"] {
+    own = model.filings.keys().filter(id => id.starts_with(code))
+    secrets = own.filter(id => code == "EP" and not model.is_published(id))
+    kept = own.filter(id => not secrets.has(id))
+    links = model.links.filter(it => kept.has(it.filing) and not secrets.has(it.other))
+    citations = model.citations.filter(it => kept.has(it.citing) and not secrets.has(it.cited))
+    if not kept.is_empty() { posts.push(:filings(kept.map(id => model.filings[id]))) }
+    if not links.is_empty() { posts.push(:links(links)) }
+    if not citations.is_empty() { posts.push(:citations(citations)) }
+  }
+
+  posts
 }
 
 // An empty one asks for today.

@@ -6,8 +6,8 @@ import server/request_search
 import server/scenarios { Reply, TestClient, anonymous, power_loss, start, wait }
 import server/two_worlds
 import ./histories {
-  citation_of, compare_with, link_of, play, published, random_bursts, random_post, send,
-  stands_posted, unpublished,
+  citation_of, compare_with, link_of, play, posts_without_secrets, published, random_bursts,
+  random_post, send, send_all, stands_posted, unpublished,
 }
 import ./model { Model, ModelFiling, ModelTransfer, Post }
 import ./requests {
@@ -367,6 +367,133 @@ test "nobody else can tell that an office has an unpublished filing" {
       "/families/EP9",
       "/office/filings/EP9",
     ])
+  })
+}
+
+// What outsiders ask for, besides each route with each id.
+const prying_paths: List<Text> = [
+  "/rankings?year=2001&field=H04L",
+  "/rankings?year=2010&field=H04L&limit=1",
+  "/rankings?year=2010&field=H04L&by=anyone",
+  "/rankings?year=2017&field=H04&by=anyone&limit=1",
+  "/families/US1/cited-with?at_least=1&by=anyone",
+  "/filings/US1/cited-by?limit=1",
+  "/revivals?by=anyone",
+  "/families/EP2",
+  "/office/filings/EP2",
+]
+
+test "nobody else can tell that an unpublished filing was in a batch with published ones" {
+  set_time_limit(5m)
+  two_worlds.run(with_server, worlds => {
+    post_filings(["US1", "US2", "US3"].map(id => record(id)))
+    (first, last) = (published("EP1"), published("EP3"))
+    secret = ModelFiling { ..unpublished("EP2"), filed: "2001-01-01" }
+    (link, wrong_link) = (link_of("EP3", "US3"), link_of("EP3", "US2"))
+    (citation, wrong_citation) = (citation_of("EP1", "US1"), citation_of("EP3", "US1"))
+    _ = worlds.secretly_either(
+      owner: as_office("EP"),
+      outsiders: [as_office("US"), anonymous()],
+      () => send_all([
+        :filings([first, secret, last]),
+        :links([
+          link_of("EP2", "EP1"),
+          link,
+          link_of("EP3", "EP2"),
+          link_of("EP2", "US2"),
+          wrong_link,
+        ]),
+        :citations([
+          citation_of("EP2", "US1"),
+          citation,
+          citation_of("EP1", "EP2"),
+          citation_of("EP2", "US2"),
+          wrong_citation,
+        ]),
+        :withdrawn_links([link_of("EP2", "US2"), wrong_link]),
+        :withdrawn_citations([citation_of("EP2", "US2"), wrong_citation]),
+      ]),
+      () => send_all([
+        :filings([first, last]),
+        :links([link, wrong_link]),
+        :citations([citation, wrong_citation]),
+        :withdrawn_links([wrong_link]),
+        :withdrawn_citations([wrong_citation]),
+      ]),
+    )
+
+    _ = send_all([
+      :links([link_of("US1", "EP2"), link_of("US2", "US3")]),
+      :citations([citation_of("US2", "EP2"), citation_of("US2", "EP1")]),
+    ])
+    worlds.also_get(prying_paths)
+  })
+}
+
+test "a filing that's taken back leaves no trace that it was ever published" {
+  set_time_limit(5m)
+  two_worlds.run(with_server, worlds => {
+    post_filings(["EP1", "EP3", "US1", "US2", "US3"].map(id => record(id)))
+    post_citations(["US1", "US2", "US3"].map(id => cites(id, "EP2", "2026-01-01")))
+    post_citations([cites("EP1", "EP3"), cites("EP1", "US1"), cites("EP3", "US1")])
+
+    // While it's published, it merges two families, names them, changes their year and revives
+    // them.
+    _ = worlds.secretly(owner: as_office("EP"), outsiders: [as_office("US"), anonymous()], () => {
+      _ = send_all([
+        :filings([published("EP2", filed: "2001-01-01")]),
+        :links([link_of("EP2", "EP1"), link_of("EP2", "EP3")]),
+        :citations([citation_of("EP2", "US1"), citation_of("EP2", "US2")]),
+      ])
+      expect column(as_office("EP").get("/revivals"), "family") == "EP2"
+      send_all([:filings([unpublished("EP2")])])
+    })
+
+    post_link("US1", "EP2")
+    withdraw_citations([cites("US3", "EP2", "2026-01-01")])
+    worlds.also_get(prying_paths)
+  })
+}
+
+test "outsiders can't tell a random history from its outcome posted without the secrets" {
+  set_time_limit(5m)
+  var rng = random.new(u64(each(0..4))), model = Model {}, history = List<Post>()
+  for step in 1..=40 {
+    // The last post makes sure that there's a secret.
+    post = if step < 40 { random_post(edit rng, model) } else { :filings([unpublished("EP2")]) }
+    model.apply(post)
+    history.push(post)
+  }
+
+  two_worlds.run(with_server, worlds => {
+    _ = worlds.secretly_either(
+      owner: as_office("EP"),
+      outsiders: [as_office("US"), anonymous()],
+      () => send_all(history),
+      () => send_all(posts_without_secrets(model)),
+    )
+
+    worlds.also_get(prying_paths)
+  })
+}
+
+test "another office's cursor doesn't lead to that office's records" {
+  with_server(() => {
+    for id in ["EP1", "US1"] {
+      _ = send_all([
+        :filings([unpublished(id)]),
+        :links(["JP1", "JP2"].map(other => link_of(id, other))),
+        :citations(["JP1", "JP2"].map(other => citation_of(id, other))),
+      ])
+    }
+
+    for (own, other) in [("EP", "US"), ("US", "EP")] {
+      for list in ["links", "citations"] {
+        cursor = as_office(other).get("/office/filings/{other}1/{list}?limit=1").text_at("next")
+        reply = as_office(own).get("/office/filings/{own}1/{list}?from={cursor}")
+        expect not reply.json_at("items").contains(other)
+      }
+    }
   })
 }
 
