@@ -20,8 +20,32 @@ pub LinkIndexes is store.Indexes<LinkKey, ()> {
 
 pub type LinkTable = store.Table<LinkKey, (), store.InMemory, LinkIndexes>
 
+pub spec fn has_link(links: LinkTable, link: Link) -> Bool {
+  links.row((link.filing, link.other)) is not none
+}
+
 // The links that have this filing at either end.
 pub fn links_at(links: LinkTable, id: FilingId) -> List<Link> {
+  claim every link: Link {
+    result.has(link) == (has_link(links, link) and (link.filing == id or link.other == id))
+  }
+
   keys = links.all().under(id).keys() + links.all_with_key(it => it.other, id).keys()
   keys.map(key => Link.from_key(key))
+}
+
+pub fn put_all(edit links: LinkTable, added: [Link]) {
+  claim every link: Link {
+    has_link(links, link) == (has_link(old links, link) or added.has(link))
+  }
+
+  for link in added { links.put(link.key(), ()) }
+}
+
+pub fn remove_all(edit links: LinkTable, removed: [Link]) {
+  claim every link: Link {
+    has_link(links, link) == (has_link(old links, link) and not removed.has(link))
+  }
+
+  for link in removed { links.remove(link.key()) }
 }
