@@ -15,6 +15,8 @@ pub type CitationKey = (FilingId, FilingId, Date, Text)
 pub fn Citation.key(self) -> CitationKey { (@citing, @cited, @date, @source.name) }
 
 pub fn Citation.from_key(key: CitationKey) -> Citation {
+  claim result.key() == key
+
   (citing, cited, date, name) = key
   Citation {
     citing,
