@@ -34,27 +34,113 @@ pub spec fn Catalog.hides_citation(self, citation: Citation) -> Bool {
   not @is_published(citation.citing) or not @is_published(citation.cited)
 }
 
+// Whether both of the citation's ends are published, and this is the ruling that their present
+// families, and their owners on its date, call for.
+pub spec fn Catalog.is_right(self, citation: Citation, ruling: Ruling) -> Bool {
+  citing = @filings.row(citation.citing) else return false
+  cited = @filings.row(citation.cited) else return false
+  citing_family = @families.family_of(citation.citing)
+  cited_family = @families.family_of(citation.cited)
+  is_own = share_an_owner(citing.ownership(), cited.ownership(), citation.date)
+  match ruling {
+    :same_family => citing_family == cited_family
+    :same_owner => citing_family != cited_family and is_own
+    :counts(pair) => citing_family == pair.citing and cited_family == pair.cited and not is_own
+  }
+}
+
+spec fn Catalog.is_grouped(self) -> Bool {
+  @families.is_valid() and every id: FilingId { @families.filed_on(id) == @filings.row(id)?.filed }
+}
+
+// Whether each stored ruling is right, unless its citation has one of `ids` at either end.
+spec fn Catalog.is_judged_apart_from(self, ids: [FilingId]) -> Bool {
+  every citation: Citation {
+    if @tally.ruling(citation) is some(ruling) {
+      ids.has(citation.citing) or ids.has(citation.cited) or @is_right(citation, ruling)
+    }
+  }
+}
+
+// Whether all that's worked out from the filings, links and citations here is up to date.
+pub spec fn Catalog.is_valid(self) -> Bool {
+  opaque
+  @is_grouped() and @tally.is_valid() and @is_judged_apart_from([])
+}
+
 pub fn Catalog.earliest_filing(self, family: FamilyId) -> PublishedFiling {
   @filings.get(family) else panic("a family is named for a published filing")
 }
 
 // Adds these filings, or corrects those that are already here.
 pub fn Catalog.publish(edit self, filings: [(FilingId, PublishedFiling)]) {
-  for (id, filing) in filings { @filings.put(id, filing) }
-  moved = @families.put_filings(filings.map(((id, filing)) => (id, filing.filed)))
-  @revisit(filings.map(((id, _)) => id) + moved)
+  proved require every a in filings {
+    every b in filings { a.0 != b.0 or a.1 == b.1 }
+  }
+
+  claim if (old self).is_valid() { @is_valid() }
+
+  put_filings(edit @filings, filings)
+  ids = filings.map(((id, _)) => id)
+  dates = filings.map(((id, filing)) => (id, filing.filed))
+  prove every given in dates { @filings.row(given.0)?.filed == given.1 and ids.has(given.0) }
+  prove every id: FilingId {
+    @filings.row(id) == (old @filings).row(id) or any given in dates { given.0 == id }
+  }
+
+  moved = @families.put_filings(dates)
+  proof other_rulings_stay_right(old self, self, ids + moved)
+  @revisit(ids + moved)
+}
+
+fn put_filings(
+  edit rows: store.Table<FilingId, PublishedFiling>,
+  filings: [(FilingId, PublishedFiling)],
+) {
+  claim every id: FilingId {
+    if any given in filings { given.0 == id } {
+      any given in filings { given.0 == id and rows.row(id) == given.1 }
+    } else {
+      rows.row(id) == (old rows).row(id)
+    }
+  }
+
+  for (id, filing) in filings { rows.put(id, filing) }
 }
 
 // Takes these filings back out, as if they had never been published.
 pub fn Catalog.retract(edit self, ids: [FilingId]) {
-  for id in ids { @filings.remove(id) }
+  claim if (old self).is_valid() { @is_valid() }
+
+  for done, id in ids {
+    invariant every other: FilingId {
+      @filings.row(other) == if ids[..done].has(other) { none } else { (old @filings).row(other) }
+    }
+
+    @filings.remove(id)
+  }
+
   moved = @families.remove_filings(ids)
+  proof other_rulings_stay_right(old self, self, ids + moved)
   @revisit(ids + moved)
+}
+
+// A ruling depends only on its two filings and their families.
+proof fn other_rulings_stay_right(before: Catalog, after: Catalog, ids: [FilingId]) {
+  require identical(after.tally, before.tally)
+  require every id: FilingId {
+    ids.has(id)
+      or (after.filings.row(id) == before.filings.row(id)
+        and after.families.family_of(id) == before.families.family_of(id))
+  }
+
+  claim if before.is_valid() { after.is_judged_apart_from(ids) }
 }
 
 // A link is left out unless both of its ends are published. So two published filings that are both
 // linked to an unpublished one stay in separate families.
 pub fn Catalog.add_links(edit self, links: [Link]) {
+  claim if (old self).is_valid() { @is_valid() }
   claim if every link in links { (old self).hides_link(link) } { identical(self, old self) }
 
   shown = @public_links(links)
@@ -64,6 +150,7 @@ pub fn Catalog.add_links(edit self, links: [Link]) {
 }
 
 pub fn Catalog.remove_links(edit self, links: [Link]) {
+  claim if (old self).is_valid() { @is_valid() }
   claim if every link in links { (old self).hides_link(link) } { identical(self, old self) }
 
   shown = @public_links(links)
@@ -82,6 +169,7 @@ fn Catalog.public_links(self, links: [Link]) -> List<Link> {
 
 // A citation is left out unless both of its ends are published.
 pub fn Catalog.add_citations(edit self, citations: [Citation]) {
+  claim if (old self).is_valid() { @is_valid() }
   claim if every citation in citations { (old self).hides_citation(citation) } {
     identical(self, old self)
   }
@@ -92,6 +180,7 @@ pub fn Catalog.add_citations(edit self, citations: [Citation]) {
 }
 
 pub fn Catalog.remove_citations(edit self, citations: [Citation]) {
+  claim if (old self).is_valid() { @is_valid() }
   claim if every citation in citations { (old self).hides_citation(citation) } {
     identical(self, old self)
   }
@@ -110,14 +199,33 @@ fn Catalog.public_citations(self, citations: [Citation]) -> List<Citation> {
   citations.filter(citation => @filings.has(citation.citing) and @filings.has(citation.cited))
 }
 
+spec fn Catalog.is_due(self, citation: Citation, ruling: Ruling?) -> Bool {
+  if ruling is some(given) { @is_right(citation, given) } else { @hides_citation(citation) }
+}
+
 // This drops any citation of a filing that has been taken back out.
 fn Catalog.judge_all(edit self, citations: [Citation]) {
+  claim if (old @tally).is_valid() { @tally.is_valid() }
+  claim every citation: Citation {
+    if not citations.has(citation) {
+      @tally.ruling(citation) == (old @tally).ruling(citation)
+    } else {
+      (old self).is_due(citation, @tally.ruling(citation))
+    }
+  }
+
   cited = @tally.record(citations.map(citation => (citation, @ruling_on(citation))))
   @rescore(cited)
 }
 
 // Brings up to date all that depends on these filings' families, owners, dates and fields.
 fn Catalog.revisit(edit self, ids: [FilingId]) {
+  claim if (old self).is_grouped()
+      and (old @tally).is_valid()
+      and (old self).is_judged_apart_from(ids) {
+    @is_valid()
+  }
+
   @judge_all(@tally.citations_at(ids))
   @rescore(ids)
 }
@@ -133,6 +241,7 @@ fn Catalog.rescore(edit self, ids: [FilingId]) {
 
 // Returns none unless both of the citation's ends are published.
 fn Catalog.ruling_on(self, citation: Citation) -> Ruling? {
+  claim @is_due(citation, result)
   claim (result is none) == @hides_citation(citation)
   claim if @filings.row(citation.citing) is some(citing)
       and @filings.row(citation.cited) is some(cited) {

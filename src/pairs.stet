@@ -40,7 +40,7 @@ pub Pairs is store.Tables
 
 pub fn Pairs.new() -> Pairs { Pairs {} }
 
-pub spec fn Pairs.date_of(self, key: PairKey) -> Date? { @first_cited.row(key) }
+pub fn Pairs.date_of(self, key: PairKey) -> Date? { @first_cited.get(key) }
 
 // A pair has no date once none of its citations counts.
 pub fn Pairs.set(edit self, key: PairKey, first_cited: Date?) {
@@ -48,7 +48,7 @@ pub fn Pairs.set(edit self, key: PairKey, first_cited: Date?) {
     @date_of(other) == if other == key { first_cited } else { (old self).date_of(other) }
   }
 
-  if @first_cited.get(key) == first_cited { return }
+  if @date_of(key) == first_cited { return }
   if first_cited is some(date) { @first_cited.put(key, date) } else { @first_cited.remove(key) }
 }
 

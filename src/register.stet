@@ -3,9 +3,9 @@ import error
 import server/saved_state { Tx }
 import server/store
 import ./catalog { Catalog }
-import ./citation { Citation, CitationTable, citations_at }
+import ./citation { Citation, CitationKey, CitationTable, citations_at }
 import ./filing { Filing, FilingId, PublishedFiling }
-import ./link { Link, LinkTable, links_at }
+import ./link { Link, LinkKey, LinkTable, links_at }
 import ./office { Office, is_filed_at }
 
 // The tables are private. Each way to read or change them takes an Office, or only feeds the
@@ -96,6 +96,19 @@ pub fn Register.citations_from(
 pub fn Register.offer_waiting(self, ids: [FilingId], edit catalog: Catalog) {
   catalog.add_links(ids.flat_map(id => links_at(@links, id)))
   catalog.add_citations(ids.flat_map(id => citations_at(@citations, id)))
+}
+
+// Whether every other office's records are as they were.
+pub spec fn Register.is_same_for_others(self, before: Register, by: Office) -> Bool {
+  (every id: FilingId {
+    is_filed_at(id, by.code) or identical(@filings.row(id), before.filings.row(id))
+  })
+    and (every key: LinkKey {
+      is_filed_at(key.0, by.code) or @links.row(key) == before.links.row(key)
+    })
+    and (every key: CitationKey {
+      is_filed_at(key.0, by.code) or @citations.row(key) == before.citations.row(key)
+    })
 }
 
 // Whether all the records that have changed belong to the office with this code.

@@ -22,6 +22,13 @@ pub State is store.Tables
 
 pub const database = saved_state.Database<State>.new()
 
+pub spec fn State.is_valid(self) -> Bool {
+  opaque
+  @catalog.is_valid()
+}
+
+pub proof fn new_state_is_valid() { claim State {}.is_valid() }
+
 // The only way that public routes read, as package.stet requires.
 pub fn read_catalog<T: Copy + Owned>(
   request: http.Request,
@@ -31,6 +38,9 @@ pub fn read_catalog<T: Copy + Owned>(
 }
 
 pub fn State.post_filings(edit self, by: Office, filings: Map<FilingId, Filing>) {
+  claim if succeeds and (old self).is_valid() { @is_valid() }
+  claim @register.is_same_for_others(old @register, by)
+
   // Posting filings that aren't published, and weren't, leaves no trace in the catalog.
   claim if every id, filing in filings {
     filing.published is none and not (old @catalog).is_published(id)
@@ -40,6 +50,8 @@ pub fn State.post_filings(edit self, by: Office, filings: Map<FilingId, Filing>)
 
   var published = List<(FilingId, PublishedFiling)>(), retracted = List<FilingId>()
   for id, filing in filings {
+    invariant every given in published { filings.get(given.0) == given.1 }
+
     @register.put_filing(by, id, filing)
     if filing.published is not none {
       published.push((id, filing))
@@ -57,6 +69,8 @@ pub fn State.post_filings(edit self, by: Office, filings: Map<FilingId, Filing>)
 }
 
 pub fn State.post_links(edit self, by: Office, links: [Link]) {
+  claim if succeeds and (old self).is_valid() { @is_valid() }
+  claim @register.is_same_for_others(old @register, by)
   claim if every link in links { (old @catalog).hides_link(link) } {
     identical(@catalog, old @catalog)
   }
@@ -66,6 +80,8 @@ pub fn State.post_links(edit self, by: Office, links: [Link]) {
 }
 
 pub fn State.withdraw_links(edit self, by: Office, links: [Link]) {
+  claim if succeeds and (old self).is_valid() { @is_valid() }
+  claim @register.is_same_for_others(old @register, by)
   claim if every link in links { (old @catalog).hides_link(link) } {
     identical(@catalog, old @catalog)
   }
@@ -75,6 +91,8 @@ pub fn State.withdraw_links(edit self, by: Office, links: [Link]) {
 }
 
 pub fn State.post_citations(edit self, by: Office, citations: [Citation]) {
+  claim if succeeds and (old self).is_valid() { @is_valid() }
+  claim @register.is_same_for_others(old @register, by)
   claim if every citation in citations { (old @catalog).hides_citation(citation) } {
     identical(@catalog, old @catalog)
   }
@@ -84,6 +102,8 @@ pub fn State.post_citations(edit self, by: Office, citations: [Citation]) {
 }
 
 pub fn State.withdraw_citations(edit self, by: Office, citations: [Citation]) {
+  claim if succeeds and (old self).is_valid() { @is_valid() }
+  claim @register.is_same_for_others(old @register, by)
   claim if every citation in citations { (old @catalog).hides_citation(citation) } {
     identical(@catalog, old @catalog)
   }
