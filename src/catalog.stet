@@ -5,7 +5,7 @@
 import server/saved_state { Tx }
 import server/store
 import ./citation { Citation }
-import ./families { Families, FamilyId }
+import ./families { Families, FamilyId, links_have_both_ends }
 import ./filing { FilingId, PublishedFiling }
 import ./link { Link }
 import ./ownership { share_an_owner }
@@ -32,6 +32,20 @@ pub spec fn Catalog.hides_link(self, link: Link) -> Bool {
 
 pub spec fn Catalog.hides_citation(self, citation: Citation) -> Bool {
   not @is_published(citation.citing) or not @is_published(citation.cited)
+}
+
+pub spec fn Catalog.has_link(self, link: Link) -> Bool { @families.has_link(link) }
+
+pub spec fn Catalog.has_citation(self, citation: Citation) -> Bool {
+  @tally.ruling(citation) is not none
+}
+
+pub spec fn Catalog.has_links_of(self, other: Catalog) -> Bool {
+  every link: Link { @has_link(link) == other.has_link(link) }
+}
+
+pub spec fn Catalog.has_citations_of(self, other: Catalog) -> Bool {
+  every citation: Citation { @has_citation(citation) == other.has_citation(citation) }
 }
 
 // Whether both of the citation's ends are published, and this is the ruling that their present
@@ -68,6 +82,20 @@ pub spec fn Catalog.is_valid(self) -> Bool {
   @is_grouped() and @tally.is_valid() and @is_judged_apart_from([])
 }
 
+pub proof fn has_nothing_hidden(catalog: Catalog) {
+  claim if catalog.is_valid() {
+    every link: Link { not (catalog.has_link(link) and catalog.hides_link(link)) }
+  }
+
+  claim if catalog.is_valid() {
+    every citation: Citation {
+      not (catalog.has_citation(citation) and catalog.hides_citation(citation))
+    }
+  }
+
+  links_have_both_ends(catalog.families)
+}
+
 pub fn Catalog.earliest_filing(self, family: FamilyId) -> PublishedFiling {
   @filings.get(family) else panic("a family is named for a published filing")
 }
@@ -79,7 +107,14 @@ pub fn Catalog.publish(edit self, filings: [(FilingId, PublishedFiling)]) {
   }
 
   claim if (old self).is_valid() { @is_valid() }
+  claim every given in filings { @filings.row(given.0) == given.1 }
+  claim every id: FilingId {
+    @filings.row(id) == (old @filings).row(id) or any given in filings { given.0 == id }
+  }
 
+  claim if (old self).is_valid() { @has_links_of(old self) and @has_citations_of(old self) }
+
+  proof has_nothing_hidden(self)
   put_filings(edit @filings, filings)
   ids = filings.map(((id, _)) => id)
   dates = filings.map(((id, filing)) => (id, filing.filed))
@@ -111,6 +146,22 @@ fn put_filings(
 // Takes these filings back out, as if they had never been published.
 pub fn Catalog.retract(edit self, ids: [FilingId]) {
   claim if (old self).is_valid() { @is_valid() }
+  claim every id: FilingId {
+    @filings.row(id) == if ids.has(id) { none } else { (old @filings).row(id) }
+  }
+
+  claim if (old self).is_valid() {
+    every link: Link {
+      @has_link(link) == ((old self).has_link(link) and not @hides_link(link))
+    }
+  }
+
+  claim if (old self).is_valid() {
+    every citation: Citation {
+      @has_citation(citation)
+        == ((old self).has_citation(citation) and not @hides_citation(citation))
+    }
+  }
 
   for done, id in ids {
     invariant every other: FilingId {
@@ -120,9 +171,11 @@ pub fn Catalog.retract(edit self, ids: [FilingId]) {
     @filings.remove(id)
   }
 
+  proof has_nothing_hidden(old self)
   moved = @families.remove_filings(ids)
   proof other_rulings_stay_right(old self, self, ids + moved)
   @revisit(ids + moved)
+  proof has_nothing_hidden(self)
 }
 
 // A ruling depends only on its two filings and their families.
@@ -141,6 +194,12 @@ proof fn other_rulings_stay_right(before: Catalog, after: Catalog, ids: [FilingI
 // linked to an unpublished one stay in separate families.
 pub fn Catalog.add_links(edit self, links: [Link]) {
   claim if (old self).is_valid() { @is_valid() }
+  claim every link: Link {
+    @has_link(link) == ((old self).has_link(link) or (links.has(link) and not @hides_link(link)))
+  }
+
+  claim identical(@filings, old @filings)
+  claim if (old self).is_valid() { @has_citations_of(old self) }
   claim if every link in links { (old self).hides_link(link) } { identical(self, old self) }
 
   shown = @public_links(links)
@@ -151,6 +210,12 @@ pub fn Catalog.add_links(edit self, links: [Link]) {
 
 pub fn Catalog.remove_links(edit self, links: [Link]) {
   claim if (old self).is_valid() { @is_valid() }
+  claim every link: Link {
+    @has_link(link) == ((old self).has_link(link) and (not links.has(link) or @hides_link(link)))
+  }
+
+  claim identical(@filings, old @filings)
+  claim if (old self).is_valid() { @has_citations_of(old self) }
   claim if every link in links { (old self).hides_link(link) } { identical(self, old self) }
 
   shown = @public_links(links)
@@ -170,6 +235,13 @@ fn Catalog.public_links(self, links: [Link]) -> List<Link> {
 // A citation is left out unless both of its ends are published.
 pub fn Catalog.add_citations(edit self, citations: [Citation]) {
   claim if (old self).is_valid() { @is_valid() }
+  claim every citation: Citation {
+    @has_citation(citation)
+      == ((old self).has_citation(citation)
+        or (citations.has(citation) and not @hides_citation(citation)))
+  }
+
+  claim identical(@filings, old @filings) and identical(@families, old @families)
   claim if every citation in citations { (old self).hides_citation(citation) } {
     identical(self, old self)
   }
@@ -181,6 +253,13 @@ pub fn Catalog.add_citations(edit self, citations: [Citation]) {
 
 pub fn Catalog.remove_citations(edit self, citations: [Citation]) {
   claim if (old self).is_valid() { @is_valid() }
+  claim every citation: Citation {
+    @has_citation(citation)
+      == ((old self).has_citation(citation)
+        and (not citations.has(citation) or @hides_citation(citation)))
+  }
+
+  claim identical(@filings, old @filings) and identical(@families, old @families)
   claim if every citation in citations { (old self).hides_citation(citation) } {
     identical(self, old self)
   }
@@ -220,6 +299,11 @@ fn Catalog.judge_all(edit self, citations: [Citation]) {
 
 // Brings up to date all that depends on these filings' families, owners, dates and fields.
 fn Catalog.revisit(edit self, ids: [FilingId]) {
+  claim every citation: Citation {
+    @has_citation(citation) == (old self).has_citation(citation)
+      or (@hides_citation(citation) and not @has_citation(citation))
+  }
+
   claim if (old self).is_grouped()
       and (old @tally).is_valid()
       and (old self).is_judged_apart_from(ids) {

@@ -36,6 +36,12 @@ pub type CitationTable = store.Table<CitationKey, (), store.InMemory, CitationIn
 
 // The citations that have this filing at either end.
 pub fn citations_at(citations: CitationTable, id: FilingId) -> List<Citation> {
+  claim every citation: Citation {
+    result.has(citation)
+      == (citations.row(citation.key()) is not none
+        and (citation.citing == id or citation.cited == id))
+  }
+
   keys = citations.all().under(id).keys() + citations.all_with_key(it => it.cited, id).keys()
   keys.map(key => Citation.from_key(key))
 }

@@ -92,10 +92,66 @@ pub fn Register.citations_from(
   @citations.all().under(id).page(cursor, limit, (key, _) => Citation.from_key(key))
 }
 
+pub spec fn Register.has_link(self, link: Link) -> Bool { @links.row(link.key()) is not none }
+
+pub spec fn Register.has_citation(self, citation: Citation) -> Bool {
+  @citations.row(citation.key()) is not none
+}
+
+pub spec fn Register.posted(self, id: FilingId) -> Filing? { @filings.row(id) }
+
+// Whether the catalog has exactly the published filings, each as it was last posted.
+pub spec fn Register.has_filings_shown_by(self, catalog: Catalog) -> Bool {
+  every id: FilingId {
+    if @posted(id) is some(filing) and filing.published is not none {
+      catalog.filings.row(id) is some(shown) and shown == filing
+    } else {
+      not catalog.is_published(id)
+    }
+  }
+}
+
+// Whether the catalog has exactly the posted links and citations whose two ends are published,
+// apart from those that have one of `ids` at either end.
+pub spec fn Register.is_offered_apart_from(self, ids: [FilingId], catalog: Catalog) -> Bool {
+  has_links = every link: Link {
+    catalog.has_link(link)
+      == (@has_link(link)
+        and not catalog.hides_link(link)
+        and not ids.has(link.filing)
+        and not ids.has(link.other))
+  }
+
+  has_links and every citation: Citation {
+    catalog.has_citation(citation)
+      == (@has_citation(citation)
+        and not catalog.hides_citation(citation)
+        and not ids.has(citation.citing)
+        and not ids.has(citation.cited))
+  }
+}
+
 // Offers the catalog all that was posted about these filings before they were published.
 pub fn Register.offer_waiting(self, ids: [FilingId], edit catalog: Catalog) {
-  catalog.add_links(ids.flat_map(id => links_at(@links, id)))
-  catalog.add_citations(ids.flat_map(id => citations_at(@citations, id)))
+  claim identical(catalog.filings, old catalog.filings)
+  claim if (old catalog).is_valid() and @is_offered_apart_from(ids, old catalog) {
+    catalog.is_valid() and @is_offered_apart_from([], catalog)
+  }
+
+  links = ids.flat_map(id => links_at(@links, id))
+  prove every link: Link {
+    links.has(link) == (@has_link(link) and (ids.has(link.filing) or ids.has(link.other)))
+  }
+
+  catalog.add_links(links)
+
+  citations = ids.flat_map(id => citations_at(@citations, id))
+  prove every citation: Citation {
+    citations.has(citation)
+      == (@has_citation(citation) and (ids.has(citation.citing) or ids.has(citation.cited)))
+  }
+
+  catalog.add_citations(citations)
 }
 
 // Whether every other office's records are as they were.

@@ -22,9 +22,12 @@ pub State is store.Tables
 
 pub const database = saved_state.Database<State>.new()
 
+// The catalog has exactly the published part of the register, and what follows from that.
 pub spec fn State.is_valid(self) -> Bool {
   opaque
-  @catalog.is_valid()
+  @register.has_filings_shown_by(@catalog)
+    and @register.is_offered_apart_from([], @catalog)
+    and @catalog.is_valid()
 }
 
 pub proof fn new_state_is_valid() { claim State {}.is_valid() }
@@ -48,24 +51,62 @@ pub fn State.post_filings(edit self, by: Office, filings: Map<FilingId, Filing>)
     identical(@catalog, old @catalog)
   }
 
-  var published = List<(FilingId, PublishedFiling)>(), retracted = List<FilingId>()
   for id, filing in filings {
-    invariant every given in published { filings.get(given.0) == given.1 }
+    invariant every other: FilingId {
+      @register.posted(other)
+        == if filings.has(other) and not _rest.has(other) {
+          filings.get(other)
+        } else {
+          (old @register).posted(other)
+        }
+    }
 
     @register.put_filing(by, id, filing)
-    if filing.published is not none {
-      published.push((id, filing))
-    } else if @catalog.filings.has(id) {
-      retracted.push(id)
-    }
   }
 
+  (published, retracted) = public_changes(filings, @catalog)
+  prove published.is_empty() or filings.get(published[0].0) == published[0].1
+  prove retracted.is_empty() or (filings.has(retracted[0]) and @catalog.is_published(retracted[0]))
   if published.is_empty() and retracted.is_empty() { return }
 
   newcomers = published.map(((id, _)) => id).filter(id => not @catalog.filings.has(id))
   @catalog.retract(retracted)
+  spec kept = @catalog
   @catalog.publish(published)
+  prove every id: FilingId {
+    kept.is_published(id) == (@catalog.is_published(id) and not newcomers.has(id))
+  }
+
+  prove if (old self).is_valid() { @register.has_filings_shown_by(@catalog) }
+  prove if (old self).is_valid() { @register.is_offered_apart_from(newcomers, @catalog) }
   @register.offer_waiting(newcomers, edit @catalog)
+}
+
+// The filings that a batch publishes or corrects, and those that it takes back out of the catalog.
+fn public_changes(
+  filings: Map<FilingId, Filing>,
+  catalog: Catalog,
+) -> (List<(FilingId, PublishedFiling)>, List<FilingId>) {
+  claim every given in result.0 { filings.get(given.0) == given.1 }
+  claim every id, filing in filings {
+    filing.published is none or any given in result.0 { given.0 == id }
+  }
+
+  claim every id: FilingId {
+    result.1.has(id)
+      == (filings.get(id) is some(filing) and filing.published is none and catalog.is_published(id))
+  }
+
+  var published = List<(FilingId, PublishedFiling)>(), retracted = List<FilingId>()
+  for id, filing in filings {
+    if filing.published is not none {
+      published.push((id, filing))
+    } else if catalog.filings.has(id) {
+      retracted.push(id)
+    }
+  }
+
+  (published, retracted)
 }
 
 pub fn State.post_links(edit self, by: Office, links: [Link]) {
@@ -75,7 +116,14 @@ pub fn State.post_links(edit self, by: Office, links: [Link]) {
     identical(@catalog, old @catalog)
   }
 
-  for link in links { @register.add_link(by, link) }
+  for done, link in links {
+    invariant every it: Link {
+      @register.has_link(it) == ((old @register).has_link(it) or links[..done].has(it))
+    }
+
+    @register.add_link(by, link)
+  }
+
   @catalog.add_links(links)
 }
 
@@ -86,7 +134,14 @@ pub fn State.withdraw_links(edit self, by: Office, links: [Link]) {
     identical(@catalog, old @catalog)
   }
 
-  for link in links { @register.remove_link(by, link) }
+  for done, link in links {
+    invariant every it: Link {
+      @register.has_link(it) == ((old @register).has_link(it) and not links[..done].has(it))
+    }
+
+    @register.remove_link(by, link)
+  }
+
   @catalog.remove_links(links)
 }
 
@@ -97,7 +152,14 @@ pub fn State.post_citations(edit self, by: Office, citations: [Citation]) {
     identical(@catalog, old @catalog)
   }
 
-  for citation in citations { @register.add_citation(by, citation) }
+  for done, citation in citations {
+    invariant every it: Citation {
+      @register.has_citation(it) == ((old @register).has_citation(it) or citations[..done].has(it))
+    }
+
+    @register.add_citation(by, citation)
+  }
+
   @catalog.add_citations(citations)
 }
 
@@ -108,7 +170,15 @@ pub fn State.withdraw_citations(edit self, by: Office, citations: [Citation]) {
     identical(@catalog, old @catalog)
   }
 
-  for citation in citations { @register.remove_citation(by, citation) }
+  for done, citation in citations {
+    invariant every it: Citation {
+      @register.has_citation(it)
+        == ((old @register).has_citation(it) and not citations[..done].has(it))
+    }
+
+    @register.remove_citation(by, citation)
+  }
+
   @catalog.remove_citations(citations)
 }
 
