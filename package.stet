@@ -9,3 +9,5 @@ limits src/main.stet
   // Public routes are given the catalog, and can't reach the register.
   only src/state, src/office_routes may use src/register.stet
   only src/main, src/state, src/office_routes may use server/saved_state except saved_state.Tx.guard_rule
+  // A change that skipped its proof could leave the stored data invalid.
+  nobody may use saved_state.Tx.skip_proof

@@ -55,11 +55,20 @@ pub spec fn Catalog.is_right(self, citation: Citation, ruling: Ruling) -> Bool {
   cited = @filings.row(citation.cited) else return false
   citing_family = @families.family_of(citation.citing)
   cited_family = @families.family_of(citation.cited)
-  is_own = share_an_owner(citing.ownership(), cited.ownership(), citation.date)
+
+  // The proof in `State.rules` can't assume that a call returns, so it needs this `returns`.
+  fits_owners = if share_an_owner(
+    citing.ownership(),
+    cited.ownership(),
+    citation.date,
+  ) returns is_own {
+    is_own == (ruling is :same_owner)
+  }
+
   match ruling {
     :same_family => citing_family == cited_family
-    :same_owner => citing_family != cited_family and is_own
-    :counts(pair) => citing_family == pair.citing and cited_family == pair.cited and not is_own
+    :same_owner => citing_family != cited_family and fits_owners
+    :counts(pair) => citing_family == pair.citing and cited_family == pair.cited and fits_owners
   }
 }
 

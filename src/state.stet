@@ -193,5 +193,10 @@ pub State is saved_state.Stored {
 
     register.guard_catalog(before.register, catalog, before.catalog, edit tx)
     catalog.guard_rules(before.catalog, edit tx)
+
+    // This never runs. It's proved of every route, including any that's added later.
+    if not tx.skips_proof {
+      proved require if before.is_valid() { after.is_valid() }
+    }
   }
 }
