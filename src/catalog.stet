@@ -12,6 +12,7 @@ import ./ownership { share_an_owner }
 import ./rankings { Cohort, Rankings }
 import ./ruling { Party, Ruling, judge }
 import ./tally { Tally }
+import ./pairs
 
 pub type Catalog {
   pub readonly filings: store.Table<FilingId, PublishedFiling> = store.Table(),
@@ -85,10 +86,23 @@ spec fn Catalog.is_judged_apart_from(self, ids: [FilingId]) -> Bool {
   }
 }
 
+// Whether this id is ranked just if a family goes by it, and then in that filing's year and field.
+spec fn Catalog.is_placed(self, basis: pairs.Basis, id: FilingId) -> Bool {
+  cohort = @rankings.cohort_of(basis, id) else return not @families.is_family(id)
+  filing = @filings.row(id) else return false
+  @families.is_family(id) and cohort.year == filing.filed.year and cohort.field == filing.field
+}
+
+spec fn Catalog.is_placed_apart_from(self, ids: [FilingId]) -> Bool {
+  every basis: pairs.Basis {
+    every id: FilingId { ids.has(id) or @is_placed(basis, id) }
+  }
+}
+
 // Whether all that's worked out from the filings, links and citations here is up to date.
 pub spec fn Catalog.is_valid(self) -> Bool {
   opaque
-  @is_grouped() and @tally.is_valid() and @is_judged_apart_from([])
+  @is_grouped() and @tally.is_valid() and @is_judged_apart_from([]) and @is_placed_apart_from([])
 }
 
 pub proof fn has_nothing_hidden(catalog: Catalog) {
@@ -133,7 +147,7 @@ pub fn Catalog.publish(edit self, filings: [(FilingId, PublishedFiling)]) {
   }
 
   moved = @families.put_filings(dates)
-  proof other_rulings_stay_right(old self, self, ids + moved)
+  proof others_stay_right(old self, self, ids + moved)
   @revisit(ids + moved)
 }
 
@@ -182,21 +196,23 @@ pub fn Catalog.retract(edit self, ids: [FilingId]) {
 
   proof has_nothing_hidden(old self)
   moved = @families.remove_filings(ids)
-  proof other_rulings_stay_right(old self, self, ids + moved)
+  proof others_stay_right(old self, self, ids + moved)
   @revisit(ids + moved)
   proof has_nothing_hidden(self)
 }
 
-// A ruling depends only on its two filings and their families.
-proof fn other_rulings_stay_right(before: Catalog, after: Catalog, ids: [FilingId]) {
-  require identical(after.tally, before.tally)
+// A ruling depends only on its two filings and their families, and a cohort on one.
+proof fn others_stay_right(before: Catalog, after: Catalog, ids: [FilingId]) {
+  require identical(after.tally, before.tally), identical(after.rankings, before.rankings)
   require every id: FilingId {
     ids.has(id)
       or (after.filings.row(id) == before.filings.row(id)
         and after.families.family_of(id) == before.families.family_of(id))
   }
 
-  claim if before.is_valid() { after.is_judged_apart_from(ids) }
+  claim if before.is_valid() {
+    after.is_judged_apart_from(ids) and after.is_placed_apart_from(ids)
+  }
 }
 
 // A link is left out unless both of its ends are published. So two published filings that are both
@@ -293,6 +309,7 @@ spec fn Catalog.is_due(self, citation: Citation, ruling: Ruling?) -> Bool {
 
 // This drops any citation of a filing that has been taken back out.
 fn Catalog.judge_all(edit self, citations: [Citation]) {
+  claim if @is_grouped() { @has_placed(old self, []) }
   claim if (old @tally).is_valid() { @tally.is_valid() }
   claim every citation: Citation {
     if not citations.has(citation) {
@@ -315,7 +332,8 @@ fn Catalog.revisit(edit self, ids: [FilingId]) {
 
   claim if (old self).is_grouped()
       and (old @tally).is_valid()
-      and (old self).is_judged_apart_from(ids) {
+      and (old self).is_judged_apart_from(ids)
+      and (old self).is_placed_apart_from(ids) {
     @is_valid()
   }
 
@@ -323,9 +341,23 @@ fn Catalog.revisit(edit self, ids: [FilingId]) {
   @rescore(ids)
 }
 
+// Whether each of `ids` is placed now, and so is each that was before.
+spec fn Catalog.has_placed(self, before: Catalog, ids: [FilingId]) -> Bool {
+  every basis: pairs.Basis {
+    every id: FilingId {
+      if ids.has(id) or before.is_placed(basis, id) { @is_placed(basis, id) }
+    }
+  }
+}
+
 // A family has the year and the field of its earliest filing, which is the one that it's named for.
 fn Catalog.rescore(edit self, ids: [FilingId]) {
-  for id in Set.of(ids) {
+  claim if @is_grouped() { @has_placed(old self, ids) }
+
+  distinct = Set.of(ids).keys()
+  for done, id in distinct {
+    invariant if @is_grouped() { @has_placed(old self, distinct[..done]) }
+
     earliest = if @families.is_family(id) { @filings.get(id) } else { none }
     cohort = earliest.map(filing => Cohort { year: filing.filed.year, field: filing.field })
     @rankings.rescore(id, cohort, @tally.pairs)

@@ -36,9 +36,27 @@ pub Rankings is store.Tables
 
 pub fn Rankings.new() -> Rankings { Rankings {} }
 
+// The cohort that a family is ranked in, or none if it isn't ranked.
+pub spec fn Rankings.cohort_of(self, basis: Basis, family: FamilyId) -> Cohort? {
+  @scores.row((basis.name, family))?.cohort
+}
+
 // `cohort` is none if no family goes by this id any longer.
 pub fn Rankings.rescore(edit self, family: FamilyId, cohort: Cohort?, pairs: Pairs) {
-  for basis in Basis.all {
+  claim every basis: Basis {
+    every id: FamilyId {
+      @cohort_of(basis, id) == if id == family { cohort } else { (old self).cohort_of(basis, id) }
+    }
+  }
+
+  for done, basis in Basis.all {
+    invariant every by: Basis {
+      every id: FamilyId {
+        @cohort_of(by, id)
+          == if id == family and Int(by) < done { cohort } else { (old self).cohort_of(by, id) }
+      }
+    }
+
     key: ScoreKey = (basis.name, family)
     score =
       cohort.map(found => Score { cohort: found, cited_by: pairs.count_citing(basis, family) })
