@@ -56,25 +56,47 @@ The last four count only examiners' citations, unless you add `by=anyone`. A lis
 A refusal has an `error` code and a `message`.
 
 ## What's proved, and what isn't
-**Proved,** taking the store's library at its word:
-- A citation is ruled to count exactly when both filings are published, they're in different
-  families, and they had no owner in common on its date. A later sale doesn't change who owned a
-  filing on that date. That a correction or a merge has each citation ruled on again is only tested.
+The proofs take the store's library at its word, and cover the calls that return. A post that fails
+or panics saves nothing.
+
+**Proved of the stored data.** Each of these is true of an empty server, and every route keeps it
+true, through any late transfer, correction, merge, split or filing that's taken back:
+- The public filings are exactly the published ones, each as its office has it stored. The public
+  links and citations are exactly the posted ones whose two ends are published.
+- Two published filings are in one family exactly when a chain of public links connects them. A
+  family goes by its earliest filing, and is ranked in that filing's year and field.
+- Each public citation is ruled to count exactly when its filings are in different families, and
+  had no owner in common on its date.
+- One family is stored as citing another exactly when a citation between them counts, and by
+  examiners, exactly when an examiner's does. The pair has the date of one such citation. That this
+  is the earliest is only tested.
+
+Nothing checks all of that at startup, so the proof takes it as given of data that's already on disk.
+
+**Also proved:**
+- A filing's owners on a date are those of its last transfer by then, so a later sale doesn't change
+  them. Which spellings of a name match is only tested.
 - A batch that has only filings that aren't and weren't public, or only links or citations that name
   one, leaves the public data exactly as it was. The compiler holds the public routes to that data.
-  Mixed batches, and publishing or taking back a filing, are only tested.
 - No route changes another office's records, and the lookups of an office's records refuse any
   other office. Signing in is only tested.
 - The test for a revival never passes a steady or falling rate. Counting the rates is only tested.
 
-**Checked at every change,** which is refused otherwise: each counted pair is two different families
-under their present names, so none counts twice after a merge; each total is the number of such
-pairs; linked filings are in one family; and the public data has only published filings, and links
-and citations between them.
+**Checked at every change,** which is refused otherwise: each family's total is the number of pairs
+that cite it. That isn't proved. These checks also stay, behind their proofs: each pair is two
+different families under their present names; linked filings are in one family; and the public data
+has only published filings, and links and citations between them.
 
-**Only tested:** families, ranks, co-citations and revivals, against a plain model on random
-histories; that outsiders get the same replies with and without an unpublished filing; and posts
-that race, or meet a crash or a failing disk.
+**Only tested.** The proofs don't reach from a request to the stored data, or from there to a reply.
+- That a valid post is accepted and stored as it was sent, and that each public reply matches a plain
+  model on random histories. That covers joint owners, ranks, percentiles, `times_average`,
+  co-citations, revivals by `field` and `as_of`, and every page of each list.
+- That outsiders get the same bytes with and without an unpublished filing, whether it came alone or
+  in a batch with published ones, or was published and taken back. Four random histories are
+  compared in the same way with their outcomes, posted afresh without one office's secrets. Nothing
+  checks how long a reply takes.
+- Posts that race. Also a crash, a power loss or a failing disk during a batch of citations, a merge,
+  a split, a publication, a sale or the taking back of a filing.
 
 ## Size
 The data is kept in memory, and saved before each reply. On a four-core machine, 200,000 filings
