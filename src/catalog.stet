@@ -2,17 +2,19 @@
 // register, so nothing that's worked out here can depend on an unpublished filing.
 //
 // Each edit brings up to date all that depends on it, so a read never has to.
+part proofs/catalog
+
 import server/saved_state { Tx }
 import server/store
 import ./citation { Citation }
-import ./families { Families, FamilyId, links_have_both_ends }
+import ./families { Families, FamilyId, family_is_what_links_connect, links_have_both_ends }
 import ./filing { FilingId, PublishedFiling }
 import ./link { Link }
 import ./ownership { share_an_owner }
 import ./rankings { Cohort, Rankings }
 import ./ruling { Party, Ruling, judge }
 import ./tally { Tally }
-import ./pairs
+import ./pairs { Basis, PairKey }
 
 pub type Catalog {
   pub readonly filings: store.Table<FilingId, PublishedFiling> = store.Table(),
@@ -87,14 +89,14 @@ spec fn Catalog.is_judged_apart_from(self, ids: [FilingId]) -> Bool {
 }
 
 // Whether this id is ranked just if a family goes by it, and then in that filing's year and field.
-spec fn Catalog.is_placed(self, basis: pairs.Basis, id: FilingId) -> Bool {
+spec fn Catalog.is_placed(self, basis: Basis, id: FilingId) -> Bool {
   cohort = @rankings.cohort_of(basis, id) else return not @families.is_family(id)
   filing = @filings.row(id) else return false
   @families.is_family(id) and cohort.year == filing.filed.year and cohort.field == filing.field
 }
 
 spec fn Catalog.is_placed_apart_from(self, ids: [FilingId]) -> Bool {
-  every basis: pairs.Basis {
+  every basis: Basis {
     every id: FilingId { ids.has(id) or @is_placed(basis, id) }
   }
 }
@@ -103,20 +105,6 @@ spec fn Catalog.is_placed_apart_from(self, ids: [FilingId]) -> Bool {
 pub spec fn Catalog.is_valid(self) -> Bool {
   opaque
   @is_grouped() and @tally.is_valid() and @is_judged_apart_from([]) and @is_placed_apart_from([])
-}
-
-pub proof fn has_nothing_hidden(catalog: Catalog) {
-  claim if catalog.is_valid() {
-    every link: Link { not (catalog.has_link(link) and catalog.hides_link(link)) }
-  }
-
-  claim if catalog.is_valid() {
-    every citation: Citation {
-      not (catalog.has_citation(citation) and catalog.hides_citation(citation))
-    }
-  }
-
-  links_have_both_ends(catalog.families)
 }
 
 pub fn Catalog.earliest_filing(self, family: FamilyId) -> PublishedFiling {
@@ -199,20 +187,6 @@ pub fn Catalog.retract(edit self, ids: [FilingId]) {
   proof others_stay_right(old self, self, ids + moved)
   @revisit(ids + moved)
   proof has_nothing_hidden(self)
-}
-
-// A ruling depends only on its two filings and their families, and a cohort on one.
-proof fn others_stay_right(before: Catalog, after: Catalog, ids: [FilingId]) {
-  require identical(after.tally, before.tally), identical(after.rankings, before.rankings)
-  require every id: FilingId {
-    ids.has(id)
-      or (after.filings.row(id) == before.filings.row(id)
-        and after.families.family_of(id) == before.families.family_of(id))
-  }
-
-  claim if before.is_valid() {
-    after.is_judged_apart_from(ids) and after.is_placed_apart_from(ids)
-  }
 }
 
 // A link is left out unless both of its ends are published. So two published filings that are both
@@ -343,7 +317,7 @@ fn Catalog.revisit(edit self, ids: [FilingId]) {
 
 // Whether each of `ids` is placed now, and so is each that was before.
 spec fn Catalog.has_placed(self, before: Catalog, ids: [FilingId]) -> Bool {
-  every basis: pairs.Basis {
+  every basis: Basis {
     every id: FilingId {
       if ids.has(id) or before.is_placed(basis, id) { @is_placed(basis, id) }
     }

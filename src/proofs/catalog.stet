@@ -1,0 +1,94 @@
+// Lemmas about the catalog. The first three say what a valid one spares its readers.
+part of catalog
+
+// Citations between the same two inventions never count toward two pairs on one basis, whichever of
+// their filings they name.
+pub proof fn nothing_counts_twice(
+  catalog: Catalog,
+  a: Citation,
+  b: Citation,
+  first: PairKey,
+  second: PairKey,
+) {
+  require catalog.is_valid(),
+    catalog.tally.shows(a, first),
+    catalog.tally.shows(b, second),
+    first.0 == second.0
+  require catalog.families.connects(a.citing, b.citing), catalog.families.connects(a.cited, b.cited)
+
+  claim first == second
+
+  has_nothing_hidden(catalog)
+  family_is_what_links_connect(catalog.families, a.citing, b.citing)
+  family_is_what_links_connect(catalog.families, a.cited, b.cited)
+}
+
+// A citation gains nobody a pair if it names an unpublished filing, or its filings are for one
+// invention, or they had an owner in common.
+pub proof fn nobody_gains_unfairly(catalog: Catalog, citation: Citation, pair: PairKey) {
+  require catalog.is_valid(), catalog.tally.shows(citation, pair)
+
+  claim not catalog.hides_citation(citation)
+  claim not catalog.families.connects(citation.citing, citation.cited)
+  claim if catalog.filings.row(citation.citing) is some(citing)
+      and catalog.filings.row(citation.cited) is some(cited) {
+    if share_an_owner(citing.ownership(), cited.ownership(), citation.date) returns is_own {
+      not is_own
+    }
+  }
+
+  has_nothing_hidden(catalog)
+  family_is_what_links_connect(catalog.families, citation.citing, citation.cited)
+}
+
+// Any other citation does give the cited family its pair.
+pub proof fn nobody_loses_a_fair_citation(
+  catalog: Catalog,
+  citation: Citation,
+  citing: PublishedFiling,
+  cited: PublishedFiling,
+) {
+  require catalog.is_valid(), catalog.has_citation(citation)
+  require catalog.filings.row(citation.citing) == citing,
+    catalog.filings.row(citation.cited) == cited
+  require not catalog.families.connects(citation.citing, citation.cited)
+
+  claim if share_an_owner(citing.ownership(), cited.ownership(), citation.date) returns false {
+    catalog.families.family_of(citation.citing) is some(citing_family)
+      and catalog.families.family_of(citation.cited) is some(cited_family)
+      and catalog.tally.pairs.date_of(("anyone", cited_family, citing_family)) is not none
+  }
+
+  family_is_what_links_connect(catalog.families, citation.citing, citation.cited)
+  if catalog.tally.ruling(citation) is some(:counts(pair)) {
+    prove catalog.tally.shows(citation, ("anyone", pair.cited, pair.citing))
+  }
+}
+
+proof fn has_nothing_hidden(catalog: Catalog) {
+  claim if catalog.is_valid() {
+    every link: Link { not (catalog.has_link(link) and catalog.hides_link(link)) }
+  }
+
+  claim if catalog.is_valid() {
+    every citation: Citation {
+      not (catalog.has_citation(citation) and catalog.hides_citation(citation))
+    }
+  }
+
+  links_have_both_ends(catalog.families)
+}
+
+// A ruling depends only on its two filings and their families, and a cohort on one.
+proof fn others_stay_right(before: Catalog, after: Catalog, ids: [FilingId]) {
+  require identical(after.tally, before.tally), identical(after.rankings, before.rankings)
+  require every id: FilingId {
+    ids.has(id)
+      or (after.filings.row(id) == before.filings.row(id)
+        and after.families.family_of(id) == before.families.family_of(id))
+  }
+
+  claim if before.is_valid() {
+    after.is_judged_apart_from(ids) and after.is_placed_apart_from(ids)
+  }
+}
