@@ -182,7 +182,6 @@ pub fn Catalog.retract(edit self, ids: [FilingId]) {
     @filings.remove(id)
   }
 
-  proof has_nothing_hidden(old self)
   moved = @families.remove_filings(ids)
   proof others_stay_right(old self, self, ids + moved)
   @revisit(ids + moved)

@@ -28,13 +28,7 @@ proof fn chain_connects(links: LinkTable, a: FilingId, b: FilingId, length: Leng
   claim if is_within(links, a, b, length.count) { are_connected(links, a, b) }
 }
 
-pub proof fn connects_to_itself(links: LinkTable, a: FilingId) {
-  claim are_connected(links, a, a)
-
-  chain_connects(links, a, a, Length { count: 0 })
-}
-
-pub proof fn one_more_link(links: LinkTable, a: FilingId, b: FilingId, c: FilingId) {
+proof fn one_more_link(links: LinkTable, a: FilingId, b: FilingId, c: FilingId) {
   claim if are_connected(links, a, b) and are_linked(links, b, c) { are_connected(links, a, c) }
 
   prove every length: Length {
@@ -106,8 +100,6 @@ pub proof fn follows_links(links: LinkTable, a: FilingId) {
   } by {
     one_more_link(links, a, b, c)
   }
-
-  connects_to_itself(links, a)
 }
 
 // Two connected filings are connected to the same others.
@@ -117,7 +109,6 @@ pub proof fn same_connections(links: LinkTable, a: FilingId, b: FilingId) {
   claim are_connected(links, b, a)
   claim every c: FilingId { are_connected(links, a, c) == are_connected(links, b, c) }
 
-  connects_to_itself(links, a)
   prove every c: FilingId {
     every d: FilingId {
       if are_connected(links, c, a) and are_linked(links, c, d) { are_connected(links, d, a) }
@@ -143,7 +134,6 @@ pub proof fn far_links_change_nothing(before: LinkTable, after: LinkTable, a: Fi
   claim every b: FilingId { are_connected(before, a, b) == are_connected(after, a, b) }
 
   follows_links(before, a)
-  follows_links(after, a)
   spreads(before, a, b => are_connected(after, a, b))
   spreads(after, a, b => are_connected(before, a, b) and are_connected(after, a, b))
 }

@@ -143,7 +143,6 @@ pub fn Families.remove_filings(edit self, ids: [FilingId]) -> List<FilingId> {
   }
 
   for done, id in ids {
-    invariant identical(@links, old @links)
     invariant every other: FilingId {
       @members.row(other) == if ids[..done].has(other) { none } else { (old @members).row(other) }
     }
@@ -154,9 +153,6 @@ pub fn Families.remove_filings(edit self, ids: [FilingId]) -> List<FilingId> {
   remove_all(edit @links, links)
   ends = ends_of(links).filter(id => @members.has(id))
   prove every id: FilingId { @has(id) == ((old self).has(id) and not ids.has(id)) }
-  prove every link: Link {
-    @has_link(link) == ((old self).has_link(link) and not links.has(link))
-  }
 
   prove every link in links {
     (ends.has(link.filing) or not @has(link.filing))
@@ -183,7 +179,6 @@ pub fn Families.add_links(edit self, links: [Link]) -> List<FilingId> {
 
   put_all(edit @links, links)
   ends = ends_of(links)
-  proof links_have_both_ends(old self)
   proof others_stay_settled(old self, self, ends)
   @regroup(ends)
 }

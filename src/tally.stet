@@ -124,6 +124,8 @@ fn Tally.put_rulings(edit self, rulings: [(Citation, Ruling?)]) -> Set<PairKey> 
   var stale = Set<PairKey>()
   for done, (citation, ruling) in rulings {
     invariant @has_recorded(old self, rulings[..done])
+
+    // A pair that isn't stale still has just the citations that it had.
     invariant @has_same_evidence(old self, stale)
 
     key = citation.key()

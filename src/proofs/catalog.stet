@@ -75,8 +75,6 @@ proof fn has_nothing_hidden(catalog: Catalog) {
       not (catalog.has_citation(citation) and catalog.hides_citation(citation))
     }
   }
-
-  links_have_both_ends(catalog.families)
 }
 
 // A ruling depends only on its two filings and their families, and a cohort on one.

@@ -37,10 +37,6 @@ pub proof fn links_have_both_ends(families: Families) {
       if families.has_link(link) { families.has(link.filing) and families.has(link.other) }
     }
   }
-
-  prove every link: Link {
-    if families.has_link(link) { are_linked(families.links, link.filing, link.other) }
-  }
 }
 
 // An edit can only unsettle the filings that are connected to where it was made.
