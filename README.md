@@ -70,8 +70,10 @@ true, through any late transfer, correction, merge, split or filing that's taken
 - One family is stored as citing another exactly when a citation between them counts, and by
   examiners, exactly when an examiner's does. The pair has the date of one such citation. That this
   is the earliest is only tested.
+- So citations between the same two inventions make one pair, whichever filings they name, and no
+  citation makes a pair if it names an unpublished filing or stays within one invention.
 
-Nothing checks all of that at startup, so the proof takes it as given of data that's already on disk.
+Nothing checks all that at startup, so the proof assumes it of data that's already on disk.
 
 **Also proved:**
 - A filing's owners on a date are those of its last transfer by then, so a later sale doesn't change
@@ -90,7 +92,7 @@ has only published filings, and links and citations between them.
 **Only tested.** The proofs don't reach from a request to the stored data, or from there to a reply.
 - That a valid post is accepted and stored as it was sent, and that each public reply matches a plain
   model on random histories. That covers joint owners, ranks, percentiles, `times_average`,
-  co-citations, revivals by `field` and `as_of`, and every page of each list.
+  co-citations, revivals by `field` and `as_of`, and every page of each public list.
 - That outsiders get the same bytes with and without an unpublished filing, whether it came alone or
   in a batch with published ones, or was published and taken back. Four random histories are
   compared in the same way with their outcomes, posted afresh without one office's secrets. Nothing
