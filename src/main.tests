@@ -205,6 +205,16 @@ test "self-citation goes by the owners on the citation's date, even if a sale is
   })
 }
 
+test "an owner's citation of itself doesn't count when one office writes its name in capitals" {
+  (name, capitals) =
+    each(("Arçelik A.Ş.", "ARÇELİK A.Ş."), ("Ελληνικά Πετρέλαια", "ΕΛΛΗΝΙΚΑ ΠΕΤΡΕΛΑΙΑ"))
+  with_server(() => {
+    post_filings([record("EP1", owner: capitals), record("US1", owner: name)])
+    post_citations([cites("US1", "EP1")])
+    expect verdicts_on("EP1") == "same_owner" and totals_of("EP1") == (0, 0)
+  })
+}
+
 test "a citation stops counting while its filings are in one family" {
   with_server(() => {
     post_filings([record("EP1"), record("US1")])
