@@ -3,6 +3,8 @@ import json { Json }
 import time { Date }
 import unicode
 
+const dot_above: Char = '\u{307}'
+
 pub type Owner = Text
   where it.size <= 300 and not unicode.trim(it).is_empty(), "must be a name of 1 to 300 bytes"
 
@@ -37,15 +39,35 @@ pub fn Ownership.owners_on(self, date: Date) -> Owners {
   @transfers[index].owners
 }
 
-// Whether a citation between two filings, made on this date, is a self-citation. Offices write
-// names differently, so case and the spaces around a name are ignored.
-pub fn share_an_owner(citing: Ownership, cited: Ownership, date: Date) -> Bool {
-  claim result == any first in citing.owners_on(date) {
-    any second in cited.owners_on(date) { unicode.name_key(first) == unicode.name_key(second) }
+// Offices write names differently, so case and the spaces around a name are ignored. `name_key`
+// doesn't know that Turkish pairs i with İ and ı with I, or that Greek capitals lose their accents.
+fn owner_key(name: Str) -> Text {
+  folded = unicode.name_key(name)
+  if folded.is_ascii() { return folded }
+
+  var key = "", is_on_i = false, is_on_greek = false
+  for char in unicode.nfd(folded).replace("ı", "i").chars {
+    if unicode.category(char) is not :nonspacing_mark {
+      is_on_i = char == 'i'
+      is_on_greek = unicode.script(char) is :greek
+    } else if is_on_greek or (is_on_i and char == dot_above) {
+      continue
+    }
+
+    key.push_char(char)
   }
 
-  keys = cited.owners_on(date).map(owner => unicode.name_key(owner))
-  citing.owners_on(date).any(owner => keys.has(unicode.name_key(owner)))
+  key
+}
+
+// Whether a citation between two filings, made on this date, is a self-citation.
+pub fn share_an_owner(citing: Ownership, cited: Ownership, date: Date) -> Bool {
+  claim result == any first in citing.owners_on(date) {
+    any second in cited.owners_on(date) { owner_key(first) == owner_key(second) }
+  }
+
+  keys = cited.owners_on(date).map(owner => owner_key(owner))
+  citing.owners_on(date).any(owner => keys.has(owner_key(owner)))
 }
 
 // A sale can't turn an earlier citation into a self-citation, or clear one that was.
