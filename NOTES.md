@@ -42,6 +42,8 @@ SPEC.md is a brief, so each of these was decided here. The owner may want anothe
 - A filing has 1 to 100 owners at a time, whose names have up to 300 bytes. Case and the spaces
   around a name are ignored, but "Acme" and "Acme Inc." are different owners. Accents count,
   except on Greek letters, whose capitals drop them. For Turkish, i, ı, I and İ are all one letter.
+- Stored citations are judged again at startup, so a change in how names match applies to them too.
+  If that corrects one and the correction can't be saved, the server doesn't start.
 - A transfer names all of the new owners, and takes effect on its own date. Transfers are listed in
   order, with at most one on a day.
 - No date may be after today in UTC, and a filing can't be published before it's filed.

@@ -276,6 +276,21 @@ fn Catalog.public_citations(self, citations: [Citation]) -> List<Citation> {
   citations.filter(citation => @filings.has(citation.citing) and @filings.has(citation.cited))
 }
 
+// Judges afresh each citation that has one of these filings at either end.
+pub fn Catalog.rejudge(edit self, ids: [FilingId]) {
+  claim if (old self).is_valid() { @is_valid() and @has_citations_of(old self) }
+  claim identical(@filings, old @filings) and identical(@families, old @families)
+
+  // This doesn't assume that the stored rulings were right.
+  claim every citation: Citation {
+    if @tally.ruling(citation) is some(ruling) {
+      if ids.has(citation.citing) or ids.has(citation.cited) { @is_right(citation, ruling) }
+    }
+  }
+
+  @judge_all(@tally.citations_at(ids))
+}
+
 spec fn Catalog.is_due(self, citation: Citation, ruling: Ruling?) -> Bool {
   if ruling is some(given) { @is_right(citation, given) } else { @hides_citation(citation) }
 }

@@ -11,7 +11,7 @@ import server/saved_state
 import ./office
 import ./office_routes
 import ./public_routes
-import ./state { database }
+import ./state { database, rejudge_stored_citations }
 
 fn add_routes(edit router: http.Router<Text>) {
   office_routes.add_routes(edit router)
@@ -32,6 +32,7 @@ fn main() {
   // A merge is one change, however many citations it moves.
   with saved_state.Store =
       database.open(saved_state.Options { max_change_bytes: system.no_limit }) {
+    rejudge_stored_citations()
     cores.each(config.core_count(port), _ => {
       http.serve(
         host,

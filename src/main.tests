@@ -3,7 +3,7 @@ import random
 import tasks
 import server/access_test { Customer }
 import server/request_search
-import server/scenarios { Reply, TestClient, anonymous, power_loss, start, wait }
+import server/scenarios { Reply, TestClient, anonymous, power_loss, set_disk_fault, start, wait }
 import server/two_worlds
 import ./histories {
   citation_of, compare_with, link_of, play, posts_without_secrets, published, random_bursts,
@@ -17,9 +17,11 @@ import ./requests {
 
 with scenarios
 
-fn with_server(scene: fn()) {
+fn with_server(scene: fn()) { with_server_on([], scene) }
+
+fn with_server_on(files: [(Str, [u8])], scene: fn()) {
   tokens = ["EP", "US"].map(code => "{code}:{token_of(code)}").join(",")
-  scenarios.run(main, settings: ["OFFICE_TOKENS={tokens}"], scene)
+  scenarios.run(main, settings: ["OFFICE_TOKENS={tokens}"], files: files, scene)
 }
 
 test "only its own office can post a filing" {
@@ -212,6 +214,27 @@ test "an owner's citation of itself doesn't count when one office writes its nam
     post_filings([record("EP1", owner: capitals), record("US1", owner: name)])
     post_citations([cites("US1", "EP1")])
     expect verdicts_on("EP1") == "same_owner" and totals_of("EP1") == (0, 0)
+  })
+}
+
+// This was saved by a build that took "ARÇELİK A.Ş.", who owns EP1, and "Arçelik A.Ş.", who owns
+// US1, for two owners. US1 and US2 both cite EP1, and it counted both.
+const old_journal_0: [u8] = embed "old_data/state.0"
+const old_journal_1: [u8] = embed "old_data/state.1"
+
+test "a verdict that an older build saved is corrected at startup" {
+  with_server_on([("data/state.0", old_journal_0), ("data/state.1", old_journal_1)], () => {
+    expect verdicts_on("EP1") == "same_owner counts" and totals_of("EP1") == (1, 1)
+  })
+}
+
+test "a restart that has nothing to correct needs no room on the disk" {
+  with_server(() => {
+    post_filings([record("EP1"), record("US1")])
+    post_citations([cites("US1", "EP1")])
+    set_disk_fault(:full, optional: true)
+    start([])
+    expect totals_of("EP1") == (1, 1)
   })
 }
 

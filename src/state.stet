@@ -4,6 +4,7 @@
 // in the same change.
 import error
 import server/http
+import server/rules
 import server/saved_state { Tx }
 import server/store
 import ./catalog { Catalog }
@@ -22,6 +23,8 @@ pub State is store.Tables
 
 pub const database = saved_state.Database<State>.new()
 
+const filings_per_change = 1_000
+
 // The catalog has exactly the published part of the register, and what follows from that.
 pub spec fn State.is_valid(self) -> Bool {
   opaque
@@ -38,6 +41,21 @@ pub fn read_catalog<T: Copy + Owned>(
   read: pure fn(Catalog) -> T fails error.Error,
 ) -> T {
   database.read(request, state => read(state.catalog))
+}
+
+// The stored rulings may be those of a build that matched owners' names differently, if only by
+// another version of Unicode. This saves just those that turn out to be wrong.
+pub fn rejudge_stored_citations() {
+  ids = database.state().catalog.filings.all().keys()
+  for some_ids in ids.chunks(filings_per_change) {
+    database.change(rules.no_caller(), (state, _) => state.rejudge(some_ids))
+  }
+}
+
+fn State.rejudge(edit self, ids: [FilingId]) {
+  claim if (old self).is_valid() { @is_valid() }
+
+  @catalog.rejudge(ids)
 }
 
 pub fn State.post_filings(edit self, by: Office, filings: Map<FilingId, Filing>) {
