@@ -1,11 +1,14 @@
 // Runs the built server on real sockets and files: the largest batches, a merge of a much cited
-// family, and a crash. Tests of behavior, races and failures go in src/main.tests.
+// family, a crash, and the longest history of owners. Tests of behavior, races and failures go in
+// src/main.tests.
 import exec
 import json { Json }
 import settings
+import time { Date }
 import web
 
 const token = "a-long-token-for-the-test"
+const other_token = "a-long-token-for-another-office"
 const filing_count = 20_000
 const batch_size = 1_000
 
@@ -14,10 +17,12 @@ data Filing is Json {
   title: Text,
   field: Text,
   filed: Text,
-  published: Text,
+  published: Text?,
   owners: List<Text>,
+  transfers: List<Transfer> = [],
 }
 
+data Transfer is Json { date: Text, owners: List<Text> }
 data Citation is Json { citing: Text, cited: Text, date: Text, source: Text }
 data Link is Json { filing: Text, other: Text }
 
@@ -28,7 +33,7 @@ fn start() -> exec.Child {
     output: :pipe,
     error: :inherit,
     overrides: exec.any_environment(),
-    env: [exec.Variable { name: "OFFICE_TOKENS", value: "EP:{token}" }],
+    env: [exec.Variable { name: "OFFICE_TOKENS", value: "EP:{token},US:{other_token}" }],
   }
 
   :started(server) = exec.start(program, options) else panic("the server didn't start")
@@ -60,6 +65,25 @@ fn filing(n: Int) -> Filing {
     published: "2021-01-01",
     owners: ["Owner {n}"],
   }
+}
+
+fn day(n: Int) -> Text { Date.from_day_number(n - 100_000).text() }
+
+// Another office cites EP3 from a filing that has about as many transfers as a post can hold.
+fn take_back_despite_a_long_history(api: web.Client, url: Url) {
+  other = web.Client { site: web.site(url), auth: web.bearer_from_secret(other_token, url) }
+  transfers = List.filled_by(100_000, n => Transfer { date: day(n), owners: ["A"] })
+  post_all(other, "filings", [Filing { ..filing(0), id: "US1", transfers }])
+  post_all(other, "citations", List.filled_by(filing_count, n => Citation {
+    citing: "US1",
+    cited: "EP3",
+    date: day(n),
+    source: "examiner",
+  }))
+
+  check(api, "/families/EP3", `"examiners":{"cited_by":1,`)
+  post_all(api, "filings", [Filing { ..filing(3), published: none }])
+  check(api, "/families/EP4", `"filings":["EP4"],"examiners":{"cited_by":0,`)
 }
 
 fn main() {
@@ -98,5 +122,6 @@ fn main() {
   check(api, "/families/EP2", `"examiners":{"cited_by":10000,"rank":1,"out_of":1,`)
   check(api, "/rankings?year=2020&field=H04L&limit=1000", `"out_of":10000`)
   check(api, "/revivals?as_of=2026-01-01", `"recent":10000`)
+  take_back_despite_a_long_history(api, url)
   if exec.stop(server, :term, 10s) is not :exited(0) { panic("the server didn't stop cleanly") }
 }
