@@ -1,5 +1,8 @@
 // These tests break each rule on purpose. The routes never do, so nothing else would notice if a
 // rule were weakened or removed.
+import tasks
+import time { Date }
+import ./ownership { Transfer }
 import ./samples { day, sample_filing }
 
 // The name of the rule that's broken if EP makes this edit, or "" if there's none.
@@ -37,4 +40,48 @@ test "the catalog has just the published filings" {
     State {},
     state => state.register.put_filing(office.for_test("EP"), "EP1", filing),
   ).contains("just the published")
+}
+
+// A post that touches each citation of EP1 by US1.
+type Step = cite | correct | merge | split | take_back | publish | withdraw
+
+// A post may go through a large filing a few times, but not once for each citation. A test counts
+// CPU time in steps, so the machine's speed doesn't matter.
+test "a post's work doesn't grow as its citations times the size of their filings" {
+  (ep, us) = (office.for_test("EP"), office.for_test("US"))
+  dates = List.filled_by(10_000, n => Date.from_day_number(n - 10_000))
+  transfers = dates.map(date => Transfer { date, owners: ["Bolt"] })
+  (cited, citing) = each(
+    (Filing { ..sample_filing(), transfers }, sample_filing(owner: "Cog")),
+    (sample_filing(), Filing { ..sample_filing(), transfers }),
+  )
+
+  citations =
+    dates[..1_000].map(date => Citation { citing: "US1", cited: "EP1", date, source: :examiner })
+  link = Link { filing: "EP1", other: "EP0" }
+
+  var state = State {}
+  state.post_filing("EP0", sample_filing())
+  state.post_filing("EP1", cited)
+  state.post_filing("US1", citing)
+  for step in Step.all {
+    state = tasks.isolated(limits: tasks.Limits { cpu: :total(200ms) }, () => {
+      var after = copy state
+      match step {
+        :cite => after.post_citations(us, citations)
+        :correct => after.post_filing("EP1", Filing { ..cited, title: "A gadget" })
+        :merge => after.post_links(ep, [link])
+        :split => after.withdraw_links(ep, [link])
+        :take_back => after.post_filing("EP1", Filing { ..cited, published: none })
+        :publish => after.post_filing("EP1", cited)
+        :withdraw => after.withdraw_citations(us, citations)
+      }
+
+      after
+    })
+
+    is_counted = step is not (:take_back | :withdraw)
+    family = if step is :merge { "EP0" } else { "EP1" }
+    expect (state.catalog.tally.pairs.count_citing(:anyone, family) == 1) == is_counted
+  }
 }
