@@ -8,7 +8,7 @@ import server/saved_state { Tx }
 import server/store
 import ./citation { Citation }
 import ./families { Families, FamilyId, family_is_what_links_connect, links_have_both_ends }
-import ./filing { FilingId, PublishedFiling }
+import ./filing { Filing, FilingId, PublishedFiling }
 import ./link { Link }
 import ./ownership { share_an_owner }
 import ./rankings { Cohort, Rankings }
@@ -368,11 +368,13 @@ fn Catalog.ruling_on(self, citation: Citation) -> Ruling? {
       and @families.family_of(citation.cited) == pair.cited
   }
 
-  judge(try @party(citation.citing), try @party(citation.cited), citation.date)
+  // `get` would copy both filings, with all their transfers, for each citation.
+  try @filings.read(citation.citing, citing => @filings.read(citation.cited, cited => {
+    judge(@party(citation.citing, citing), @party(citation.cited, cited), citation.date)
+  }))
 }
 
-fn Catalog.party(self, id: FilingId) -> Party? {
-  filing = try @filings.get(id)
+fn Catalog.party(self, id: FilingId, filing: Filing) -> Party {
   family = @families.family_of(id) else panic("each published filing is in a family")
   Party { family, ownership: filing.ownership() }
 }

@@ -16,8 +16,9 @@ pub data Transfer is Json { date: Date, owners: Owners }
 pub type Transfers = List<Transfer>
   where is_in_order(it), "must be in order of date, with no two on one day"
 
-// `owners` are those before the first transfer.
-pub data Ownership { owners: Owners, transfers: Transfers = [] }
+// `owners` are those before the first transfer. It borrows from a filing, whose history can be too
+// long to copy for each citation.
+pub data Ownership { owners: read Owners, transfers: read Transfers }
 
 fn is_in_order(transfers: [Transfer]) -> Bool {
   every i in 1..transfers.size { transfers[i - 1].date < transfers[i].date }
@@ -35,8 +36,8 @@ pub fn Ownership.owners_on(self, date: Date) -> Owners {
     }
   }
 
-  index = @transfers.find_last_where(transfer => transfer.date <= date) else return @owners
-  @transfers[index].owners
+  made = @transfers.partition_point(transfer => transfer.date <= date)
+  if made == 0 { @owners } else { @transfers[made - 1].owners }
 }
 
 // Offices write names differently, so case and the spaces around a name are ignored. `name_key`
@@ -81,4 +82,12 @@ pub proof fn later_sale_changes_nothing(
   require date < sale.date
 
   claim after.owners_on(date) == before.owners_on(date)
+
+  if before.transfers.find_last_where(transfer => transfer.date <= date) is some(last) {
+    prove before.owners_on(date) == before.transfers[last].owners
+    prove after.owners_on(date) == after.transfers[last].owners
+  } else {
+    prove before.owners_on(date) == before.owners
+    prove after.owners_on(date) == after.owners
+  }
 }

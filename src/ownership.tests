@@ -1,6 +1,8 @@
 import ./samples { day }
 
-fn owned_by(owners: Owners) -> Ownership { Ownership { owners } }
+const never_sold: Transfers = []
+
+fn owned_by(owners: Owners) -> Ownership { Ownership { owners, transfers: never_sold } }
 
 test "a transfer takes effect on its own date" {
   sold_twice = Ownership {

@@ -47,7 +47,7 @@ type Step = cite | correct | merge | split | take_back | publish | withdraw
 
 // A post may go through a large filing a few times, but not once for each citation. A test counts
 // CPU time in steps, so the machine's speed doesn't matter.
-test "a post's work doesn't grow as its citations times the size of their filings" {
+test "a post's work doesn't grow as its citations times their filings' transfers" {
   (ep, us) = (office.for_test("EP"), office.for_test("US"))
   dates = List.filled_by(10_000, n => Date.from_day_number(n - 10_000))
   transfers = dates.map(date => Transfer { date, owners: ["Bolt"] })
