@@ -8,14 +8,24 @@ SPEC.md is a brief, so each of these was decided here. The owner may want anothe
   can read back its own unpublished records, but they count for nothing until they're published.
 - **What is "the date of the citation"?** The date that the office posts with it, such as that of
   the search report. It isn't the day of the posting, or the citing filing's filing date.
+- **Should a citation or a transfer that's dated before its filing be refused?** Here it isn't. So
+  a citation dated 1926 for 2026 is judged by the first owners, becomes `first_cited`, and adds
+  nothing to a revival. Only the citing filing's date could be checked, as the other may be secret.
 - **Is it self-citation if the filings have only one of several owners in common?** Here it is.
   Owners are matched by name, so a parent company and its subsidiary are different owners.
+- **How loosely should names match?** Here only case and the spaces around a name are ignored. So
+  a citation counts between "L'Oréal" and "L’Oréal" or "L'OREAL", between "NEC" and "ＮＥＣ", or if
+  one name has a double or a no-break space inside it.
 - **What are a family's age and field?** The filing year and the field of its earliest published
   filing. A filing has one field.
 - **Should a filing become public by itself, on a date posted in advance?** Here it doesn't. A
   date in the future is refused, and the office posts the filing again once it's published.
 - **Does a link need both offices to agree?** Here it doesn't. An office may link its filing to
-  anyone's, and only that office can withdraw the link.
+  anyone's, and only that office can withdraw the link. So by linking an earlier filing, one office
+  can give another's family a new name, title, year and field, and the other can't undo it.
+- **Should an office have a quota?** Here it has none. One office can fill the memory, or cite a
+  family so often that the family's own office can't merge it or take a filing back, which then
+  stays public. README.md has the sizes.
 - **What are "old" and "suddenly"?** Ten years old, and cited in the last two years by at least
   three new families, at three or more times the rate of the five years before.
 
@@ -64,5 +74,6 @@ SPEC.md is a brief, so each of these was decided here. The owner may want anothe
   needn't have been cited before. The furthest above its earlier rate comes first. `as_of` moves the
   periods, but uses today's families.
 - A list is paged as it stands at each request, so a post between two pages can move an item across
-  them.
+  them. A cursor that can't be read gives the first page, and so does one for a family's `cited-by`
+  once that family is renamed.
 - Tokens are read at startup, so adding or revoking one takes a restart.

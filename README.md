@@ -73,7 +73,7 @@ true, through any late transfer, correction, merge, split or filing that's taken
 - So citations between the same two inventions make one pair, whichever filings they name, and no
   citation makes a pair if it names an unpublished filing or stays within one invention.
 
-Nothing checks all that at startup, so the proof assumes it of data that's already on disk.
+At startup, each public citation is judged again. The rest is assumed of data that's already on disk.
 
 **Also proved:**
 - A filing's owners on a date are those of its last transfer by then, so a later sale doesn't change
@@ -81,7 +81,7 @@ Nothing checks all that at startup, so the proof assumes it of data that's alrea
 - A batch that has only filings that aren't and weren't public, or only links or citations that name
   one, leaves the public data exactly as it was. The compiler holds the public routes to that data.
 - No route changes another office's records, and the lookups of an office's records refuse any
-  other office. Signing in is only tested.
+  other office. Signing in, and telling a filing's office from its id, are only tested.
 - The test for a revival never passes a steady or falling rate. Counting the rates is only tested.
 
 **Checked at every change,** which is refused otherwise: each family's total is the number of pairs
@@ -97,13 +97,18 @@ has only published filings, and links and citations between them.
   in a batch with published ones, or was published and taken back. Four random histories are
   compared in the same way with their outcomes, posted afresh without one office's secrets. Nothing
   checks how long a reply takes.
+- That a start corrects the verdicts that an older build saved, and that a long list of transfers
+  doesn't slow down a filing's citations.
 - Posts that race. Also a crash, a power loss or a failing disk during a batch of citations, a merge,
   a split, a publication, a sale or the taking back of a filing.
 
 ## Size
 The data is kept in memory, and saved before each reply. On a four-core machine, 200,000 filings
 with a million citations took about 600 MB, loaded at 12,000 citations a second, and restarted in
-7 s. A page of a ranking took 4 ms, and revivals 0.1 s.
+12 s. A page of a ranking took 4 ms, and revivals 0.1 to 0.4 s.
 
 A link that moves 100,000 citations took 5 s, during which other posts wait. A post that needs over
-a minute is refused whole, so a family of about a million citations couldn't be merged.
+a minute is refused whole, so a family with a million citations or more may be too large to merge,
+split or take a filing back from. So may one with 40,000, if each is from a filing that has 100
+owners with the longest names allowed. Once memory is full, such posts get 507 at a much smaller
+size.
