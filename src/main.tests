@@ -217,6 +217,58 @@ test "an owner's citation of itself doesn't count when one office writes its nam
   })
 }
 
+// For each pair of names, a US filing with the second cites an EP filing with the first.
+fn expect_verdict_between(pairs: [(Str, Str)], verdict: Str, cited_by: Int) {
+  with_server(() => {
+    for n, (first, second) in pairs {
+      (cited, citing) = ("EP{n}", "US{n}")
+      owned: List<(Str, Str)> = [(cited, first), (citing, second)]
+      post_filings(owned.map(((id, owner)) => record(id, "2005-03-01", "2006-09-06", owner)))
+      post_citations([cites(citing, cited, "2022-01-10")])
+      expect verdicts_on(cited) == verdict and totals_of(cited) == (cited_by, cited_by)
+      for (id, owner) in owned {
+        expect as_office(id.first_bytes(2)).get("/office/filings/{id}").text_at("owners.0") == owner
+        expect get("/filings/{id}").text_at("owners.0") == owner
+      }
+    }
+  })
+}
+
+test "an owner's citation of itself doesn't count when the offices spell its name differently" {
+  pairs: List<(Str, Str)> = [
+    ("L'Oréal", "L’Oréal"),
+    ("L'Oréal", "L´Oreal"),
+    ("L'Oréal", "L'OREAL"),
+    ("Acme, Inc.", "ACME INC"),
+    ("Nestlé S.A.", "NESTLE SA"),
+    ("Rolls-Royce", "ROLLS ROYCE"),
+    ("Arçelik A.Ş.", "ARCELIK AS"),
+    ("NEC", "ＮＥＣ"),
+    ("ソニー", "ｿﾆｰ"),
+    ("Acme Inc", "Acme\u{a0}Inc"),
+    ("-", " - "),
+  ]
+
+  expect_verdict_between(pairs, "same_owner", cited_by: 0)
+}
+
+test "a citation counts between owners whose names are only alike" {
+  pairs: List<(Str, Str)> = [
+    ("Acme", "Acme Inc."),
+    ("Müller", "Mueller"),
+    ("Ørsted", "Orsted"),
+    ("3M", "4M"),
+    ("AT&T", "AT and T"),
+    ("バンダイ", "ハンタイ"),
+    ("ソニー", "ソニ"),
+    ("Йота", "Иота"),
+    ("कमल", "कमला"),
+    ("-", "?"),
+  ]
+
+  expect_verdict_between(pairs, "counts", cited_by: 1)
+}
+
 // This was saved by a build that took "ARÇELİK A.Ş.", who owns EP1, and "Arçelik A.Ş.", who owns
 // US1, for two owners. US1 and US2 both cite EP1, and it counted both.
 const old_journal_0: [u8] = embed "old_data/state.0"
@@ -225,6 +277,19 @@ const old_journal_1: [u8] = embed "old_data/state.1"
 test "a verdict that an older build saved is corrected at startup" {
   with_server_on([("data/state.0", old_journal_0), ("data/state.1", old_journal_1)], () => {
     expect verdicts_on("EP1") == "same_owner counts" and totals_of("EP1") == (1, 1)
+  })
+}
+
+// This was saved by a build that took "L'Oréal", who owns EP1, and "L'OREAL", who owns US1, for two
+// owners. US1 and Dent's US2 both cite EP1, and it counted both. US2, which was filed in 2005, also
+// has a citation of EP2 that's dated 1926-01-10.
+const spellings_0: [u8] = embed "old_data/spellings/state.0"
+const spellings_1: [u8] = embed "old_data/spellings/state.1"
+
+test "a self-citation that an older build counted through a spelling stops counting at startup" {
+  with_server_on([("data/state.0", spellings_0), ("data/state.1", spellings_1)], () => {
+    expect verdicts_on("EP1") == "same_owner counts" and totals_of("EP1") == (1, 1)
+    expect column(get("/families/EP1/cited-by"), "family") == "US2"
   })
 }
 
