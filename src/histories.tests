@@ -55,7 +55,10 @@ pub fn citation_of(citing: Str, cited: Str) -> ModelCitation {
 const ids: List<Text> = ["EP1", "EP10", "EP2", "EP3", "EP4", "US1", "US2", "US3", "US4", "US5"]
 const dates: List<Text> = ["2020-03-01", "2025-03-01", "2025-03-02", "2026-01-01", "2027-03-01"]
 const fields: List<Text> = ["H04", "H04L"]
-const owners: List<Text> = ["Acme", " ACME", "Bolt", "Cog", "Dyn", "Eon", "Fox", "Gem", "Hub"]
+
+const owners: List<Text> = [
+  "Acme", " ACME", "A.c-mé", "Bolt", "Cog", "Dyn", "Eon", "Fox", "Gem", "Hub",
+]
 
 fn pick(edit rng: random.Rng, choices: [Text]) -> Text { choices[rng.below(choices.size)] }
 
