@@ -13,9 +13,6 @@ SPEC.md is a brief, so each of these was decided here. The owner may want anothe
   nothing to a revival. Only the citing filing's date could be checked, as the other may be secret.
 - **Is it self-citation if the filings have only one of several owners in common?** Here it is.
   Owners are matched by name, so a parent company and its subsidiary are different owners.
-- **How loosely should names match?** Here only case and the spaces around a name are ignored. So
-  a citation counts between "L'Oréal" and "L’Oréal" or "L'OREAL", between "NEC" and "ＮＥＣ", or if
-  one name has a double or a no-break space inside it.
 - **What are a family's age and field?** The filing year and the field of its earliest published
   filing. A filing has one field.
 - **Should a filing become public by itself, on a date posted in advance?** Here it doesn't. A
@@ -34,6 +31,8 @@ SPEC.md is a brief, so each of these was decided here. The owner may want anothe
    when a late link merges families.
 2. A citation never counts if its two filings had an owner in common on its date, or if they are in
    one family. A sale before or after that date is judged by the date, whenever it's posted.
+   Two names are one owner if they have the same letters and digits in the same order, as README.md
+   sets out. Names that an earlier build took for one owner stay one.
 3. An unpublished filing never affects anything that a public reader can see. Nor can another
    office learn that it exists.
 4. What readers see depends on what stands posted, and not on the order in which it came.
@@ -49,9 +48,12 @@ SPEC.md is a brief, so each of these was decided here. The owner may want anothe
   a merge can rename it, but any of its filings' ids still finds it.
 - Ids and fields are capital letters and digits, up to 32 and 16 of them. Fields are compared whole,
   so H04 and H04L are different. A title has up to 2,000 bytes.
-- A filing has 1 to 100 owners at a time, whose names have up to 300 bytes. Case and the spaces
-  around a name are ignored, but "Acme" and "Acme Inc." are different owners. Accents count,
-  except on Greek letters, whose capitals drop them. For Turkish, i, ı, I and İ are all one letter.
+- A filing has 1 to 100 owners at a time, whose names have up to 300 bytes.
+- In a name, ß is ss, and for Turkish, i, ı, I and İ are all one letter.
+- Unicode's categories say what a character is. So ™, № and ㈱ are symbols, while the modifier
+  letters ー and ʼ (U+02BC) are letters, and ² and Ⅱ are digits other than 2. A private-use or
+  unassigned character counts as a letter, since it may stand for one.
+- A mark is on the last visible character before it, and is ignored unless that's a letter.
 - Stored citations are judged again at startup, so a change in how names match applies to them too.
   If that corrects one and the correction can't be saved, the server doesn't start.
 - A transfer names all of the new owners, and takes effect on its own date. Transfers are listed in

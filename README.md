@@ -55,6 +55,19 @@ The last four count only examiners' citations, unless you add `by=anyone`. A lis
 `next`. Pass that as `from` for the following page, and `limit` for 1 to 1,000 items in place of 50.
 A refusal has an `error` code and a `message`.
 
+## Owners' names
+Names are stored and shown as posted. Two are one owner if they have the same letters and digits in
+the same order, as "L'Oréal" and "L’OREAL" do.
+- Case is ignored, and so are spaces, punctuation, symbols and invisible characters.
+- Full-width and half-width forms are the ordinary ones, so "ＮＥＣ" is "NEC" and "ｿﾆｰ" is "ソニー".
+- Accents on Latin and Greek letters are ignored. Marks on letters of other scripts count.
+- Of a name with no letter or digit, only case and the spaces around it are ignored.
+
+Nothing more is guessed: no legal forms, translations or other spellings. Letters with a stroke, such
+as ø and ł, are letters of their own. So a citation counts between "Acme" and "Acme Inc.", "Müller"
+and "Mueller", or "Ørsted" and "Orsted". And two real owners whose names differ only in what's
+ignored, such as "A&B" and "AB", are taken for one, so citations between them don't count.
+
 ## What's proved, and what isn't
 The proofs take the store's library at its word, and cover the calls that return. A post that fails
 or panics saves nothing.

@@ -89,6 +89,7 @@ test "any space, punctuation, symbol or invisible character is ignored, wherever
   invisible = chars_in("L M").filter(char => unicode.is_default_ignorable(char))
   for char in chars_in("Z P S Cc Cf") + invisible {
     expect are_one_owner("{char}a{char}и{char}3{char}ハ{char}", "aи3ハ")
+    expect are_one_owner("{char}a{char}3{char}", "á3")
   }
 
   for char in invisible + [' ', '\u{200d}'] {
