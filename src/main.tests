@@ -303,6 +303,77 @@ test "a restart that has nothing to correct needs no room on the disk" {
   })
 }
 
+// EP1 passed from Acme to Bolt in 2015. Bolt's US1 and Dent's US2 were filed on 2020-05-04.
+fn post_filings_of_a_sold_invention() {
+  post_filings([
+    record("EP1", "2005-03-01", "2006-09-06", "Acme", sales: [("2015-01-01", "Bolt")]),
+    record("US1", "2020-05-04", "2021-11-04", "Bolt"),
+    record("US2", "2020-05-04", "2021-11-04", "Dent"),
+  ])
+}
+
+fn expect_before_filing(reply: Reply, field: Str) {
+  expect reply.status() == 400
+  expect reply.text_at("error") == "before_filing" and reply.text_at("field") == field
+}
+
+test "a batch with a citation that's dated before its filing is refused whole" {
+  with_server(() => {
+    us = as_office("US")
+    post_filings_of_a_sold_invention()
+    batch = [cites("US2", "EP1", "2022-01-10"), cites("US1", "EP1", "1926-01-10")]
+    expect_before_filing(post_batch(us, "citations", batch), "citations[1]")
+    expect us.get("/office/filings/US2/citations").json_at("items") == "[]"
+
+    day_before = cites("US2", "EP1", "2020-05-03")
+    expect_before_filing(post_batch(us, "citations", [day_before]), "citations[0]")
+    post_citations([cites("US2", "EP1", "2020-05-04")])
+    expect verdicts_on("EP1") == "counts" and totals_of("EP1") == (1, 1)
+  })
+}
+
+test "only its own office is told that a citation is dated before an unpublished filing" {
+  with_server(() => {
+    post_filings_of_a_sold_invention()
+    post_filings([record("EP2", filed: "2025-01-01", published: none)])
+    post_citations(["EP2", "EP3"].map(id => cites("US2", id, "2022-01-10")))
+
+    (from_secret, from_nothing) =
+      (cites("EP2", "EP1", "2022-01-10"), cites("EP3", "EP1", "2022-01-10"))
+    refusal = post_batch(as_office("US"), "citations", [from_secret])
+    other_refusal = post_batch(as_office("US"), "citations", [from_nothing])
+    expect refusal.status() == 403 and other_refusal.status() == 403
+    expect refusal.body == other_refusal.body
+    expect_before_filing(post_batch(as_office("EP"), "citations", [from_secret]), "citations[0]")
+  })
+}
+
+test "a citation stands when its filing is posted again with a later date, and can be withdrawn" {
+  with_server(() => {
+    post_filings_of_a_sold_invention()
+    citation = cites("US2", "EP1", "2020-05-04")
+    post_citations([citation])
+    post_filings([record("US2", "2020-06-01", "2021-11-04", "Dent")])
+    expect_before_filing(post_batch(as_office("US"), "citations", [citation]), "citations[0]")
+    for restarts in [false, true] {
+      if restarts { start([]) }
+      citing = get("/families/EP1/cited-by")
+      expect column(citing, "family") == "US2" and column(citing, "first_cited") == "2020-05-04"
+    }
+
+    withdraw_citations([citation])
+    expect totals_of("EP1") == (0, 0)
+  })
+}
+
+test "a citation that an older build took before its filing stands, and can be withdrawn" {
+  with_server_on([("data/state.0", spellings_0), ("data/state.1", spellings_1)], () => {
+    expect column(get("/families/EP2/cited-by"), "first_cited") == "1926-01-10"
+    withdraw_citations([cites("US2", "EP2", "1926-01-10")])
+    expect totals_of("EP2") == (0, 0)
+  })
+}
+
 test "a citation stops counting while its filings are in one family" {
   with_server(() => {
     post_filings([record("EP1"), record("US1")])
