@@ -136,7 +136,9 @@ pub fn random_bursts(edit rng: random.Rng) -> List<Post> {
     source: pick(edit rng, ["examiner", "examiner", "examiner", "applicant"]),
   }))
 
-  [:filings(cited), :filings(citing), :citations(citations)]
+  // A citation can only come to be dated before its filing by a correction of the filing.
+  as_first_posted = citing.map(filing => ModelFiling { ..filing, filed: "2010-01-01" })
+  [:filings(cited), :filings(as_first_posted), :citations(citations), :filings(citing)]
 }
 
 // The few posts that lead straight to what stands posted, but without EP's unpublished filings or

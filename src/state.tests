@@ -49,7 +49,7 @@ type Step = cite | correct | merge | split | take_back | publish | withdraw
 // CPU time in steps, so the machine's speed doesn't matter.
 test "a post's work doesn't grow as its citations times their filings' transfers" {
   (ep, us) = (office.for_test("EP"), office.for_test("US"))
-  dates = List.filled_by(10_000, n => Date.from_day_number(n - 10_000))
+  dates = List.filled_by(10_000, n => Date.from_day_number(n + 15_000))
   transfers = dates.map(date => Transfer { date, owners: ["Bolt"] })
   (cited, citing) = each(
     (Filing { ..sample_filing(), transfers }, sample_filing(owner: "Cog")),

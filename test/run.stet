@@ -73,7 +73,7 @@ fn day(n: Int) -> Text { Date.from_day_number(n - 100_000).text() }
 fn take_back_despite_a_long_history(api: web.Client, url: Url) {
   other = web.Client { site: web.site(url), auth: web.bearer_from_secret(other_token, url) }
   transfers = List.filled_by(100_000, n => Transfer { date: day(n), owners: ["A"] })
-  post_all(other, "filings", [Filing { ..filing(0), id: "US1", transfers }])
+  post_all(other, "filings", [Filing { ..filing(0), id: "US1", filed: day(0), transfers }])
   post_all(other, "citations", List.filled_by(filing_count, n => Citation {
     citing: "US1",
     cited: "EP3",
