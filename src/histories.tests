@@ -3,7 +3,7 @@ import json
 import random
 import server/scenarios { Reply }
 import ./model { Model, ModelCitation, ModelFiling, ModelLink, ModelTransfer, Post, View }
-import ./requests { as_office, get }
+import ./requests { as_office, get, post_batch }
 
 pub fn send(post: Post) -> Reply {
   (id, path, list) = match post {
@@ -111,6 +111,31 @@ pub fn random_post(edit rng: random.Rng, model: Model) -> Post {
       citations + model.citations.filter(it => own.has(it.citing) and rng.below(10) == 0)
     )
     else => :citations(citations)
+  }
+}
+
+// Posts a batch of citations that may have several faults, and expects the model's answer. Many of
+// its dates are within a day of a filing's.
+pub fn play_doubtful_citations(edit rng: random.Rng, edit model: Model) {
+  code = pick(edit rng, ["EP", "US"])
+  own = ids.filter(id => id.starts_with(code))
+  near: List<Text> = [
+    "1926-01-10", "2009-12-31", "2010-01-01", "2017-02-28", "2017-03-01", "2017-03-02",
+  ]
+  batch = List.filled_by(1 + rng.below(4), _ => ModelCitation {
+    citing: if rng.below(10) == 0 { pick(edit rng, ids) } else { pick(edit rng, own) },
+    cited: pick(edit rng, ids),
+    date: if rng.below(20) == 0 { "2027-03-02" } else { pick(edit rng, near + dates) },
+    source: "examiner",
+  })
+
+  reply = post_batch(as_office(code), "citations", batch.map(it => json.encode(it)))
+  if model.refusal(code, batch, today) is some(refusal) {
+    names = if refusal.has(' ') { "error field" } else { "error" }
+    expect reply.status() != 204 and line_at(reply, "", names) == refusal
+  } else {
+    expect reply.status() == 204
+    model.apply(:citations(batch))
   }
 }
 

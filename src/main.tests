@@ -6,8 +6,8 @@ import server/request_search
 import server/scenarios { Reply, TestClient, anonymous, power_loss, set_disk_fault, start, wait }
 import server/two_worlds
 import ./histories {
-  citation_of, compare_with, link_of, play, posts_without_secrets, published, random_bursts,
-  random_post, send, send_all, stands_posted, unpublished,
+  citation_of, compare_with, link_of, play, play_doubtful_citations, posts_without_secrets,
+  published, random_bursts, random_post, send, send_all, stands_posted, unpublished,
 }
 import ./model { Model, ModelFiling, ModelTransfer, Post }
 import ./requests {
@@ -528,6 +528,11 @@ test "nobody else can tell that an office has an unpublished filing" {
 
     post_link("US1", "EP9")
     post_citations([cites("US3", "EP9")])
+    for date in ["2000-12-31", "2001-01-01"] {
+      expect post_batch(us, "citations", [cites("EP9", "US3", date)]).status() == 403
+      expect_before_filing(post_batch(us, "citations", [cites("US3", "EP9", date)]), "citations[0]")
+    }
+
     post_filings([record("US3", filed: "2009-01-01")])
     worlds.also_get([
       "/rankings?year=2001&field=H04L",
@@ -806,6 +811,21 @@ test "readers see what a plain model works out from scratch" (seed: u64) {
       play(random_post(edit rng, model), edit model)
       if step % 20 == 0 { compare_with(model) }
     }
+  })
+}
+
+test "a batch of citations is refused just when a plain model says, and for its reason" (
+  seed: u64,
+) {
+  set_time_limit(5m)
+  with_server(() => {
+    var rng = random.new(seed), model = Model {}
+    for _ in 0..40 {
+      play(random_post(edit rng, model), edit model)
+      play_doubtful_citations(edit rng, edit model)
+    }
+
+    compare_with(model)
   })
 }
 

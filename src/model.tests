@@ -43,6 +43,18 @@ pub fn Model.apply(edit self, post: Post) {
   }
 }
 
+// The error that this office gets for a batch of citations, with its field if it has one.
+pub fn Model.refusal(self, code: Str, batch: [ModelCitation], today: Str) -> Text? {
+  if batch.find_where(it => it.date > today) is some(at) { return "future_date citations[{at}]" }
+  for citation in batch {
+    if not citation.citing.starts_with(code) { return "other_office" }
+    if not @filings.has(citation.citing) { return "unknown_filing" }
+  }
+
+  early = try batch.find_where(it => it.date < @filings[it.citing].filed)
+  "before_filing citations[{early}]"
+}
+
 pub fn Model.is_published(self, id: Str) -> Bool {
   @filings.get(id) is some(filing) and filing.published is not none
 }

@@ -1,5 +1,6 @@
 // All that the offices have posted, whether it's published or not.
 import error
+import time { Date }
 import server/saved_state { Tx }
 import server/store
 import ./catalog { Catalog }
@@ -176,6 +177,16 @@ pub fn Register.has_changed_only_for(self, before: Register, code: Str) -> Bool 
     and links.all_changes(before.links, ((id, _), _, _) => is_filed_at(id, code))
     and citations.all_changes(before.citations, (key, _, _) => is_filed_at(key.0, code))
 }
+
+// Whether each citation that has been added is dated on or after its citing filing's `filed`.
+pub fn Register.has_added_no_early_citation(self, before: Register) -> Bool {
+  @citations.all_changes(before.citations, ((citing, _, date, _), _, row) => {
+    row is none or (@filed_on(citing) is some(filed) and filed <= date)
+  })
+}
+
+// `get` would copy the filing, with all its transfers, for each citation.
+fn Register.filed_on(self, id: FilingId) -> Date? { @filings.read(id, filing => filing.filed) }
 
 // The rules that tie the catalog to what was posted.
 pub fn Register.guard_catalog(

@@ -166,6 +166,7 @@ pub fn State.withdraw_links(edit self, by: Office, links: [Link]) {
 pub fn State.post_citations(edit self, by: Office, citations: [Citation]) {
   claim if succeeds and (old self).is_valid() { @is_valid() }
   claim @register.is_same_for_others(old @register, by)
+  claim if succeeds { @register.has_added_no_early_citation(old @register) }
   claim if every citation in citations { (old @catalog).hides_citation(citation) } {
     identical(@catalog, old @catalog)
   }
@@ -184,6 +185,7 @@ pub fn State.post_citations(edit self, by: Office, citations: [Citation]) {
 pub fn State.withdraw_citations(edit self, by: Office, citations: [Citation]) {
   claim if succeeds and (old self).is_valid() { @is_valid() }
   claim @register.is_same_for_others(old @register, by)
+  claim @register.has_added_no_early_citation(old @register)
   claim if every citation in citations { (old @catalog).hides_citation(citation) } {
     identical(@catalog, old @catalog)
   }
@@ -208,6 +210,11 @@ pub State is saved_state.Stored {
     only_own = register.has_changed_only_for(before.register, tx.user_id)
     kept_only_own = tx.keeps_rule("an office changes only its own records", only_own)
     proved require kept_only_own
+
+    none_early = register.has_added_no_early_citation(before.register)
+    kept_none_early =
+      tx.keeps_rule("no citation is accepted with a date before its filing", none_early)
+    proved require kept_none_early
 
     register.guard_catalog(before.register, catalog, before.catalog, edit tx)
     catalog.guard_rules(before.catalog, edit tx)

@@ -32,6 +32,15 @@ test "an office changes only its own records" {
     .contains("its own")
 }
 
+test "no citation is accepted with a date before its filing" {
+  var before = State {}
+  before.post_filing("EP1", Filing { ..sample_filing(), filed: day("2010-01-01") })
+  (date, is_early) = each(("2009-12-31", true), ("2010-01-01", false))
+  citation = Citation { citing: "EP1", cited: "US1", date: day(date), source: :examiner }
+  broken = broken_by(before, state => state.register.add_citation(office.for_test("EP"), citation))
+  expect if is_early { broken.contains("before its filing") } else { broken == "" }
+}
+
 test "the catalog has just the published filings" {
   filing = sample_filing()
   expect broken_by(State {}, state => state.catalog.publish([("EP1", filing)]))
