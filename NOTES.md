@@ -8,9 +8,6 @@ SPEC.md is a brief, so each of these was decided here. The owner may want anothe
   can read back its own unpublished records, but they count for nothing until they're published.
 - **What is "the date of the citation"?** The date that the office posts with it, such as that of
   the search report. It isn't the day of the posting, or the citing filing's filing date.
-- **Should a citation or a transfer that's dated before its filing be refused?** Here it isn't. So
-  a citation dated 1926 for 2026 is judged by the first owners, becomes `first_cited`, and adds
-  nothing to a revival. Only the citing filing's date could be checked, as the other may be secret.
 - **Is it self-citation if the filings have only one of several owners in common?** Here it is.
   Owners are matched by name, so a parent company and its subsidiary are different owners.
 - **What are a family's age and field?** The filing year and the field of its earliest published
@@ -34,12 +31,13 @@ SPEC.md is a brief, so each of these was decided here. The owner may want anothe
    Two names are one owner if they have the same letters and digits in the same order, as README.md
    sets out. Names that an earlier build took for one owner stay one.
 3. An unpublished filing never affects anything that a public reader can see. Nor can another
-   office learn that it exists.
+   office learn that it exists, or anything about it, even from a refusal.
 4. What readers see depends on what stands posted, and not on the order in which it came.
 5. A family is ranked only against those of its own year and field, and never below one that's
    cited less.
 6. An office can change only its own filings, and the links and citations that they make.
 7. What an office was told is saved stays saved, and a batch is saved whole or not at all.
+8. No citation is accepted with a date before its citing filing's filing date.
 
 ## Other rules
 - A family is all the published filings that a chain of links connects. A link to an unpublished
@@ -64,6 +62,11 @@ SPEC.md is a brief, so each of these was decided here. The owner may want anothe
   are kept. A filing can't be deleted.
 - An office posts a filing before its links and citations, or gets 409. Their other end may be
   unpublished or not yet posted, and they take effect once both ends are published.
+- A citation's date is checked against its citing filing's, published or not, and never against the
+  cited filing's. A batch gets `before_filing` only if it earns no other refusal.
+- A filing may be posted again with a later `filed`. Its earlier citations, like any that are already
+  stored, stand and count, and can be withdrawn. But posting one of them again is refused.
+- A transfer may be dated before its filing, since inventions are often assigned before they're filed.
 - Withdrawing something that isn't there succeeds. A citation is told from others by both its ends,
   its date and its source.
 - A family counts as citing another if any one citation between them counts. It's dated by the

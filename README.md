@@ -39,7 +39,9 @@ Acme had sold EP100 by the date of the citation, so it counts:
 | `POST /office/links/withdraw`, `/office/citations/withdraw` | Takes back what was posted with the same body |
 | `GET /office/filings/:id`, and its `/links` and `/citations` | What the office has posted, published or not |
 
-A post has up to 1,000 records in 4 MiB, and gets 204. Sending it twice does no harm.
+A post has up to 1,000 records in 4 MiB, and gets 204. Sending it twice does no harm. A batch
+with a citation that's dated before its citing filing's `filed` gets 400, `before_filing`, and its
+`field` names the first, as in `citations[1]`. The filing day itself is allowed.
 
 | For anyone | |
 |-|-|

@@ -69,6 +69,27 @@ pub fn Register.links_from(
   @links.all().under(id).page(cursor, limit, (key, _) => Link.from_key(key))
 }
 
+// Fails unless each citation is from a filing that this office has posted, and isn't dated before
+// it. The dates come last, so a refusal can't depend on another office's filing.
+pub fn Register.permit_citations(self, by: Office, citations: [Citation]) {
+  claim succeeds == every citation in citations {
+    is_filed_at(citation.citing, by.code)
+      and @posted(citation.citing) is some(filing)
+      and filing.filed <= citation.date
+  }
+
+  for citation in citations { @permit_posted(by, citation.citing) }
+  if citations.find_where(it => not @was_filed_by(it.citing, it.date)) is some(index) {
+    refusal = error.bad_request("a citation is dated before its filing", code: "before_filing")
+    fail error.with_field(refusal, "citations[{index}]")
+  }
+}
+
+// `get` would copy the filing, with all its transfers, for each citation.
+fn Register.was_filed_by(self, id: FilingId, date: Date) -> Bool {
+  @filings.read(id, filing => filing.filed <= date) == true
+}
+
 pub fn Register.add_citation(edit self, by: Office, citation: Citation) {
   @permit_posted(by, citation.citing)
   @citations.put(citation.key(), ())
@@ -97,6 +118,13 @@ pub spec fn Register.has_link(self, link: Link) -> Bool { @links.row(link.key())
 
 pub spec fn Register.has_citation(self, citation: Citation) -> Bool {
   @citations.row(citation.key()) is not none
+}
+
+// Whether the filings are as they were, and each citation that's new is one of these.
+pub spec fn Register.has_added_only(self, citations: [Citation], before: Register) -> Bool {
+  identical(@filings, before.filings) and every key: CitationKey {
+    @citations.row(key) == before.citations.row(key) or any it in citations { it.key() == key }
+  }
 }
 
 pub spec fn Register.posted(self, id: FilingId) -> Filing? { @filings.row(id) }
@@ -181,12 +209,9 @@ pub fn Register.has_changed_only_for(self, before: Register, code: Str) -> Bool 
 // Whether each citation that has been added is dated on or after its citing filing's `filed`.
 pub fn Register.has_added_no_early_citation(self, before: Register) -> Bool {
   @citations.all_changes(before.citations, ((citing, _, date, _), _, row) => {
-    row is none or (@filed_on(citing) is some(filed) and filed <= date)
+    row is none or @was_filed_by(citing, date)
   })
 }
-
-// `get` would copy the filing, with all its transfers, for each citation.
-fn Register.filed_on(self, id: FilingId) -> Date? { @filings.read(id, filing => filing.filed) }
 
 // The rules that tie the catalog to what was posted.
 pub fn Register.guard_catalog(

@@ -171,7 +171,9 @@ pub fn State.post_citations(edit self, by: Office, citations: [Citation]) {
     identical(@catalog, old @catalog)
   }
 
+  @register.permit_citations(by, citations)
   for done, citation in citations {
+    invariant @register.has_added_only(citations, old @register)
     invariant every it: Citation {
       @register.has_citation(it) == ((old @register).has_citation(it) or citations[..done].has(it))
     }
