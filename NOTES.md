@@ -1,28 +1,5 @@
 # Notes
 
-## Open questions
-SPEC.md is a brief, so each of these was decided here. The owner may want another answer.
-
-- **Should examiners see more than the public?** Here they don't. There is one set of families and
-  rankings, made from published filings alone, and anyone may read it without signing in. An office
-  can read back its own unpublished records, but they count for nothing until they're published.
-- **What is "the date of the citation"?** The date that the office posts with it, such as that of
-  the search report. It isn't the day of the posting, or the citing filing's filing date.
-- **Is it self-citation if the filings have only one of several owners in common?** Here it is.
-  Owners are matched by name, so a parent company and its subsidiary are different owners.
-- **What are a family's age and field?** The filing year and the field of its earliest published
-  filing. A filing has one field.
-- **Should a filing become public by itself, on a date posted in advance?** Here it doesn't. A
-  date in the future is refused, and the office posts the filing again once it's published.
-- **Does a link need both offices to agree?** Here it doesn't. An office may link its filing to
-  anyone's, and only that office can withdraw the link. So by linking an earlier filing, one office
-  can give another's family a new name, title, year and field, and the other can't undo it.
-- **Should an office have a quota?** Here it has none. One office can fill the memory, or cite a
-  family so often that the family's own office can't merge it or take a filing back, which then
-  stays public. README.md has the sizes.
-- **What are "old" and "suddenly"?** Ten years old, and cited in the last two years by at least
-  three new families, at three or more times the rate of the five years before.
-
 ## Rules that must always hold
 1. One family citing another counts once, however many of their filings cite each other, and even
    when a late link merges families.
@@ -40,13 +17,21 @@ SPEC.md is a brief, so each of these was decided here. The owner may want anothe
 8. No citation is accepted with a date before its citing filing's filing date.
 
 ## Other rules
+- Examiners see what the public does: one set of families and rankings, made from published filings
+  alone. An office can read back its own unpublished records, but they count for nothing.
+- A filing never becomes public by itself. Its office posts it again once it's published.
 - A family is all the published filings that a chain of links connects. A link to an unpublished
   filing joins nothing. A link that both offices posted stands until both withdraw it.
+- A link needs no agreement from the other office, and only the office that posted it can withdraw
+  it. So by linking an earlier filing, one office can give another's family a new name, title, year
+  and field, and the other can't undo it.
+- A filing has one field. A family has the filing year and the field of its earliest published filing.
 - A family goes by the id of its earliest filing, and by the lowest id if several share that day. So
   a merge can rename it, but any of its filings' ids still finds it.
 - Ids and fields are capital letters and digits, up to 32 and 16 of them. Fields are compared whole,
   so H04 and H04L are different. A title has up to 2,000 bytes.
-- A filing has 1 to 100 owners at a time, whose names have up to 300 bytes.
+- A filing has 1 to 100 owners at a time, whose names have up to 300 bytes. One owner in common
+  makes a self-citation. Owners are matched by name, so a parent company and its subsidiary differ.
 - In a name, ß is ss, and for Turkish, i, ı, I and İ are all one letter.
 - Unicode's categories say what a character is. So ™, № and ㈱ are symbols, while the modifier
   letters ー and ʼ (U+02BC) are letters, and ² and Ⅱ are digits other than 2. A private-use or
@@ -62,6 +47,8 @@ SPEC.md is a brief, so each of these was decided here. The owner may want anothe
   are kept. A filing can't be deleted.
 - An office posts a filing before its links and citations, or gets 409. Their other end may be
   unpublished or not yet posted, and they take effect once both ends are published.
+- A citation's date is the one that its office posts with it, such as that of the search report. It
+  isn't the day of the posting, or the citing filing's filing date.
 - A citation's date is checked against its citing filing's, published or not, and never against the
   cited filing's. A batch gets `before_filing` only if it earns no other refusal.
 - A filing may be posted again with a later `filed`. Its earlier citations, like any that are already
@@ -75,10 +62,15 @@ SPEC.md is a brief, so each of these was decided here. The owner may want anothe
   ranked too. `percentile` is the share of the year and field that's cited less, rounded down.
   `times_average` compares with their mean, and is null if none of them is cited.
 - Two families are cited together once for each family that counts as citing both.
+- A revival is a family that's ten years old, and was cited in the last two years by at least three
+  new families, at three or more times the rate of the five years before.
 - A revival's `recent` and `earlier` count the families that first cited it in each period. It
   needn't have been cited before. The furthest above its earlier rate comes first. `as_of` moves the
   periods, but uses today's families.
 - A list is paged as it stands at each request, so a post between two pages can move an item across
   them. A cursor that can't be read gives the first page, and so does one for a family's `cited-by`
   once that family is renamed.
+- Offices have no quota. They're trusted, and the operator can revoke a token. One could fill the
+  memory, or cite a family so often that its own office can't merge it or take a filing back, which
+  then stays public. README.md has the sizes.
 - Tokens are read at startup, so adding or revoking one takes a restart.

@@ -2,7 +2,7 @@
 
 An HTTP service that joins patent filings into families, counts the citations between families, and
 ranks each against others of its year and field. Offices post with a token. Anyone may read, and
-sees only what's published. NOTES.md has the rules, and the questions that the brief left open.
+sees only what's published. NOTES.md has the rules.
 
 ## Running it
     stet build
