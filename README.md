@@ -92,7 +92,12 @@ At startup, each public citation is judged again. The rest is assumed of data th
 
 **Also proved:**
 - A filing's owners on a date are those of its last transfer by then, so a later sale doesn't change
-  them. Which spellings of a name match is only tested.
+  them.
+- Names that match once case is ignored are one owner, whatever else is ignored. What ignoring case
+  does, and which other spellings of a name match, are only tested.
+- No route accepts a citation that's dated before its citing filing's `filed`. A batch passes that
+  check exactly when each citation is from a filing that the office has posted, and isn't dated
+  before it, so no other office's filing plays a part. Which refusal it gets is only tested.
 - A batch that has only filings that aren't and weren't public, or only links or citations that name
   one, leaves the public data exactly as it was. The compiler holds the public routes to that data.
 - No route changes another office's records, and the lookups of an office's records refuse any
@@ -101,8 +106,9 @@ At startup, each public citation is judged again. The rest is assumed of data th
 
 **Checked at every change,** which is refused otherwise: each family's total is the number of pairs
 that cite it. That isn't proved. These checks also stay, behind their proofs: each pair is two
-different families under their present names; linked filings are in one family; and the public data
-has only published filings, and links and citations between them.
+different families under their present names; linked filings are in one family; no new citation is
+dated before its filing; and the public data has only published filings, and links and citations
+between them.
 
 **Only tested.** The proofs don't reach from a request to the stored data, or from there to a reply.
 - That a valid post is accepted and stored as it was sent, and that each public reply matches a plain
@@ -119,11 +125,13 @@ has only published filings, and links and citations between them.
 
 ## Size
 The data is kept in memory, and saved before each reply. On a four-core machine, 200,000 filings
-with a million citations took about 600 MB, loaded at 12,000 citations a second, and restarted in
-12 s. A page of a ranking took 4 ms, and revivals 0.1 to 0.4 s.
+with a million citations took 700 to 850 MB, loaded at 6,700 citations a second, and restarted in
+15 s. A page of a ranking took 4 ms, and revivals 0.1 to 0.4 s.
 
-A link that moves 100,000 citations took 5 s, during which other posts wait. A post that needs over
+A link that moves 100,000 citations took 6 s, during which other posts wait. A post that needs over
 a minute is refused whole, so a family with a million citations or more may be too large to merge,
-split or take a filing back from. So may one with 40,000, if each is from a filing that has 100
-owners with the longest names allowed. Once memory is full, such posts get 507 at a much smaller
-size.
+split or take a filing back from. Once memory is full, such posts get 507 at a much smaller size.
+
+Long names lower that size too. Judging a citation took 2 ms for each of its filings that had 100
+owners with the longest names allowed, in accented Greek, and 0.06 ms in ASCII. So 30,000 citations
+from such filings may be too many to move, or 15,000 between them. Each start judges them again.
