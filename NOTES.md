@@ -15,6 +15,12 @@
 6. An office can change only its own filings, and the links and citations that they make.
 7. What an office was told is saved stays saved, and a batch is saved whole or not at all.
 8. No citation is accepted with a date before its citing filing's filing date.
+9. A search for prior art never offers a document that was published on or after its date, and never
+   leaves out a family that meets its terms.
+10. In a search's `together`, a citing family counts once, even after a late merge and however many
+    known families it cites, and a self-citation never counts.
+11. An unpublished filing never affects a search: not its items, their order, its date or its
+    refusal.
 
 ## Other rules
 - Examiners see what the public does: one set of families and rankings, made from published filings
@@ -29,7 +35,7 @@
 - A family goes by the id of its earliest filing, and by the lowest id if several share that day. So
   a merge can rename it, but any of its filings' ids still finds it.
 - Ids and fields are capital letters and digits, up to 32 and 16 of them. Fields are compared whole,
-  so H04 and H04L are different. A title has up to 2,000 bytes.
+  so H04 and H04L are different, except in a search for prior art. A title has up to 2,000 bytes.
 - A filing has 1 to 100 owners at a time, whose names have up to 300 bytes. One owner in common
   makes a self-citation. Owners are matched by name, so a parent company and its subsidiary differ.
 - In a name, ß is ss, and for Turkish, i, ı, I and İ are all one letter.
@@ -41,7 +47,7 @@
   If that corrects one and the correction can't be saved, the server doesn't start.
 - A transfer names all of the new owners, and takes effect on its own date. Transfers are listed in
   order, with at most one on a day.
-- No date may be after today in UTC, and a filing can't be published before it's filed.
+- No posted date may be after today in UTC, and a filing can't be published before it's filed.
 - The latest posting of a filing stands, even within a batch. So one without `published` takes the
   filing back out of public view, and one without `transfers` drops them. Its links and citations
   are kept. A filing can't be deleted.
@@ -67,6 +73,13 @@
 - A revival's `recent` and `earlier` count the families that first cited it in each period. It
   needn't have been cited before. The furthest above its earlier rate comes first. `as_of` moves the
   periods, but uses today's families.
+- A search takes families and citations as they stand today. Its date cuts off documents, and not
+  their citations. The filing that's in the field needn't be the one that was published in time.
+- The examined family and the known ones are never listed, but their own citations count toward
+  `together` like any other family's. An id may be given as both `for` and `known`.
+- In a search, an empty `before`, `for`, `field` or `known` is malformed, and isn't taken as left out.
+  A malformed entry is named by its list alone, as `known`. If several of the four are missing or
+  malformed, the refusal names the first in that order.
 - A list is paged as it stands at each request, so a post between two pages can move an item across
   them. A cursor that can't be read gives the first page, and so does one for a family's `cited-by`
   once that family is renamed.
