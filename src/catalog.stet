@@ -4,11 +4,12 @@
 // Each edit brings up to date all that depends on it, so a read never has to.
 part proofs/catalog
 
+import time { Date }
 import server/saved_state { Tx }
 import server/store
 import ./citation { Citation }
 import ./families { Families, FamilyId, family_is_what_links_connect, links_have_both_ends }
-import ./filing { Filing, FilingId, PublishedFiling }
+import ./filing { Field, Filing, FilingId, PublishedFiling }
 import ./link { Link }
 import ./ownership { share_an_owner }
 import ./rankings { Cohort, Rankings }
@@ -16,8 +17,16 @@ import ./ruling { Party, Ruling, judge }
 import ./tally { Tally }
 import ./pairs { Basis, PairKey }
 
+pub data FilingIndexes { field: store.Index<Field> }
+
+pub FilingIndexes is store.Indexes<FilingId, PublishedFiling> {
+  fn add_keys(edit self, _id: FilingId, filing: PublishedFiling) { @field.add(filing.field) }
+}
+
+pub type FilingTable = store.Table<FilingId, PublishedFiling, store.InMemory, FilingIndexes>
+
 pub type Catalog {
-  pub readonly filings: store.Table<FilingId, PublishedFiling> = store.Table(),
+  pub readonly filings: FilingTable = store.Table(),
   pub readonly families: Families = Families(),
   pub readonly tally: Tally = Tally(),
   pub readonly rankings: Rankings = Rankings(),
@@ -111,6 +120,16 @@ pub fn Catalog.earliest_filing(self, family: FamilyId) -> PublishedFiling {
   @filings.get(family) else panic("a family is named for a published filing")
 }
 
+// Returns none if the filing isn't published.
+pub fn Catalog.published_on(self, id: FilingId) -> Date? {
+  try @filings.read(id, filing => filing.published)
+}
+
+// The filings whose fields begin with this one.
+pub fn Catalog.filings_under(self, field: Field) -> List<FilingId> {
+  @filings.all_by(it => it.field).with_prefix(field).keys()
+}
+
 // Adds these filings, or corrects those that are already here.
 pub fn Catalog.publish(edit self, filings: [(FilingId, PublishedFiling)]) {
   proved require every a in filings {
@@ -139,10 +158,7 @@ pub fn Catalog.publish(edit self, filings: [(FilingId, PublishedFiling)]) {
   @revisit(ids + moved)
 }
 
-fn put_filings(
-  edit rows: store.Table<FilingId, PublishedFiling>,
-  filings: [(FilingId, PublishedFiling)],
-) {
+fn put_filings(edit rows: FilingTable, filings: [(FilingId, PublishedFiling)]) {
   claim every id: FilingId {
     if any given in filings { given.0 == id } {
       any given in filings { given.0 == id and rows.row(id) == given.1 }

@@ -511,6 +511,119 @@ test "an old family that's suddenly cited is a revival, until the burst is two y
   })
 }
 
+// US1 was filed after its relative EP1, in another field, but was published first.
+fn post_prior_art() {
+  post_filings([
+    record("EP1", "2005-03-01", "2006-09-06"),
+    record("US1", "2006-02-27", "2006-08-31", field: "G06F"),
+    record("EP2", "2005-06-01", "2006-12-06"),
+    record("EP3", "2005-09-01", "2010-01-15"),
+    record("EP4", "2008-01-10", "2009-07-15", field: "H04W"),
+    record("EP5", "2008-02-01", "2009-08-05", field: "H04W"),
+    record("EP6", "2007-04-02", "2008-10-08", field: "G06F"),
+    record("US9", "2010-06-01", "2011-12-01", field: "A61K"),
+  ])
+  post_filings(
+    List.filled_by(4, n => record("US{11 + n}", "2020-05-04", "2021-11-04", field: "E05B"))
+  )
+  post_link("US1", "EP1")
+
+  date = "2022-01-10"
+  post_citations(["EP1", "US1", "EP2", "EP4", "EP6"].map(id => cites("US11", id, date)))
+  post_citations(["EP1", "EP3", "EP6"].map(id => cites("US12", id, date)))
+  post_citations(["US1", "EP2"].map(id => cites("US13", id, date)))
+  post_citations(["US13", "US14"].map(id => cites(id, "EP5", date, "applicant")))
+}
+
+fn search(query: Str) -> Reply { get("/prior-art?{query}") }
+
+fn found_by(query: Str) -> Text { column(search(query), "family") }
+
+test "a search lists what was published before its date, by standing in its own year and field" {
+  with_server(() => {
+    post_prior_art()
+    reply = search("before=2010-01-15&field=H04")
+    expect column(reply, "family") == "EP1 EP4 EP2 EP5"
+    expect column(reply, "percentile") == "66.6 50.0 33.3 0.0"
+    expect reply.json_at("items.0")
+      == `{"family":"EP1","title":"Title of EP1","year":2005,"field":"H04L",`
+        + `"cited_by":3,"rank":1,"out_of":3,"percentile":66.6,"times_average":1.50,`
+        + `"document":"US1","published":"2006-08-31"}`
+    expect found_by("before=2010-01-15&field=H04&by=anyone") == "EP1 EP5 EP2 EP4"
+    expect found_by("before=2010-01-16&field=H04") == "EP1 EP4 EP2 EP3 EP5"
+
+    var from = ""
+    for families in ["EP1 EP4", "EP2 EP3", "EP5"] {
+      page = search("before=2010-01-16&field=H04&limit=2&from={from}")
+      expect column(page, "family") == families and page.text_at("before") == "2010-01-16"
+      from = page.json_at("next").replace("\"", "")
+    }
+
+    expect from == "null"
+  })
+}
+
+test "any of a family's filings can put it before a search's date, or in its fields" {
+  with_server(() => {
+    post_prior_art()
+    early = search("before=2006-09-01&field=H04L")
+    expect column(early, "family") == "EP1" and column(early, "document") == "US1"
+    expect search("before=2006-08-31&field=H04L").body
+      == `{"items":[],"next":null,"before":"2006-08-31"}`
+
+    computing = search("before=2011-01-01&field=G06F")
+    expect column(computing, "family") == "EP1 EP6" and column(computing, "field") == "H04L G06F"
+    expect found_by("before=2011-01-01&field=G,H04W,G06F") == "EP1 EP4 EP6 EP5"
+    expect found_by("before=2011-01-01&field=H04LX") == ""
+    expect found_by("before=9999-12-31&field=A") == "US9"
+    expect found_by("before=0001-01-01&field=A") == ""
+  })
+}
+
+test "of the filings that were published on a family's first day, the lowest id is its document" {
+  with_server(() => {
+    post_filings([record("US1", filed: "2009-01-01"), record("EP2"), record("EP10")])
+    for id in ["EP2", "EP10"] { post_link(id, "US1") }
+    reply = search("before=2020-01-02&field=H")
+    expect column(reply, "family") == "US1" and column(reply, "document") == "EP10"
+  })
+}
+
+// The status of a search's refusal, its code and its field.
+fn refusal_of(query: Str) -> Text {
+  reply = search(query)
+  "{reply.status()} {reply.text_at("error")} {reply.text_at("field")}"
+}
+
+fn repeated(entry: Str, times: Size) -> Text { List.filled_by(times, _ => entry).join(",") }
+
+test "a search with a missing or malformed value is refused, and told which" {
+  with_server(() => {
+    for query in ["", "field=H04", "before=2011-02-30&field=H04", "before=&field=H04"] {
+      expect refusal_of(query) == "400 bad_request before"
+    }
+
+    for fields in [
+      "",
+      "H04,",
+      ",H04",
+      "H04,,G",
+      "h04",
+      "H04,%20G",
+      "%FF",
+      "H".repeat(17),
+      repeated("H", 21),
+    ] {
+      expect refusal_of("before=2011-01-01&field={fields}") == "400 bad_request field"
+    }
+
+    expect refusal_of("before=2011-01-01") == "400 bad_request field"
+    expect refusal_of("before=2011-01-01&field=H&by=rivals") == "400 bad_request by"
+    expect refusal_of("before=2011-01-01&field=H&limit=1001") == "400 bad_request limit"
+    expect found_by("before=2011-01-01&field={repeated("H", 20)}") == ""
+  })
+}
+
 test "nobody else can tell that an office has an unpublished filing" {
   set_time_limit(5m)
   two_worlds.run(with_server, worlds => {
@@ -792,6 +905,7 @@ test "each office route keeps offices apart" {
     :shared("/families/*"),
     :shared("/rankings"),
     :shared("/revivals"),
+    :shared("/prior-art"),
   ])
 }
 

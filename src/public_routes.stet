@@ -12,6 +12,7 @@ import ./families { FamilyId }
 import ./filing { Field, Filing, FilingId }
 import ./paging { Page, PageWanted }
 import ./pairs { Basis }
+import ./prior_art { Terms }
 import ./rankings { Cohort, Standing }
 import ./revivals { Periods }
 import ./ruling { Ruling }
@@ -25,6 +26,7 @@ pub fn add_routes(edit router: http.Router<Text>) {
   router.read("GET /families/:id/cited-with", list_companions)
   router.read("GET /rankings", list_ranking)
   router.read("GET /revivals", list_revivals)
+  router.read("GET /prior-art", list_prior_art)
 }
 
 // Any of a family's filings leads to it, so a saved address still works after a merge.
@@ -183,5 +185,56 @@ fn list_revivals(
       recent: it.recent,
       earlier: it.earlier,
     })
+  })
+}
+
+data SearchWanted { by: Basis = :examiners, before: Date, field: Text }
+SearchWanted is http.Query { null_is_none = false }
+
+const max_entries = 20
+
+// Reads a list with commas between its entries. Returns none if it's too long, or has a bad one.
+fn read_entries<T: Owned>(text: Str, read: fn(Str) -> T?) -> List<T>? {
+  var entries = List<T>()
+  for entry in text.split(',') {
+    if entries.size == max_entries { return none }
+    entries.push(try read(entry))
+  }
+
+  entries
+}
+
+fn read_fields(text: Str) -> List<Field> {
+  fields = read_entries(text, entry => Field.of(entry))
+  error.check_field("field", fields, "must be 1 to 20 fields, with commas between")
+}
+
+data MatchReply {
+  label: format.Flat<FamilyLabel>,
+  standing: format.Flat<Standing>,
+  document: FilingId,
+  published: Date,
+}
+
+MatchReply is Json { writes_null = true }
+
+data SearchReply is Json { page: format.Flat<Page<MatchReply>>, before: Date }
+
+fn list_prior_art(
+  _: Anyone,
+  request: Request,
+  asked: SearchWanted,
+  wanted: PageWanted,
+) -> SearchReply {
+  terms = Terms { basis: asked.by, before: asked.before, fields: read_fields(asked.field) }
+  read_catalog(request, catalog => {
+    page = wanted.select(prior_art.search(catalog, terms), it => MatchReply {
+      label: label(catalog, it.family),
+      standing: format.Flat(it.standing),
+      document: it.document.id,
+      published: it.document.published,
+    })
+
+    SearchReply { page: format.Flat(page), before: terms.before }
   })
 }

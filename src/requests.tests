@@ -18,8 +18,9 @@ pub fn record(
   published: Str? = "2020-01-01",
   owner: Str? = none,
   sales: [(Str, Str)] = [],
+  field: Str = "H04L",
 ) -> Text {
-  var object = json.object().put("id", id).put("title", "Title of {id}").put("field", "H04L")
+  var object = json.object().put("id", id).put("title", "Title of {id}").put("field", field)
   if published is some(date) { object = object.put("published", date) }
   owners: List<Text> = [owner else "Owner of {id}"]
   transfers = sales.map(((date, buyer)) => Sale { date, owners: [buyer] })
