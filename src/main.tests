@@ -548,7 +548,7 @@ test "a search lists what was published before its date, by standing in its own 
     expect reply.json_at("items.0")
       == `{"family":"EP1","title":"Title of EP1","year":2005,"field":"H04L",`
         + `"cited_by":3,"rank":1,"out_of":3,"percentile":66.6,"times_average":1.50,`
-        + `"document":"US1","published":"2006-08-31"}`
+        + `"document":"US1","published":"2006-08-31","together":null}`
     expect found_by("before=2010-01-15&field=H04&by=anyone") == "EP1 EP5 EP2 EP4"
     expect found_by("before=2010-01-16&field=H04") == "EP1 EP4 EP2 EP3 EP5"
 
@@ -589,6 +589,49 @@ test "of the filings that were published on a family's first day, the lowest id 
   })
 }
 
+// The families that a search lists, and each one's `together`.
+fn found_together(query: Str) -> Text { "{found_by(query)}: {column(search(query), "together")}" }
+
+test "a search by known references lists what's most often cited with any of them" {
+  with_server(() => {
+    post_prior_art()
+    query = "before=2011-01-01&known=EP1,EP2"
+    expect found_together(query) == "EP6 EP4 EP3: 2 1 1"
+    expect search("before=2011-01-01&known=EP1,US1,EP2").body == search(query).body
+    expect search("{query},{repeated("EP2", 18)}").body == search(query).body
+    expect found_together("{query}&field=H04") == "EP4 EP3: 1 1"
+    expect found_together("{query}&by=anyone") == "EP6 EP5 EP3 EP4: 2 1 1 1"
+    expect found_together("before=2009-07-15&known=EP1,EP2") == "EP6: 2"
+    expect found_by("before=2011-01-01&known=US9") == ""
+  })
+}
+
+test "a search follows a late split, merge or sale" {
+  with_server(() => {
+    post_prior_art()
+    withdraw_link("US1", "EP1")
+    expect found_by("before=2006-09-01&field=H04L") == ""
+    expect found_by("before=2006-09-01&field=G06F") == "US1"
+
+    post_link("US12", "US11")
+    query = "before=2011-01-01&known=EP1,EP2"
+    expect found_together(query) == "US1 EP4 EP3 EP6: 2 1 1 1"
+    start([])
+    expect found_together(query) == "US1 EP4 EP3 EP6: 2 1 1 1"
+
+    sold = record("EP6", "2007-04-02", "2008-10-08", sales: [("2021-01-01", "Both")], field: "G06F")
+    post_filings([sold.replace(`"Both"`, `"Owner of US11","Owner of US12"`)])
+    expect found_together(query) == "US1 EP4 EP3: 2 1 1"
+  })
+}
+
+test "what an older build saved can be searched" {
+  with_server_on([("data/state.0", spellings_0), ("data/state.1", spellings_1)], () => {
+    expect found_by("before=2030-01-01&field=H04") == "EP1 EP2 US1 US2"
+    expect found_together("before=2030-01-01&known=EP1") == "EP2: 1"
+  })
+}
+
 // The status of a search's refusal, its code and its field.
 fn refusal_of(query: Str) -> Text {
   reply = search(query)
@@ -617,10 +660,24 @@ test "a search with a missing or malformed value is refused, and told which" {
       expect refusal_of("before=2011-01-01&field={fields}") == "400 bad_request field"
     }
 
+    for ids in ["", "EP1,", "EP1,ep2", "EP", repeated("EP1", 21)] {
+      expect refusal_of("before=2011-01-01&field=H&known={ids}") == "400 bad_request known"
+    }
+
+    expect refusal_of("before=2011-01-01&field=&known=EP1") == "400 bad_request field"
     expect refusal_of("before=2011-01-01") == "400 bad_request field"
     expect refusal_of("before=2011-01-01&field=H&by=rivals") == "400 bad_request by"
     expect refusal_of("before=2011-01-01&field=H&limit=1001") == "400 bad_request limit"
     expect found_by("before=2011-01-01&field={repeated("H", 20)}") == ""
+  })
+}
+
+test "a search is told the first of its ids that isn't a published filing" {
+  with_server(() => {
+    post_filings([record("EP1"), record("EP2", published: none)])
+    expect refusal_of("before=2011-01-01&known=EP1,EP2,EP3") == "404 not_found known[1]"
+    expect refusal_of("before=2011-01-01&known=EP1,EP1,EP3") == "404 not_found known[2]"
+    expect refusal_of("before=2011-01-01&known=EP3,ep1") == "400 bad_request known"
   })
 }
 

@@ -188,7 +188,7 @@ fn list_revivals(
   })
 }
 
-data SearchWanted { by: Basis = :examiners, before: Date, field: Text }
+data SearchWanted { by: Basis = :examiners, before: Date, field: Text?, known: Text? }
 SearchWanted is http.Query { null_is_none = false }
 
 const max_entries = 20
@@ -204,9 +204,27 @@ fn read_entries<T: Owned>(text: Str, read: fn(Str) -> T?) -> List<T>? {
   entries
 }
 
-fn read_fields(text: Str) -> List<Field> {
+fn SearchWanted.fields(self) -> List<Field> {
+  text = @field else {
+    if @known is none {
+      fail error.with_field(error.bad_request("is needed without known"), "field")
+    }
+
+    return []
+  }
+
   fields = read_entries(text, entry => Field.of(entry))
   error.check_field("field", fields, "must be 1 to 20 fields, with commas between")
+}
+
+fn SearchWanted.known_ids(self) -> List<FilingId> {
+  ids = read_entries(@known else return [], entry => FilingId.of(entry))
+  error.check_field("known", ids, "must be 1 to 20 ids of filings, with commas between")
+}
+
+// The family of the filing that this part of a query names.
+fn family_named_in(catalog: Catalog, name: Str, id: FilingId) -> FamilyId {
+  catalog.families.family_of(id) else fail error.with_field(error.not_found(), name)
 }
 
 data MatchReply {
@@ -214,6 +232,7 @@ data MatchReply {
   standing: format.Flat<Standing>,
   document: FilingId,
   published: Date,
+  together: Int?,
 }
 
 MatchReply is Json { writes_null = true }
@@ -226,13 +245,16 @@ fn list_prior_art(
   asked: SearchWanted,
   wanted: PageWanted,
 ) -> SearchReply {
-  terms = Terms { basis: asked.by, before: asked.before, fields: read_fields(asked.field) }
+  (fields, ids) = (asked.fields(), asked.known_ids())
   read_catalog(request, catalog => {
+    known = List.filled_by(ids.size, at => family_named_in(catalog, "known[{at}]", ids[at]))
+    terms = Terms { basis: asked.by, before: asked.before, fields, known: Set.of(known) }
     page = wanted.select(prior_art.search(catalog, terms), it => MatchReply {
       label: label(catalog, it.family),
       standing: format.Flat(it.standing),
       document: it.document.id,
       published: it.document.published,
+      together: it.together,
     })
 
     SearchReply { page: format.Flat(page), before: terms.before }
