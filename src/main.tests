@@ -19,8 +19,10 @@ with scenarios
 
 fn with_server(scene: fn()) { with_server_on([], scene) }
 
-fn with_server_on(files: [(Str, [u8])], scene: fn()) {
-  tokens = ["EP", "US"].map(code => "{code}:{token_of(code)}").join(",")
+fn with_server_on(files: [(Str, [u8])], scene: fn()) { with_offices(["EP", "US"], files, scene) }
+
+fn with_offices(codes: [Str], files: [(Str, [u8])], scene: fn()) {
+  tokens = codes.map(code => "{code}:{token_of(code)}").join(",")
   scenarios.run(main, settings: ["OFFICE_TOKENS={tokens}"], files: files, scene)
 }
 
@@ -606,6 +608,40 @@ test "a search by known references lists what's most often cited with any of the
   })
 }
 
+test "a search for a filing leaves out its family, and goes by that family's earliest filing date" {
+  with_server(() => {
+    post_prior_art()
+    expect search("for=US9&field=H04").text_at("before") == "2010-06-01"
+    expect found_by("for=US9&field=H04") == "EP1 EP4 EP2 EP3 EP5"
+    expect search("for=US1&field=H04").body == `{"items":[],"next":null,"before":"2005-03-01"}`
+    expect found_by("for=US1&field=H04&before=2007-01-01") == "EP2"
+    expect found_together("for=EP4&before=2011-01-01&field=H&known=EP1,EP2") == "EP3: 1"
+
+    // The examined family's own citations count, and it may be one of the known.
+    expect found_together("for=US12&known=EP3") == "EP1 EP6: 1 1"
+    expect found_together("for=EP3&known=EP3") == ": "
+    expect found_together("for=EP3&known=EP3&before=2011-01-01") == "EP1 EP6: 1 1"
+  })
+}
+
+test "an earlier relative changes a search only once it's published" {
+  with_offices(["EP", "US", "JP"], [], () => {
+    post_prior_art()
+    queries = ["for=US9&field=H04", "for=JP1&field=H04", "before=2011-01-01&known=EP1,JP1"]
+    bodies = queries.map(query => search(query).body)
+
+    post_filings([record("JP1", filed: "2009-08-01", published: none)])
+    post_link("US9", "JP1")
+    expect queries.map(query => search(query).body) == bodies
+    expect refusal_of(queries[1]) == "404 not_found for"
+    expect refusal_of(queries[2]) == "404 not_found known[1]"
+
+    post_filings([record("JP1", "2009-08-01", "2011-02-10")])
+    expect search(queries[0]).text_at("before") == "2009-08-01"
+    expect found_by(queries[0]) == "EP1 EP4 EP2"
+  })
+}
+
 test "a search follows a late split, merge or sale" {
   with_server(() => {
     post_prior_art()
@@ -664,6 +700,14 @@ test "a search with a missing or malformed value is refused, and told which" {
       expect refusal_of("before=2011-01-01&field=H&known={ids}") == "400 bad_request known"
     }
 
+    for id in ["", "ep1", "EP1,EP2"] {
+      expect refusal_of("for={id}&field=H04") == "400 bad_request for"
+    }
+
+    expect refusal_of("for=JP2&field=h04") == "400 bad_request field"
+    expect refusal_of("for=JP2") == "400 bad_request field"
+    expect refusal_of("for=JP2&before=&field=H04") == "400 bad_request before"
+    expect refusal_of("before=2011-01-01&known={repeated("EP1", 21)}") == "400 bad_request known"
     expect refusal_of("before=2011-01-01&field=&known=EP1") == "400 bad_request field"
     expect refusal_of("before=2011-01-01") == "400 bad_request field"
     expect refusal_of("before=2011-01-01&field=H&by=rivals") == "400 bad_request by"
@@ -677,6 +721,9 @@ test "a search is told the first of its ids that isn't a published filing" {
     post_filings([record("EP1"), record("EP2", published: none)])
     expect refusal_of("before=2011-01-01&known=EP1,EP2,EP3") == "404 not_found known[1]"
     expect refusal_of("before=2011-01-01&known=EP1,EP1,EP3") == "404 not_found known[2]"
+    expect refusal_of("for=JP2&known=JP3") == "404 not_found for"
+    expect refusal_of("for=EP2&before=2011-01-01&field=H") == "404 not_found for"
+    expect refusal_of("for=EP1&known=JP3") == "404 not_found known[0]"
     expect refusal_of("before=2011-01-01&known=EP3,ep1") == "400 bad_request known"
   })
 }

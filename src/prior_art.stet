@@ -13,6 +13,7 @@ pub data Terms {
   before: Date,
   fields: List<Field>,  // Each covers all the fields that begin with it.
   known: Set<FamilyId>,
+  examined: FamilyId?,
 } where not fields.is_empty() or not known.is_empty()
 
 // A family's first published filing, which is the one to cite.
@@ -25,6 +26,7 @@ pub data Match { family: FamilyId, document: Document, standing: Standing, toget
 pub fn search(catalog: Catalog, terms: Terms) -> List<Match> {
   var found = List<Match>()
   for (family, together) in candidates(catalog, terms) {
+    if family == terms.examined { continue }
     document = first_published(catalog, family)
     if document.published >= terms.before { continue }
     standing = catalog.rankings.standing_of(terms.basis, family)

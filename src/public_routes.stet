@@ -188,8 +188,29 @@ fn list_revivals(
   })
 }
 
-data SearchWanted { by: Basis = :examiners, before: Date, field: Text?, known: Text? }
-SearchWanted is http.Query { null_is_none = false }
+data SearchWanted {
+  by: Basis = :examiners,
+  before: Date?,
+  examined: FilingId?,
+  field: Text?,
+  known: Text?,
+}
+
+// An empty value is refused. If it were taken as left out, the search would offer too much.
+SearchWanted is http.Query {
+  null_is_none = false
+  examined as "for"
+}
+
+fn SearchWanted.refuse_if_incomplete(self) {
+  if @before is none and @examined is none {
+    fail error.with_field(error.bad_request("is needed unless `for` is given"), "before")
+  }
+
+  if @field is none and @known is none {
+    fail error.with_field(error.bad_request("is needed unless `known` is given"), "field")
+  }
+}
 
 const max_entries = 20
 
@@ -205,15 +226,7 @@ fn read_entries<T: Owned>(text: Str, read: fn(Str) -> T?) -> List<T>? {
 }
 
 fn SearchWanted.fields(self) -> List<Field> {
-  text = @field else {
-    if @known is none {
-      fail error.with_field(error.bad_request("is needed without known"), "field")
-    }
-
-    return []
-  }
-
-  fields = read_entries(text, entry => Field.of(entry))
+  fields = read_entries(@field else return [], entry => Field.of(entry))
   error.check_field("field", fields, "must be 1 to 20 fields, with commas between")
 }
 
@@ -245,10 +258,14 @@ fn list_prior_art(
   asked: SearchWanted,
   wanted: PageWanted,
 ) -> SearchReply {
+  asked.refuse_if_incomplete()
   (fields, ids) = (asked.fields(), asked.known_ids())
   read_catalog(request, catalog => {
+    examined = asked.examined.map(id => family_named_in(catalog, "for", id))
     known = List.filled_by(ids.size, at => family_named_in(catalog, "known[{at}]", ids[at]))
-    terms = Terms { basis: asked.by, before: asked.before, fields, known: Set.of(known) }
+    priority_date = examined.map(family => catalog.earliest_filing(family).filed)
+    before = asked.before else priority_date else panic("a search has `before` or `for`")
+    terms = Terms { basis: asked.by, before, fields, known: Set.of(known), examined }
     page = wanted.select(prior_art.search(catalog, terms), it => MatchReply {
       label: label(catalog, it.family),
       standing: format.Flat(it.standing),
@@ -257,6 +274,6 @@ fn list_prior_art(
       together: it.together,
     })
 
-    SearchReply { page: format.Flat(page), before: terms.before }
+    SearchReply { page: format.Flat(page), before }
   })
 }
