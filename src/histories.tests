@@ -2,7 +2,9 @@
 import json
 import random
 import server/scenarios { Reply }
-import ./model { Model, ModelCitation, ModelFiling, ModelLink, ModelTransfer, Post, View }
+import ./model {
+  Model, ModelCitation, ModelFiling, ModelLink, ModelSearch, ModelTransfer, Post, View,
+}
 import ./requests { as_office, get, post_batch }
 
 pub fn send(post: Post) -> Reply {
@@ -289,5 +291,57 @@ fn compare_lists(view: View, by: Str) {
       expect lines_at("/revivals?by={by}&field={field}&as_of={as_of}", "{label} recent earlier")
         == view.revivals(field, if as_of == "" { today } else { as_of })
     }
+  }
+
+  compare_search(view, by, ModelSearch { before: today, examined: "", fields: ["H"], known: [] })
+}
+
+// These are days of both filing and publication, so that one often falls on a search's date.
+const search_dates: List<Text> = ["2010-01-01", "2017-03-01", "2017-03-02", "2017-03-03"]
+const search_fields: List<Text> = ["G06F", "H04", "H04L", "H04W"]
+
+// A random post whose filings differ more in their fields and dates.
+pub fn random_post_to_search(edit rng: random.Rng, model: Model) -> Post {
+  post = random_post(edit rng, model)
+  :filings(batch) = post else return post
+  :filings(batch.map(filing => ModelFiling {
+    ..filing,
+    field: pick(edit rng, search_fields),
+    published: filing.published.map(
+      _ => pick(edit rng, search_dates.filter(day => day >= filing.filed))
+    ),
+  }))
+}
+
+// It may lack a term that it needs, repeat an entry, or name a filing that isn't published.
+pub fn random_search(edit rng: random.Rng) -> ModelSearch {
+  prefixes = search_fields + ["G", "H", "H0", "H04LX", "04"]
+  ModelSearch {
+    before: if rng.below(3) > 0 { pick(edit rng, search_dates + [today, today]) } else { "" },
+    examined: if rng.below(2) > 0 { pick(edit rng, ids) } else { "" },
+    fields: List.filled_by(rng.below(4), _ => pick(edit rng, prefixes)),
+    known: List.filled_by([0, 0, 1, 2, 3][rng.below(5)], _ => pick(edit rng, ids)),
+  }
+}
+
+pub fn compare_search(view: View, by: Str, search: ModelSearch) {
+  terms: List<(Str, Text)> = [
+    ("before", search.before),
+    ("for", search.examined),
+    ("field", search.fields.join(",")),
+    ("known", search.known.join(",")),
+  ]
+
+  var path = "/prior-art?by={by}"
+  for (name, value) in terms {
+    if value != "" { path.add("&{name}={value}") }
+  }
+
+  if view.model.search_refusal(search) is some(refusal) {
+    expect line_at(get(path), "", "error field") == refusal
+  } else {
+    expect get(path).text_at("before") == view.model.search_date(search)
+    expect lines_at(path, "{label} {standing} document published together")
+      == view.prior_art(search)
   }
 }

@@ -6,8 +6,9 @@ import server/request_search
 import server/scenarios { Reply, TestClient, anonymous, power_loss, set_disk_fault, start, wait }
 import server/two_worlds
 import ./histories {
-  citation_of, compare_with, link_of, play, play_doubtful_citations, posts_without_secrets,
-  published, random_bursts, random_post, send, send_all, stands_posted, unpublished,
+  citation_of, compare_search, compare_with, link_of, play, play_doubtful_citations,
+  posts_without_secrets, published, random_bursts, random_post, random_post_to_search,
+  random_search, send, send_all, stands_posted, unpublished,
 }
 import ./model { Model, ModelFiling, ModelTransfer, Post }
 import ./requests {
@@ -705,6 +706,10 @@ test "a search with a missing or malformed value is refused, and told which" {
     }
 
     expect refusal_of("for=JP2&field=h04") == "400 bad_request field"
+    expect refusal_of("known=x&field=x&for=x&before=x") == "400 bad_request before"
+    expect refusal_of("known=x&field=x&for=x") == "400 bad_request for"
+    expect refusal_of("known=x&field=x") == "400 bad_request before"
+    expect refusal_of("known=x&field=x&for=JP2") == "400 bad_request field"
     expect refusal_of("for=JP2") == "400 bad_request field"
     expect refusal_of("for=JP2&before=&field=H04") == "400 bad_request before"
     expect refusal_of("before=2011-01-01&known={repeated("EP1", 21)}") == "400 bad_request known"
@@ -756,6 +761,11 @@ test "nobody else can tell that an office has an unpublished filing" {
       "/rankings?year=2010&field=H04L&limit=1",
       "/families/US1/cited-with?at_least=1",
       "/families/EP9",
+      "/prior-art?before=2030-01-01&field=H",
+      "/prior-art?before=2030-01-01&known=US1",
+      "/prior-art?for=EP1&field=H",
+      "/prior-art?for=EP9&field=H",
+      "/prior-art?for=EP1&known=US1,EP9",
       "/office/filings/EP9",
     ])
   })
@@ -770,6 +780,11 @@ const prying_paths: List<Text> = [
   "/families/US1/cited-with?at_least=1&by=anyone",
   "/filings/US1/cited-by?limit=1",
   "/revivals?by=anyone",
+  "/prior-art?before=2030-01-01&field=H&by=anyone",
+  "/prior-art?before=2030-01-01&known=US1,US2&by=anyone",
+  "/prior-art?for=EP1&field=H",
+  "/prior-art?for=EP2&field=H",
+  "/prior-art?for=US1&known=US2,EP2",
   "/families/EP2",
   "/office/filings/EP2",
 ]
@@ -1053,5 +1068,20 @@ test "revivals are those of a plain model, in each field and as of each date" (s
     var rng = random.new(seed), model = Model {}
     for post in random_bursts(edit rng) { play(post, edit model) }
     compare_with(model)
+  })
+}
+
+test "a search gives what a plain model does, or its refusal" (seed: u64) {
+  set_time_limit(5m)
+  with_server(() => {
+    var rng = random.new(seed), model = Model {}
+    for step in 1..=60 {
+      play(random_post_to_search(edit rng, model), edit model)
+      if step % 10 != 0 { continue }
+      for by in ["examiners", "anyone"] {
+        view = model.view(by)
+        for _ in 0..10 { compare_search(view, by, random_search(edit rng)) }
+      }
+    }
   })
 }

@@ -201,3 +201,46 @@ pub fn View.revivals(self, field: Str, as_of: Str) -> List<Text> {
 
   found.sorted().map(((_, line)) => line)
 }
+
+// An empty text or list is a term that isn't given.
+pub data ModelSearch { before: Text, examined: Text, fields: List<Text>, known: List<Text> }
+
+// The error that a well-formed search gets, and its field.
+pub fn Model.search_refusal(self, search: ModelSearch) -> Text? {
+  if search.before == "" and search.examined == "" { return "bad_request before" }
+  if search.fields.is_empty() and search.known.is_empty() { return "bad_request field" }
+  if search.examined != "" and not @is_published(search.examined) { return "not_found for" }
+  "not_found known[{try search.known.find_where(id => not @is_published(id))}]"
+}
+
+pub fn Model.search_date(self, search: ModelSearch) -> Text {
+  if search.before != "" { return search.before }
+  @relatives(search.examined).map(id => @filings[id].filed).sorted()[0]
+}
+
+pub fn View.prior_art(self, search: ModelSearch) -> List<Text> {
+  date = @model.search_date(search)
+  known = search.known.map(id => @model.relatives(id)[0])
+  var found = List<(Int, F64, Int, Text, Text)>()
+  for family in @families {
+    filings = @model.relatives(family).map(id => @model.filings[id])
+    if filings.any(it => it.id == search.examined or search.known.has(it.id)) { continue }
+
+    in_time = filings.filter(it => it.published is some(day) and day < date)
+    in_field = filings.any(it => search.fields.any(field => it.field.starts_with(field)))
+    together =
+      @families.count(citing => @cites(citing, family) and known.any(it => @cites(citing, it)))
+    if in_time.is_empty() { continue }
+    if not search.fields.is_empty() and not in_field { continue }
+    if not known.is_empty() and together == 0 { continue }
+
+    (published, document) = in_time.map(it => (it.published else "", it.id)).sorted()[0]
+    standing = @standing(family)
+    percentile = standing.words().get(3)?.to_float() else panic("a standing has a percentile")
+    shown = if known.is_empty() { "null" } else { "{together}" }
+    line = "{@label(family)} {standing} {document} {published} {shown}"
+    found.push((-together, -percentile, -@cited_by(family).size, family, line))
+  }
+
+  found.sorted().map(it => it.4)
+}
