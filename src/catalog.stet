@@ -4,7 +4,6 @@
 // Each edit brings up to date all that depends on it, so a read never has to.
 part proofs/catalog
 
-import time { Date }
 import server/saved_state { Tx }
 import server/store
 import ./citation { Citation }
@@ -118,11 +117,6 @@ pub spec fn Catalog.is_valid(self) -> Bool {
 
 pub fn Catalog.earliest_filing(self, family: FamilyId) -> PublishedFiling {
   @filings.get(family) else panic("a family is named for a published filing")
-}
-
-// Returns none if the filing isn't published.
-pub fn Catalog.published_on(self, id: FilingId) -> Date? {
-  try @filings.read(id, filing => filing.published)
 }
 
 // The filings whose fields begin with this one.

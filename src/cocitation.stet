@@ -21,7 +21,7 @@ pub fn count_together(pairs: Pairs, basis: Basis, known: Set<FamilyId>) -> Map<F
   for family in known { citers.extend(pairs.families_citing(basis, family)) }
 
   var counts = Map<FamilyId, Int>()
-  for citing in citers {
+  for citing in citers.keys().sorted() {  // Lookups are faster in order.
     for other in pairs.families_cited_by(basis, citing) {
       if not known.has(other) { counts.increment(other) }
     }

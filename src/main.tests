@@ -592,6 +592,23 @@ test "of the filings that were published on a family's first day, the lowest id 
   })
 }
 
+test "families whose percentiles are shown as equal are in order of how much they're cited" {
+  with_server(() => {
+    // One in each year is uncited. So the rest are above 2.77% in 2010, and above 2.70% in 2011.
+    older = List.filled_by(36, n => published("EP{n}", filed: "2010-01-01"))
+    newer = List.filled_by(37, n => published("EP{100 + n}", filed: "2011-01-01"))
+    _ = send_all([
+      :filings(older + newer),
+      :filings(["US1", "US2"].map(id => published(id, filed: "2012-01-01"))),
+      :citations((older[1..] + newer[1..]).map(it => citation_of("US1", it.id))),
+      :citations(newer[1..].map(it => citation_of("US2", it.id))),
+    ])
+
+    reply = search("before=2021-01-01&field=H&from=35&limit=2")
+    expect column(reply, "family") == "EP136 EP1" and column(reply, "percentile") == "2.7 2.7"
+  })
+}
+
 // The families that a search lists, and each one's `together`.
 fn found_together(query: Str) -> Text { "{found_by(query)}: {column(search(query), "together")}" }
 

@@ -61,8 +61,9 @@ pub fn Pairs.families_citing(self, basis: Basis, cited: FamilyId) -> List<Family
   @first_cited.all().under((basis.name, cited)).map(row => row.key().2)
 }
 
+// A walk's `map` would look up each row, and its `keys` reads only the index.
 pub fn Pairs.families_cited_by(self, basis: Basis, citing: FamilyId) -> List<FamilyId> {
-  @first_cited.all_with_key(it => it.citing, (basis.name, citing)).map(row => row.key().1)
+  @first_cited.all_with_key(it => it.citing, (basis.name, citing)).keys().map(key => key.1)
 }
 
 // How many families first cited this one in a period.

@@ -268,7 +268,7 @@ fn list_prior_art(
     terms = Terms { basis: asked.by, before, fields, known: Set.of(known), examined }
     page = wanted.select(prior_art.search(catalog, terms), it => MatchReply {
       label: label(catalog, it.family),
-      standing: format.Flat(it.standing),
+      standing: format.Flat(catalog.rankings.standing_of(asked.by, it.family)),
       document: it.document.id,
       published: it.document.published,
       together: it.together,

@@ -9,7 +9,7 @@ import ./pairs { Basis, Pairs }
 pub data Cohort { year: Int, field: Field }
 
 // `cited_by` is the number of families that cite this one.
-data Score { cohort: Cohort, cited_by: Size }
+pub data Score { cohort: Cohort, cited_by: Size }
 
 // The name of a basis, and a family.
 type ScoreKey = (Text, FamilyId)
@@ -78,8 +78,26 @@ pub data Standing {
 
 pub Standing is Json { writes_null = true }
 
+pub fn Rankings.score_of(self, basis: Basis, family: FamilyId) -> Score {
+  @scores.get((basis.name, family)) else panic("every family has a score")
+}
+
 pub fn Rankings.standing_of(self, basis: Basis, family: FamilyId) -> Standing {
-  @standing(basis, @scores.get((basis.name, family)) else panic("every family has a score"))
+  @standing(basis, @score_of(basis, family))
+}
+
+// Just this part of a standing, which takes half as long as the whole.
+pub fn Rankings.percentile(self, basis: Basis, score: Score) -> Percent {
+  Cohort { year, field } = score.cohort
+  @percentile_among(@scores.count_by(it => it.cohort, (basis.name, field, year)), basis, score)
+}
+
+// `size` is that of the score's cohort.
+fn Rankings.percentile_among(self, size: Int, basis: Basis, score: Score) -> Percent {
+  Score { cohort: Cohort { year, field }, cited_by } = score
+  place = (basis.name, field, year, -cited_by)
+  behind = @scores.all_by(it => it.order).under((basis.name, field, year)).after(place).count()
+  Percent.from_ratio(100 * behind, size, :down) else panic("a score is in its cohort")
 }
 
 // Counts what's on each side of the score in an index, and so takes no longer in a large cohort.
@@ -88,15 +106,13 @@ fn Rankings.standing(self, basis: Basis, score: Score) -> Standing {
   cohort = (basis.name, field, year)
   place = (basis.name, field, year, -cited_by)
   ahead = @scores.all_by(it => it.order).under(cohort).before(place).count()
-  behind = @scores.all_by(it => it.order).under(cohort).after(place).count()
   size = @scores.count_by(it => it.cohort, cohort)
   total = @scores.sum_by(it => it.cohort, cohort)
   Standing {
     cited_by,
     rank: ahead + 1,
     out_of: size,
-    percentile: Percent.from_ratio(100 * behind, size, :down)
-      else panic("a score is in its cohort"),
+    percentile: @percentile_among(size, basis, score),
     times_average: Multiple.from_ratio(cited_by * size, total, :half_up),
   }
 }
