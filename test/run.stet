@@ -2,59 +2,12 @@
 // family, a crash, and the longest history of owners. Tests of behavior, races and failures go in
 // src/main.tests.
 import exec
-import json { Json }
 import settings
 import time { Date }
 import web
+import ./driver { Citation, Filing, Link, Transfer, check, other_token, post_all, start, token }
 
-const token = "a-long-token-for-the-test"
-const other_token = "a-long-token-for-another-office"
 const filing_count = 20_000
-const batch_size = 1_000
-
-data Filing is Json {
-  id: Text,
-  title: Text,
-  field: Text,
-  filed: Text,
-  published: Text?,
-  owners: List<Text>,
-  transfers: List<Transfer> = [],
-}
-
-data Transfer is Json { date: Text, owners: List<Text> }
-data Citation is Json { citing: Text, cited: Text, date: Text, source: Text }
-data Link is Json { filing: Text, other: Text }
-
-// Starts the server, and waits until it says that it's ready.
-fn start() -> exec.Child {
-  program = settings.program("PROGRAM") else panic("PROGRAM isn't set")
-  options = exec.Start {
-    output: :pipe,
-    error: :inherit,
-    overrides: exec.any_environment(),
-    env: [exec.Variable { name: "OFFICE_TOKENS", value: "EP:{token},US:{other_token}" }],
-  }
-
-  :started(server) = exec.start(program, options) else panic("the server didn't start")
-  if Exec.stream(server, :output)?.next() is none { panic("the server didn't start") }
-  server
-}
-
-fn post_all<T: Json>(api: web.Client, list: Str, items: [T]) {
-  for batch in items.chunks(batch_size) {
-    body = "\{\"{list}\":{json.encode(batch)}}"
-    _ = api.request("/office/{list}", web.Request {
-      method: "POST",
-      body: :bytes("application/json", copy body.bytes),
-    })
-  }
-}
-
-fn check(api: web.Client, path: Url, expected: Str) {
-  body = api.get_json<json.RawJson>(path).text()
-  if not body.contains(expected) { panic("a reply lacks {expected}") }
-}
 
 fn filing(n: Int) -> Filing {
   Filing {
@@ -105,6 +58,7 @@ fn main() {
   }
 
   check(api, "/families/EP1/cited-with", `"together":20000`)
+  check(api, "/prior-art?before=2022-01-01&known=EP1", `"together":20000`)
 
   // The citing filings merge in twos, and then one link moves all that cite EP1 and EP2.
   post_all(api, "links", List.filled_by(filing_count / 2, n => Link {
@@ -122,6 +76,7 @@ fn main() {
   check(api, "/families/EP2", `"examiners":{"cited_by":10000,"rank":1,"out_of":1,`)
   check(api, "/rankings?year=2020&field=H04L&limit=1000", `"out_of":10000`)
   check(api, "/revivals?as_of=2026-01-01", `"recent":10000`)
+  check(api, "/prior-art?before=2022-01-01&field=H&limit=1000&from=9000", `"next":"10000"`)
   take_back_despite_a_long_history(api, url)
   if exec.stop(server, :term, 10s) is not :exited(0) { panic("the server didn't stop cleanly") }
 }

@@ -1,0 +1,67 @@
+// Times the widest searches for prior art, with 200,000 filings and a million citations. It takes
+// a few minutes, so the gate doesn't run it. README.md says how to.
+import exec
+import random
+import settings
+import web
+import /test/driver { Citation, Filing, check, post_all, start, token }
+
+const filing_count = 200_000
+const known_count = 20
+const sections: List<Text> = ["A", "B", "C", "D", "E", "F", "G", "H"]
+
+// Each filing is a family of its own, in one of 21 years and 800 fields.
+fn random_filing(edit rng: random.Rng, n: Int) -> Filing {
+  year = 2000 + rng.below(21)
+  Filing {
+    id: "EP{n}",
+    title: "Title of EP{n}",
+    field: "{sections[rng.below(sections.size)]}04L{rng.below(100)}",
+    filed: "{year}-01-01",
+    published: "{year + 1}-07-01",
+    owners: ["Owner {n}"],
+  }
+}
+
+// Each filing cites one of the known ones and four others, so a search has to read every citation.
+fn random_citation(edit rng: random.Rng, n: Int) -> Citation {
+  Citation {
+    citing: "EP{n / 5}",
+    cited: "EP{rng.below(if n % 5 == 0 { known_count } else { filing_count })}",
+    date: "2025-01-01",
+    source: "examiner",
+  }
+}
+
+fn time_search(api: web.Client, name: Str, fields: [Text], known: [Text]) {
+  (field_list, known_list) = (fields.join(","), known.join(","))
+  path: Url = if known.is_empty() {
+    "/prior-art?before=2030-01-01&limit=1000&from=150000&field={field_list}"
+  } else {
+    "/prior-art?before=2030-01-01&limit=1000&from=150000&field={field_list}&known={known_list}"
+  }
+
+  began = Clock.monotonic()
+  check(api, path, `"next":"151000"`)
+  took = Clock.monotonic() - began
+  Console.print("{name}: {took}")
+  if took > 2s { panic("a page took over two seconds") }
+}
+
+fn main() {
+  url = settings.url("URL") else panic("URL isn't set")
+  var api = web.Client { site: web.site(url) }, server = start(), rng = random.new(1)
+  api.auth = web.bearer_from_secret(token, url)
+  post_all(api, "filings", List.filled_by(filing_count, n => random_filing(edit rng, n)))
+  post_all(api, "citations", List.filled_by(5 * filing_count, n => random_citation(edit rng, n)))
+
+  time_search(api, "every field", sections, [])
+  time_search(
+    api,
+    "fields that overlap",
+    sections + sections.map(it => "{it}04") + sections[..4],
+    [],
+  )
+  time_search(api, "every field, and known", sections, List.filled_by(known_count, n => "EP{n}"))
+  if exec.stop(server, :term, 10s) is not :exited(0) { panic("the server didn't stop cleanly") }
+}
