@@ -7,7 +7,9 @@ part proofs/catalog
 import server/saved_state { Tx }
 import server/store
 import ./citation { Citation }
-import ./families { Families, FamilyId, family_is_what_links_connect, links_have_both_ends }
+import ./families {
+  Families, FamilyId, family_is_what_links_connect, is_named_for_a_member, links_have_both_ends,
+}
 import ./filing { Field, Filing, FilingId, PublishedFiling }
 import ./link { Link }
 import ./ownership { share_an_owner }
@@ -121,6 +123,10 @@ pub fn Catalog.earliest_filing(self, family: FamilyId) -> PublishedFiling {
 
 // The filings whose fields begin with this one.
 pub fn Catalog.filings_under(self, field: Field) -> List<FilingId> {
+  claim every id: FilingId {
+    result.has(id) == (@filings.row(id) is some(filing) and filing.field.starts_with(field))
+  }
+
   @filings.all_by(it => it.field).with_prefix(field).keys()
 }
 

@@ -41,6 +41,8 @@ pub fn Families.family_of(self, id: FilingId) -> FamilyId? { @members.get(id)?.f
 pub fn Families.is_family(self, id: FilingId) -> Bool { @family_of(id) == id }
 
 pub fn Families.filings_in(self, family: FamilyId) -> List<FilingId> {
+  claim every id: FilingId { result.has(id) == (@family_of(id) == family) }
+
   @members.all_with_key(it => it.family, family).keys()
 }
 

@@ -42,6 +42,10 @@ pub fn Pairs.new() -> Pairs { Pairs {} }
 
 pub fn Pairs.date_of(self, key: PairKey) -> Date? { @first_cited.get(key) }
 
+pub spec fn Pairs.cites(self, basis: Basis, citing: FamilyId, cited: FamilyId) -> Bool {
+  @first_cited.row((basis.name, cited, citing)) is not none
+}
+
 // A pair has no date once none of its citations counts.
 pub fn Pairs.set(edit self, key: PairKey, first_cited: Date?) {
   claim every other: PairKey {
@@ -58,11 +62,18 @@ pub fn Pairs.count_citing(self, basis: Basis, cited: FamilyId) -> Size {
 }
 
 pub fn Pairs.families_citing(self, basis: Basis, cited: FamilyId) -> List<FamilyId> {
-  @first_cited.all().under((basis.name, cited)).map(row => row.key().2)
+  claim every citing: FamilyId { result.has(citing) == @cites(basis, citing, cited) }
+
+  @first_cited.all().under((basis.name, cited)).keys().map(key => key.2)
 }
 
 // A walk's `map` would look up each row, and its `keys` reads only the index.
 pub fn Pairs.families_cited_by(self, basis: Basis, citing: FamilyId) -> List<FamilyId> {
+  claim every cited: FamilyId { result.has(cited) == @cites(basis, citing, cited) }
+  claim every i in 0..result.size {
+    every j in 0..i { result[i] != result[j] }
+  }
+
   @first_cited.all_with_key(it => it.citing, (basis.name, citing)).keys().map(key => key.1)
 }
 

@@ -1,4 +1,4 @@
-// Lemmas about the catalog. The first three say what a valid one spares its readers.
+// Lemmas about the catalog. The first four say what a valid one spares its readers.
 part of catalog
 
 // Citations between the same two inventions never count toward two pairs on one basis, whichever of
@@ -63,6 +63,37 @@ pub proof fn nobody_loses_a_fair_citation(
   if catalog.tally.ruling(citation) is some(:counts(pair)) {
     prove catalog.tally.shows(citation, ("anyone", pair.cited, pair.citing))
   }
+}
+
+// A family isn't left citing another under two names, as it might be after a late merge. So
+// whatever counts the names that cite a family counts each invention once.
+pub proof fn nobody_cites_under_two_names(
+  catalog: Catalog,
+  basis: Basis,
+  a: FamilyId,
+  b: FamilyId,
+  cited: FamilyId,
+) {
+  require catalog.is_valid(), catalog.families.connects(a, b)
+  require catalog.tally.pairs.cites(basis, a, cited), catalog.tally.pairs.cites(basis, b, cited)
+
+  claim a == b
+
+  prove every name in [a, b] {
+    any citation: Citation { catalog.tally.shows(citation, (basis.name, cited, name)) }
+  }
+
+  prove every name in [a, b] {
+    any id: FilingId { catalog.families.family_of(id) == name }
+  }
+
+  prove every id: FilingId {
+    if catalog.families.family_of(id) is some(name) { catalog.families.is_family(name) }
+  } by {
+    is_named_for_a_member(catalog.families, id)
+  }
+
+  family_is_what_links_connect(catalog.families, a, b)
 }
 
 proof fn has_nothing_hidden(catalog: Catalog) {

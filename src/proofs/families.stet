@@ -14,6 +14,19 @@ pub proof fn family_is_what_links_connect(families: Families, a: FilingId, b: Fi
   if families.family_of(b) is some(family) { same_connections(families.links, b, family) }
 }
 
+pub proof fn is_named_for_a_member(families: Families, id: FilingId) {
+  require families.is_valid()
+
+  claim if families.family_of(id) is some(name) { families.is_family(name) }
+
+  prove families.is_settled(id)
+
+  if families.family_of(id) is some(name) {
+    same_connections(families.links, id, name)
+    family_is_what_links_connect(families, id, name)
+  }
+}
+
 // Whether each link that was added or removed, and each filing that was added or edited, is at one
 // of `ids`, and no link has lost an end.
 spec fn Families.differs_only_at(self, before: Families, ids: [FilingId]) -> Bool {
