@@ -50,7 +50,6 @@ pub fn count_cited(pairs: Pairs, basis: Basis, citers: [FamilyId]) -> Map<Family
 
   var counts = Map<FamilyId, Int>()
   for done, citing in citers {
-    invariant every _, count in counts { count >= 1 }
     invariant every family: FamilyId {
       (counts.get(family) else 0) == citers[..done].count(it => pairs.cites(basis, it, family))
     }
@@ -58,7 +57,6 @@ pub fn count_cited(pairs: Pairs, basis: Basis, citers: [FamilyId]) -> Map<Family
     spec earlier = counts
     cited = pairs.families_cited_by(basis, citing)
     for at, family in cited {
-      invariant every _, count in counts { count >= 1 }
       invariant every other: FamilyId {
         (counts.get(other) else 0) == (earlier.get(other) else 0) + Int(cited[..at].has(other))
       }

@@ -19,12 +19,7 @@ pub proof fn is_named_for_a_member(families: Families, id: FilingId) {
 
   claim if families.family_of(id) is some(name) { families.is_family(name) }
 
-  prove families.is_settled(id)
-
-  if families.family_of(id) is some(name) {
-    same_connections(families.links, id, name)
-    family_is_what_links_connect(families, id, name)
-  }
+  if families.family_of(id) is some(name) { family_is_what_links_connect(families, id, name) }
 }
 
 // Whether each link that was added or removed, and each filing that was added or edited, is at one
