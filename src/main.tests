@@ -937,6 +937,22 @@ test "links, citations and a publication that arrive at once are counted once" {
   })
 }
 
+test "a search that races a merge sees all of it or none" {
+  with_server(() => {
+    post_prior_art()
+    query = "before=2011-01-01&known=EP1,EP2"
+    apart = search(query).body
+    (first, _, second) = simulate(
+      only: [],
+      () => tasks.all(() => search(query), () => post_link("US12", "US11"), () => search(query)),
+    )
+
+    expect found_together(query) == "EP4 EP3 EP6: 1 1 1"
+    merged = search(query).body
+    expect [first.body, second.body].all(body => body == apart or body == merged)
+  })
+}
+
 // This runs many times, with a crash, a power loss, a full disk or a failed sync at each step.
 test "whatever fails, a batch is saved whole or not at all, and is kept if it was acknowledged" {
   set_time_limit(5m)
