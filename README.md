@@ -1,8 +1,8 @@
 # Patent Citations That Count
 
 An HTTP service that joins patent filings into families, counts the citations between families, and
-ranks each against others of its year and field. Offices post with a token. Anyone may read, and
-sees only what's published. NOTES.md has the rules.
+ranks each against others of its year and field. Examiners can search it for prior art. Offices post
+with a token. Anyone may read, and sees only what's published. NOTES.md has the rules.
 
 ## Running it
     stet build
@@ -52,10 +52,34 @@ with a citation that's dated before its citing filing's `filed` gets 400, `befor
 | `GET /families/:id/cited-with?at_least=2` | The families that are cited `together` with it, by at least that many |
 | `GET /rankings?year=&field=` | That year's and field's families, with the most cited first |
 | `GET /revivals?field=&as_of=` | Old families that are suddenly cited again. By default it covers all fields, as of today |
+| `GET /prior-art?before=&for=&field=&known=` | The families that were published in time to be cited, as below |
 
-The last four count only examiners' citations, unless you add `by=anyone`. A list has `items` and
+The last five count only examiners' citations, unless you add `by=anyone`. A list has `items` and
 `next`. Pass that as `from` for the following page, and `limit` for 1 to 1,000 items in place of 50.
 A refusal has an `error` code and a `message`.
+
+## Searching for prior art
+    curl '127.0.0.1:8080/prior-art?for=US300&field=H04'
+
+A search needs `before` or `for`, and `field` or `known`. It may have all four.
+
+| Term | Lists a family only if |
+|-|-|
+| `before`, any date | One of its filings was published before that day |
+| `for`, the published filing that's being examined | It isn't that filing's family. Without `before`, the date is that family's earliest `filed` |
+| `field`, 1 to 20 with commas between | One of its filings has a field that begins with one of them, so H04 covers H04L |
+| `known`, 1 to 20 published filings with commas between | It isn't one of their families, and some family cites both it and one of those |
+
+The reply also has `before`, the date that was used. An item has all that it has in its own ranking,
+and these:
+- `document` and `published`: the family's first published filing, which is the one to cite, and its
+  date. If several share that day, it's the lowest id.
+- `together`: how many families cite both it and at least one known family, or null without `known`.
+
+The highest `together` comes first, then the highest `percentile` as shown, then the highest
+`cited_by`, and then the lowest `family`. A missing or malformed value gets 400, `bad_request`, and
+`field` names it. Otherwise an id that isn't a published filing gets 404, `not_found`, whose `field`
+is `for` or else names the first such entry, as in `known[1]`.
 
 ## Owners' names
 Names are stored and shown as posted. Two are one owner if they have the same letters and digits in
@@ -103,6 +127,12 @@ At startup, each public citation is judged again. The rest is assumed of data th
 - No route changes another office's records, and the lookups of an office's records refuse any
   other office. Signing in, and telling a filing's office from its id, are only tested.
 - The test for a revival never passes a steady or falling rate. Counting the rates is only tested.
+- A search finds exactly the families that meet its terms, once each. Each comes with its first
+  published filing, which was published before the search's date. Reading the terms from the query,
+  taking the date from `for`, the order, the standings and the pages are only tested.
+- A search's `together` is the number of families that are stored as citing both that family and a
+  known one. Those are the pairs above, so no self-citation adds to it, and no invention is counted
+  under two names after a merge.
 
 **Checked at every change,** which is refused otherwise: each family's total is the number of pairs
 that cite it. That isn't proved. These checks also stay, behind their proofs: each pair is two
@@ -113,20 +143,30 @@ between them.
 **Only tested.** The proofs don't reach from a request to the stored data, or from there to a reply.
 - That a valid post is accepted and stored as it was sent, and that each public reply matches a plain
   model on random histories. That covers joint owners, ranks, percentiles, `times_average`,
-  co-citations, revivals by `field` and `as_of`, and every page of each public list.
+  co-citations, revivals by `field` and `as_of`, searches and their refusals, and every page of each
+  public list.
 - That outsiders get the same bytes with and without an unpublished filing, whether it came alone or
   in a batch with published ones, or was published and taken back. Four random histories are
   compared in the same way with their outcomes, posted afresh without one office's secrets. Nothing
   checks how long a reply takes.
 - That a start corrects the verdicts that an older build saved, and that a long list of transfers
   doesn't slow down a filing's citations.
-- Posts that race. Also a crash, a power loss or a failing disk during a batch of citations, a merge,
-  a split, a publication, a sale or the taking back of a filing.
+- Posts that race, and searches that race a merge. Also a crash, a power loss or a failing disk
+  during a batch of citations, a merge, a split, a publication, a sale or the taking back of a filing.
 
 ## Size
 The data is kept in memory, and saved before each reply. On a four-core machine, 200,000 filings
 with a million citations took 700 to 850 MB, loaded at 6,700 citations a second, and restarted in
 15 s. A page of a ranking took 4 ms, and revivals 0.1 to 0.4 s.
+
+A search took 20 ms for a field of 2,500 filings, 0.6 to 0.8 s for all fields, and 0.9 to 1.1 s for
+known references that every family cites. With the longest ids, 60 owners for each filing and a field
+for each family, the last took 1.4 to 1.8 s. Each page is searched afresh, and wide searches share
+the cores, so 40 at once took 11 s. One uses up to 130 MB of the 256 MiB that a request may have, so
+a search that covers about 400,000 families may get 507. To time the widest ones again:
+
+    stet build && stet build slow/search.stet -o tmp/search
+    DATA=$(mktemp -d) PORT=8099 URL=http://127.0.0.1:8099 PROGRAM=tmp/main tmp/search
 
 A link that moves 100,000 citations took 6 s, during which other posts wait. A post that needs over
 a minute is refused whole, so a family with a million citations or more may be too large to merge,
