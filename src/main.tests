@@ -939,15 +939,20 @@ test "links, citations and a publication that arrive at once are counted once" {
 
 test "a search that races a merge sees all of it or none" {
   with_server(() => {
-    post_prior_art()
-    query = "before=2011-01-01&known=EP1,EP2"
+    _ = send_all([
+      :filings(["EP1", "EP2"].map(id => published(id))),
+      :filings(["US1", "US2"].map(id => published(id))),
+      :citations(["US1", "US2"].flat_map(id => [citation_of(id, "EP1"), citation_of(id, "EP2")])),
+    ])
+
+    query = "before=2021-01-01&known=EP1"
     apart = search(query).body
     (first, _, second) = simulate(
       only: [],
-      () => tasks.all(() => search(query), () => post_link("US12", "US11"), () => search(query)),
+      () => tasks.all(() => search(query), () => post_link("US2", "US1"), () => search(query)),
     )
 
-    expect found_together(query) == "EP4 EP3 EP6: 1 1 1"
+    expect found_together(query) == "EP2: 1"
     merged = search(query).body
     expect [first.body, second.body].all(body => body == apart or body == merged)
   })
