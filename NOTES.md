@@ -1,5 +1,15 @@
 # Notes
 
+## Open questions
+- **Should another office's unpublished filing be a relative in an office's search?** The ticket says
+  that a relative needn't be published, but rule 3 says that no other office can learn of one. A link
+  needs no agreement, so US could link a filing to a guessed JP7, and read from `before` that JP7
+  exists and when it was filed. Rule 3 is kept: until JP7 is published, US's search treats it as not
+  posted, even if JP posted the link. The cost is that the date can be later than the true priority
+  date, and that a family that's only connected through JP7 can be listed. An examiner who knows the
+  date can give it as `before`. To change this, the owner would have to make an exception to rule 3,
+  perhaps for a link that the unpublished filing's own office has posted.
+
 ## Rules that must always hold
 1. One family citing another counts once, however many of their filings cite each other, and even
    when a late link merges families.
@@ -15,19 +25,21 @@
 6. An office can change only its own filings, and the links and citations that they make.
 7. What an office was told is saved stays saved, and a batch is saved whole or not at all.
 8. No citation is accepted with a date before its citing filing's filing date.
-9. A search for prior art never offers a document that was published on or after its date, and never
-   leaves out a family that meets its terms.
+9. A search for prior art, public or an office's, never offers a document that was published on or
+   after its date, and never leaves out a family that meets its terms.
 10. In a search's `together`, a citing family counts once, even after a late merge and however many
     known families it cites, and a self-citation never counts.
-11. An unpublished filing never affects a search: not its items, their order, its date or its
+11. An unpublished filing never affects a public search: not its items, their order, its date or its
     refusal.
+12. Only a filing's own office can run an office's search for it.
 
 ## Other rules
 - Examiners see what the public does: one set of families and rankings, made from published filings
-  alone. An office can read back its own unpublished records, but they count for nothing.
+  alone. An office can read back its own unpublished records, but they count for nothing, except as
+  relatives in its own search.
 - A filing never becomes public by itself. Its office posts it again once it's published.
 - A family is all the published filings that a chain of links connects. A link to an unpublished
-  filing joins nothing. A link that both offices posted stands until both withdraw it.
+  filing joins no families. A link that both offices posted stands until both withdraw it.
 - A link needs no agreement from the other office, and only the office that posted it can withdraw
   it. So by linking an earlier filing, one office can give another's family a new name, title, year
   and field, and the other can't undo it.
@@ -52,7 +64,7 @@
   filing back out of public view, and one without `transfers` drops them. Its links and citations
   are kept. A filing can't be deleted.
 - An office posts a filing before its links and citations, or gets 409. Their other end may be
-  unpublished or not yet posted, and they take effect once both ends are published.
+  unpublished or not yet posted, and they take effect in public once both ends are published.
 - A citation's date is the one that its office posts with it, such as that of the search report. It
   isn't the day of the posting, or the citing filing's filing date.
 - A citation's date is checked against its citing filing's, published or not, and never against the
@@ -80,6 +92,12 @@
 - In a search, an empty `before`, `for`, `field` or `known` is malformed, and isn't taken as left out.
   A malformed entry is named by its list alone, as `known`. If several of the four are missing or
   malformed, the refusal names the first in that order.
+- In an office's search, a filing's relatives are itself and all that a chain of links connects it
+  to, through filings that are published or are that office's own. Its date is their earliest
+  `filed`, unless `before` is given, and no family that has one of them is listed.
+- So another office can move that date, by linking its own published filing to the unpublished one.
+  The search doesn't say which relative gave the date.
+- An office's search names a missing `for` in its usual place, so a malformed `before` comes first.
 - A list is paged as it stands at each request, so a post between two pages can move an item across
   them. A cursor that can't be read gives the first page, and so does one for a family's `cited-by`
   once that family is renamed.
