@@ -10,12 +10,14 @@ import ./citation { Citation }
 import ./cocitation
 import ./families { FamilyId }
 import ./filing { Field, Filing, FilingId }
+import ./labels { FamilyLabel, label }
 import ./paging { Page, PageWanted }
 import ./pairs { Basis }
 import ./prior_art { Terms }
 import ./rankings { Cohort, Standing }
 import ./revivals { Periods }
 import ./ruling { Ruling }
+import ./search { MatchReply, SearchReply, SearchWanted, family_named_in }
 import ./state { read_catalog }
 
 pub fn add_routes(edit router: http.Router<Text>) {
@@ -68,19 +70,6 @@ fn list_citations(
     })
 
     Page { items, next: page.next }
-  })
-}
-
-// What an examiner needs to recognize a family in a list. It's all from its earliest filing.
-data FamilyLabel is Json { family: FamilyId, title: Text, year: Int, field: Field }
-
-fn label(catalog: Catalog, family: FamilyId) -> format.Flat<FamilyLabel> {
-  earliest = catalog.earliest_filing(family)
-  format.Flat(FamilyLabel {
-    family,
-    title: earliest.title,
-    year: earliest.filed.year,
-    field: earliest.field,
   })
 }
 
@@ -187,70 +176,6 @@ fn list_revivals(
     })
   })
 }
-
-data SearchWanted {
-  by: Basis = :examiners,
-  before: Date?,
-  examined: FilingId?,
-  field: Text?,
-  known: Text?,
-}
-
-// An empty value is refused. If it were taken as left out, the search would offer too much.
-SearchWanted is http.Query {
-  null_is_none = false
-  examined as "for"
-}
-
-fn SearchWanted.refuse_if_incomplete(self) {
-  if @before is none and @examined is none {
-    fail error.with_field(error.bad_request("is needed unless `for` is given"), "before")
-  }
-
-  if @field is none and @known is none {
-    fail error.with_field(error.bad_request("is needed unless `known` is given"), "field")
-  }
-}
-
-const max_entries = 20
-
-// Reads a list with commas between its entries. Returns none if it's too long, or has a bad one.
-fn read_entries<T: Owned>(text: Str, read: fn(Str) -> T?) -> List<T>? {
-  var entries = List<T>()
-  for entry in text.split(',') {
-    if entries.size == max_entries { return none }
-    entries.push(try read(entry))
-  }
-
-  entries
-}
-
-fn SearchWanted.fields(self) -> List<Field> {
-  fields = read_entries(@field else return [], entry => Field.of(entry))
-  error.check_field("field", fields, "must be 1 to 20 fields, with commas between")
-}
-
-fn SearchWanted.known_ids(self) -> List<FilingId> {
-  ids = read_entries(@known else return [], entry => FilingId.of(entry))
-  error.check_field("known", ids, "must be 1 to 20 ids of filings, with commas between")
-}
-
-// The family of the filing that this part of a query names.
-fn family_named_in(catalog: Catalog, name: Str, id: FilingId) -> FamilyId {
-  catalog.families.family_of(id) else fail error.with_field(error.not_found(), name)
-}
-
-data MatchReply {
-  label: format.Flat<FamilyLabel>,
-  standing: format.Flat<Standing>,
-  document: FilingId,
-  published: Date,
-  together: Int?,
-}
-
-MatchReply is Json { writes_null = true }
-
-data SearchReply is Json { page: format.Flat<Page<MatchReply>>, before: Date }
 
 fn list_prior_art(
   _: Anyone,
