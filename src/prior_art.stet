@@ -15,7 +15,7 @@ pub data Terms {
   before: Date,
   fields: List<Field>,  // Each covers all the fields that begin with it.
   known: Set<FamilyId>,
-  examined: FamilyId?,
+  examined: Set<FamilyId>,
 } where not fields.is_empty() or not known.is_empty()
 
 // All that a search needs of a published filing.
@@ -129,7 +129,7 @@ fn document_to_cite(catalog: Catalog, terms: Terms, family: FamilyId) -> Documen
     it.is_first_of(catalog, family) and it.published < terms.before
   }
 
-  if family == terms.examined or terms.known.has(family) { return none }
+  if terms.examined.has(family) or terms.known.has(family) { return none }
   documents = catalog.families.filings_in(family).map(id => document_of(catalog, id))
   prove every id: FilingId {
     if catalog.families.family_of(id) == family {

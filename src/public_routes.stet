@@ -9,15 +9,14 @@ import ./catalog { Catalog }
 import ./citation { Citation }
 import ./cocitation
 import ./families { FamilyId }
-import ./filing { Field, Filing, FilingId }
+import ./filing { Field, Filing, FilingId, Invention }
 import ./labels { FamilyLabel, label }
 import ./paging { Page, PageWanted }
 import ./pairs { Basis }
-import ./prior_art { Terms }
 import ./rankings { Cohort, Standing }
 import ./revivals { Periods }
 import ./ruling { Ruling }
-import ./search { MatchReply, SearchReply, SearchWanted, family_named_in }
+import ./search { Search, SearchReply, SearchWanted, family_named_in }
 import ./state { read_catalog }
 
 pub fn add_routes(edit router: http.Router<Text>) {
@@ -183,22 +182,17 @@ fn list_prior_art(
   asked: SearchWanted,
   wanted: PageWanted,
 ) -> SearchReply {
-  asked.refuse_if_incomplete()
-  (fields, ids) = (asked.fields(), asked.known_ids())
+  if asked.before is none and asked.examined is none {
+    fail error.with_field(error.bad_request("is needed unless `for` is given"), "before")
+  }
+
+  search = Search(asked)
   read_catalog(request, catalog => {
-    examined = asked.examined.map(id => family_named_in(catalog, "for", id))
-    known = List.filled_by(ids.size, at => family_named_in(catalog, "known[{at}]", ids[at]))
-    priority_date = examined.map(family => catalog.earliest_filing(family).filed)
-    before = asked.before else priority_date else panic("a search has `before` or `for`")
-    terms = Terms { basis: asked.by, before, fields, known: Set.of(known), examined }
-    page = wanted.select(prior_art.search(catalog, terms), it => MatchReply {
-      label: label(catalog, it.family),
-      standing: format.Flat(catalog.rankings.standing_of(asked.by, it.family)),
-      document: it.document.id,
-      published: it.document.published,
-      together: it.together,
+    examined = asked.examined.map(id => {
+      family = family_named_in(catalog, "for", id)
+      Invention { filings: [family], priority_date: catalog.earliest_filing(family).filed }
     })
 
-    SearchReply { page: format.Flat(page), before }
+    search.answer(catalog, examined, wanted)
   })
 }

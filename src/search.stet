@@ -1,4 +1,4 @@
-// The query and the reply of a search for prior art.
+// Reads the query of a search for prior art, and makes its reply.
 import error
 import format
 import json { Json }
@@ -6,10 +6,11 @@ import time { Date }
 import server/http
 import ./catalog { Catalog }
 import ./families { FamilyId }
-import ./filing { Field, FilingId }
-import ./labels { FamilyLabel }
-import ./paging { Page }
+import ./filing { Field, FilingId, Invention }
+import ./labels { FamilyLabel, label }
+import ./paging { Page, PageWanted }
 import ./pairs { Basis }
+import ./prior_art { Terms }
 import ./rankings { Standing }
 
 pub data SearchWanted {
@@ -26,14 +27,15 @@ pub SearchWanted is http.Query {
   examined as "for"
 }
 
-pub fn SearchWanted.refuse_if_incomplete(self) {
-  if @before is none and @examined is none {
-    fail error.with_field(error.bad_request("is needed unless `for` is given"), "before")
-  }
+// A well-formed query, apart from its `for`, which the route looks up.
+pub type Search { by: Basis, before: Date?, fields: List<Field>, known: List<FilingId> }
 
-  if @field is none and @known is none {
+pub fn Search.new(asked: SearchWanted) -> Search {
+  if asked.field is none and asked.known is none {
     fail error.with_field(error.bad_request("is needed unless `known` is given"), "field")
   }
+
+  Search { by: asked.by, before: asked.before, fields: asked.fields(), known: asked.known_ids() }
 }
 
 const max_entries = 20
@@ -49,12 +51,12 @@ fn read_entries<T: Owned>(text: Str, read: fn(Str) -> T?) -> List<T>? {
   entries
 }
 
-pub fn SearchWanted.fields(self) -> List<Field> {
+fn SearchWanted.fields(self) -> List<Field> {
   fields = read_entries(@field else return [], entry => Field.of(entry))
   error.check_field("field", fields, "must be 1 to 20 fields, with commas between")
 }
 
-pub fn SearchWanted.known_ids(self) -> List<FilingId> {
+fn SearchWanted.known_ids(self) -> List<FilingId> {
   ids = read_entries(@known else return [], entry => FilingId.of(entry))
   error.check_field("known", ids, "must be 1 to 20 ids of filings, with commas between")
 }
@@ -64,7 +66,7 @@ pub fn family_named_in(catalog: Catalog, name: Str, id: FilingId) -> FamilyId {
   catalog.families.family_of(id) else fail error.with_field(error.not_found(), name)
 }
 
-pub data MatchReply {
+data MatchReply {
   label: format.Flat<FamilyLabel>,
   standing: format.Flat<Standing>,
   document: FilingId,
@@ -75,3 +77,32 @@ pub data MatchReply {
 MatchReply is Json { writes_null = true }
 
 pub data SearchReply is Json { page: format.Flat<Page<MatchReply>>, before: Date }
+
+// No family that has one of the examined filings is listed.
+pub fn Search.answer(
+  self,
+  catalog: Catalog,
+  examined: Invention?,
+  wanted: PageWanted,
+) -> SearchReply {
+  known = List.filled_by(@known.size, at => family_named_in(catalog, "known[{at}]", @known[at]))
+  before = @before else examined?.priority_date else panic("a search has `before` or `for`")
+  own_families = (examined?.filings else []).filter_map(id => catalog.families.family_of(id))
+  terms = Terms {
+    basis: @by,
+    before,
+    fields: @fields,
+    known: Set.of(known),
+    examined: Set.of(own_families),
+  }
+
+  page = wanted.select(prior_art.search(catalog, terms), it => MatchReply {
+    label: label(catalog, it.family),
+    standing: format.Flat(catalog.rankings.standing_of(@by, it.family)),
+    document: it.document.id,
+    published: it.document.published,
+    together: it.together,
+  })
+
+  SearchReply { page: format.Flat(page), before }
+}

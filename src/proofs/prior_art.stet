@@ -36,7 +36,7 @@ spec fn is_in_fields(catalog: Catalog, family: FamilyId, fields: [Field]) -> Boo
 
 // Whether the family meets all the terms but that of being cited with a known one.
 spec fn Terms.allow(self, catalog: Catalog, family: FamilyId) -> Bool {
-  family != @examined
+  not @examined.has(family)
     and not @known.has(family)
     and is_in_time(catalog, family, @before)
     and (@fields.is_empty() or is_in_fields(catalog, family, @fields))
