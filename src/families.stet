@@ -9,7 +9,7 @@ import ./chains {
   are_connected, are_linked, far_links_change_nothing, follows_links, same_connections, spreads,
 }
 import ./filing { FilingId }
-import ./link { Link, LinkTable, has_link, links_at, put_all, remove_all }
+import ./link { Link, LinkTable, has_link, links_at, neighbors, put_all, remove_all }
 
 // A family goes by the id of its earliest filing, or the lowest id of those filed on that day. So
 // its name doesn't depend on the order in which its links came.
@@ -286,18 +286,6 @@ fn Families.connected_to(self, start: FilingId) -> List<FilingId> {
 
   proof spreads(@links, start, id => found.has(id))
   found.keys()
-}
-
-fn neighbors(links: LinkTable, id: FilingId) -> List<FilingId> {
-  claim every other: FilingId { result.has(other) == are_linked(links, id, other) }
-
-  found = links_at(links, id)
-  prove every other: FilingId {
-    are_linked(links, id, other)
-      == (found.has(Link { filing: id, other }) or found.has(Link { filing: other, other: id }))
-  }
-
-  found.map(link => if link.filing == id { link.other } else { link.filing })
 }
 
 fn Families.earliest_of(self, group: [FilingId]) -> FilingId {

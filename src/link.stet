@@ -1,6 +1,7 @@
 // Links between filings for the same invention.
 import json { Json }
 import server/store
+import ./chains { are_linked }
 import ./filing { FilingId }
 
 // It's posted by `filing`'s office, but it joins the two filings both ways.
@@ -32,6 +33,18 @@ pub fn links_at(links: LinkTable, id: FilingId) -> List<Link> {
 
   keys = links.all().under(id).keys() + links.all_with_key(it => it.other, id).keys()
   keys.map(key => Link.from_key(key))
+}
+
+pub fn neighbors(links: LinkTable, id: FilingId) -> List<FilingId> {
+  claim every other: FilingId { result.has(other) == are_linked(links, id, other) }
+
+  found = links_at(links, id)
+  prove every other: FilingId {
+    are_linked(links, id, other)
+      == (found.has(Link { filing: id, other }) or found.has(Link { filing: other, other: id }))
+  }
+
+  found.map(link => if link.filing == id { link.other } else { link.filing })
 }
 
 pub fn put_all(edit links: LinkTable, added: [Link]) {

@@ -686,9 +686,10 @@ test "what an older build saved can be searched" {
   })
 }
 
-// The status of a search's refusal, its code and its field.
-fn refusal_of(query: Str) -> Text {
-  reply = search(query)
+fn refusal_of(query: Str) -> Text { refusal_in(search(query)) }
+
+// A refusal's status, its code and its field.
+fn refusal_in(reply: Reply) -> Text {
   "{reply.status()} {reply.text_at("error")} {reply.text_at("field")}"
 }
 
@@ -747,6 +748,141 @@ test "a search is told the first of its ids that isn't a published filing" {
     expect refusal_of("for=EP2&before=2011-01-01&field=H") == "404 not_found for"
     expect refusal_of("for=EP1&known=JP3") == "404 not_found known[0]"
     expect refusal_of("before=2011-01-01&known=EP3,ep1") == "400 bad_request known"
+  })
+}
+
+// US1 and US2 aren't published yet.
+fn with_pending_filings(scene: fn()) {
+  with_offices(["EP", "US", "JP"], [], () => {
+    post_filings([
+      record("EP1", "2005-03-01", "2006-09-06"),
+      record("EP2", "2023-01-10", "2024-07-17"),
+      record("EP3", "2023-09-01", "2025-03-05", field: "H04W"),
+      record("EP4", "2024-03-01", "2025-09-03"),
+      record("EP5", "2024-08-01", "2026-02-04"),
+      record("JP1", "2024-07-17", "2026-01-21"),
+      record("US1", "2026-03-02", published: none),
+      record("US2", "2025-09-03", published: none),
+      record("US9", "2025-01-06", "2026-07-09", field: "E05B"),
+    ])
+    post_citations(["EP1", "EP3"].map(id => cites("US9", id, "2026-08-03")))
+    scene()
+  })
+}
+
+fn office_search(query: Str, code: Str = "US") -> Reply {
+  as_office(code).get("/office/prior-art?{query}")
+}
+
+// The date of an office's search, and the families that it lists.
+fn found_for(query: Str, code: Str = "US") -> Text {
+  reply = office_search(query, code)
+  "{reply.text_at("before")}: {column(reply, "family")}"
+}
+
+test "an office searches for its filing, published or not, and gets the public search's reply" {
+  with_pending_filings(() => {
+    query = "for=US1&field=H04"
+    expect found_for(query) == "2026-03-02: EP1 EP3 EP2 EP4 EP5 JP1"
+    expect office_search(query).body == search("before=2026-03-02&field=H04").body
+    expect refusal_of(query) == "404 not_found for"
+
+    first = office_search("{query}&limit=4")
+    second = office_search("{query}&limit=4&from={first.text_at("next")}")
+    expect column(first, "family") == "EP1 EP3 EP2 EP4"
+    expect column(second, "family") == "EP5 JP1" and second.json_at("next") == "null"
+
+    expect found_for("for=US9&field=H04") == "2025-01-06: EP1 EP2"
+    expect office_search("for=US9&field=H04").body == search("for=US9&field=H04").body
+  })
+}
+
+test "an office's search goes by its filing's relatives, as links are posted and withdrawn" {
+  with_pending_filings(() => {
+    public = search("before=2026-03-02&field=H04").body
+    for other in ["US2", "US7"] { post_link("US1", other) }
+    expect found_for("for=US1&field=H04") == "2025-09-03: EP1 EP3 EP2"
+    by_known = office_search("for=US1&known=EP1")
+    expect column(by_known, "family") == "EP3" and column(by_known, "together") == "1"
+
+    post_link("US2", "JP1")
+    expect found_for("for=US1&field=H04") == "2024-07-17: EP1"
+    expect found_for("for=US1&field=H04&before=2027-01-01") == "2027-01-01: EP1 EP3 EP2 EP4 EP5"
+
+    post_link("EP5", "US1")
+    expect found_for("for=US2&field=H04&before=2027-01-01") == "2027-01-01: EP1 EP3 EP2 EP4"
+    expect search("before=2026-03-02&field=H04").body == public
+
+    withdraw_link("US2", "JP1")
+    expect found_for("for=US2&field=H04") == "2024-08-01: EP1 EP2"
+    start([])
+    expect found_for("for=US2&field=H04") == "2024-08-01: EP1 EP2"
+    expect found_for("for=US2&field=H04&before=2027-01-01") == "2027-01-01: EP1 EP3 EP2 EP4 JP1"
+  })
+}
+
+test "a link to a filing that hasn't been posted joins no relatives" {
+  with_pending_filings(() => {
+    for id in ["US1", "EP2"] { post_link(id, "US7") }
+    expect found_for("for=US1&field=H04") == "2026-03-02: EP1 EP3 EP2 EP4 EP5 JP1"
+    post_filings([record("US7", "2026-06-01", published: none)])
+    expect found_for("for=US1&field=H04") == "2023-01-10: EP1"
+  })
+}
+
+test "another office's filing is a relative only while it's published" {
+  with_pending_filings(() => {
+    (query, secret) = ("for=US1&field=H04", record("JP7", "2024-01-01", published: none))
+    alone = office_search(query).body
+    post_filings([secret])
+    for (filing, other) in [("US1", "JP7"), ("JP7", "US1"), ("JP7", "EP4"), ("US2", "JP7")] {
+      post_link(filing, other)
+    }
+
+    expect office_search(query).body == alone
+    expect found_for("for=JP7&field=H04&before=2027-01-01", "JP")
+      == "2027-01-01: EP1 EP3 EP2 EP5 JP1"
+
+    post_filings([record("JP7", "2024-01-01", "2025-07-01")])
+    expect found_for(query) == "2024-01-01: EP1"
+    post_filings([secret])
+    expect office_search(query).body == alone
+  })
+}
+
+test "an office's search is given the first refusal that applies" {
+  with_pending_filings(() => {
+    for query in ["for=US1&field=H04", "for=x&limit=0"] {
+      expect get("/office/prior-art?{query}").status() == 401
+      expect office_search(query, "KR").status() == 401
+    }
+
+    for (query, refusal) in [
+      ("before=2026-01-01&field=H04", "400 bad_request for"),
+      ("field=H04", "400 bad_request for"),
+      ("", "400 bad_request for"),
+      ("for=&field=H04", "400 bad_request for"),
+      ("for=us1&field=H04", "400 bad_request for"),
+      ("field=h04", "400 bad_request for"),
+      ("before=x&field=H04", "400 bad_request before"),
+      ("for=EP1", "400 bad_request field"),
+      ("for=EP1&field=h04", "400 bad_request field"),
+      ("for=EP1&known=ep1", "400 bad_request known"),
+      ("for=EP1&field=H04&limit=0", "400 bad_request limit"),
+      ("for=US7&known=US2", "404 not_found for"),
+      ("for=US1&known=EP1,US2", "404 not_found known[1]"),
+      ("for=US1&known=US1", "404 not_found known[0]"),
+    ] {
+      expect refusal_in(office_search(query)) == refusal
+    }
+
+    // One of these is published, one isn't, and one hasn't been posted.
+    post_filings([record("EP6", published: none)])
+    refusal = office_search("for=EP1&field=H04")
+    expect refusal.status() == 403 and refusal.text_at("error") == "other_office"
+    for id in ["EP6", "EP7"] {
+      expect office_search("for={id}&known=US7").body == refusal.body
+    }
   })
 }
 
@@ -1052,6 +1188,7 @@ fn set_up_office(name: Str) -> Customer {
     expect as_office(code).get("/office/filings/{secret}{path}").status() == 200
   }
 
+  expect office_search("for={secret}&field=H04&before=2021-01-01", code).status() == 200
   Customer { people: [as_office(code)] }
 }
 
@@ -1063,6 +1200,7 @@ test "each office route keeps offices apart" {
     :shared("/rankings"),
     :shared("/revivals"),
     :shared("/prior-art"),
+    :shared_reply("GET /office/prior-art"),  // It lists every office's published families.
   ])
 }
 

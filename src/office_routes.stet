@@ -1,4 +1,4 @@
-// The routes by which offices post their records, and read them back.
+// The routes by which offices post their records, read them back, and search for prior art.
 import error
 import format
 import json { Json }
@@ -11,6 +11,7 @@ import ./filing { Filing, FilingId }
 import ./link { Link }
 import ./office
 import ./paging { Page, PageWanted }
+import ./search { Search, SearchReply, SearchWanted }
 import ./state { database }
 
 // One link can move every citation of a large family, and an office can't send less than one link.
@@ -26,6 +27,7 @@ pub fn add_routes(edit router: http.Router<Text>) {
   router.read("GET /office/filings/:id", show_filing)
   router.read("GET /office/filings/:id/links", list_links)
   router.read("GET /office/filings/:id/citations", list_citations)
+  router.read("GET /office/prior-art", list_prior_art)
 
   router.with(batch_limits, group => {
     // allow(mass-assignment): a Filing holds only what its office says about it.
@@ -122,5 +124,20 @@ fn list_citations(
 ) -> Page<Citation> {
   database.read(request, state => {
     Page(state.register.citations_from(office.signed_in(caller), id, wanted.from, wanted.limit))
+  })
+}
+
+fn list_prior_art(
+  caller: SignedIn<Text>,
+  request: Request,
+  asked: SearchWanted,
+  wanted: PageWanted,
+) -> SearchReply {
+  id = error.check_field("for", asked.examined, "is needed")
+  search = Search(asked)
+  database.read(request, state => {
+    relatives = state.register.relatives(office.signed_in(caller), id)
+      else fail error.with_field(error.not_found(), "for")
+    search.answer(state.catalog, relatives, wanted)
   })
 }

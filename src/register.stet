@@ -1,19 +1,20 @@
 // All that the offices have posted, whether it's published or not.
 import error
+import graph
 import time { Date }
 import server/saved_state { Tx }
 import server/store
 import ./catalog { Catalog }
 import ./citation { Citation, CitationKey, CitationTable, citations_at }
-import ./filing { Filing, FilingId, PublishedFiling }
-import ./link { Link, LinkKey, LinkTable, links_at }
+import ./filing { Filing, FilingId, Invention, PublishedFiling }
+import ./link { Link, LinkKey, LinkTable, links_at, neighbors }
 import ./office { Office, is_filed_at }
 
 // The tables are private. Each way to read or change them takes an Office, or only feeds the
 // catalog.
 //
-// A link or a citation may name a filing that's unpublished or was never posted. Nothing here looks
-// at which, so an office can't use one to probe for another's filings.
+// A link or a citation may name another office's filing that's unpublished or was never posted.
+// Nothing here treats those two differently, so an office can't use one to probe for such a filing.
 pub type Register {
   filings: store.Table<FilingId, Filing> = store.Table(),
   links: LinkTable = store.Table(),
@@ -68,6 +69,30 @@ pub fn Register.links_from(
   by.permit(id)
   @links.all().under(id).page(cursor, limit, (key, _) => Link.from_key(key))
 }
+
+// A filing and its relatives, or none if it hasn't been posted. The chains of links go only through
+// filings that the office may know of, or their dates and families would give the others away.
+pub fn Register.relatives(self, by: Office, id: FilingId) -> Invention? {
+  claim succeeds == is_filed_at(id, by.code)
+
+  by.permit(id)
+  if not @filings.has(id) { return none }
+  filings = graph
+    .reachable([id], relative => {
+      neighbors(@links, relative).filter(other => @is_visible_to(by, other))
+    })
+    .keys()
+
+  dates = filings.map(relative => @filed_on(relative) else panic("each relative has been posted"))
+  Invention { filings, priority_date: dates.min() else panic("a filing is its own relative") }
+}
+
+// Whether the filing has been posted, and is either published or the office's own.
+fn Register.is_visible_to(self, by: Office, id: FilingId) -> Bool {
+  @filings.read(id, filing => filing.published is not none or is_filed_at(id, by.code)) == true
+}
+
+fn Register.filed_on(self, id: FilingId) -> Date? { @filings.read(id, filing => filing.filed) }
 
 // Fails unless each citation is from a filing that this office has posted, and isn't dated before
 // it. The dates come last, so a refusal can't depend on another office's filing.
