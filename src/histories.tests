@@ -1,7 +1,7 @@
 // Plays histories of posts on both the server and the plain model, and compares the two.
 import json
 import random
-import server/scenarios { Reply }
+import server/scenarios { Reply, TestClient, anonymous }
 import ./model {
   Model, ModelCitation, ModelFiling, ModelLink, ModelSearch, ModelTransfer, Post, View,
 }
@@ -200,11 +200,13 @@ fn line_at(reply: Reply, prefix: Str, names: Str) -> Text {
 
 // A line for each item of a list, with these of its fields. It's read two at a time, so that most
 // lists have several pages.
-fn lines_at(path: Str, names: Str) -> List<Text> {
+fn lines_at(path: Str, names: Str) -> List<Text> { lines_for(anonymous(), path, names) }
+
+fn lines_for(client: TestClient, path: Str, names: Str) -> List<Text> {
   separator = if path.has('?') { "&" } else { "?" }
   var lines = List<Text>(), from = ""
   loop {
-    reply = get("{path}{separator}limit=2&from={from}")
+    reply = client.get("{path}{separator}limit=2&from={from}")
     size = reply.int_at("items.size")
     lines.append(List.filled_by(size, i => line_at(reply, "items.{i}.", names)))
     expect size <= 2 and lines.size <= 1_000
@@ -251,17 +253,17 @@ fn compare_filing(model: Model, id: Str) {
     return
   }
 
-  (filing, family, relatives) = (get("/filings/{id}"), get("/families/{id}"), model.relatives(id))
+  (filing, family, members) = (get("/filings/{id}"), get("/families/{id}"), model.family_of(id))
   expect json.try_decode<ModelFiling>(filing.body) == model.filings[id]
-  expect filing.text_at("family") == relatives[0] and family.text_at("family") == relatives[0]
-  expect family.json_at("filings") == json.encode(relatives.sorted())
+  expect filing.text_at("family") == members[0] and family.text_at("family") == members[0]
+  expect family.json_at("filings") == json.encode(members.sorted())
   expect lines_at("/filings/{id}/cited-by", "citing date source verdict") == model.verdicts_on(id)
 
   // Any of a family's filings leads to the same replies as its name does.
   for by in ["examiners", "anyone"] {
     for path in ["", "/cited-by?by={by}", "/cited-with?by={by}&at_least=1"] {
-      expect id == relatives[0]
-        or get("/families/{id}{path}").body == get("/families/{relatives[0]}{path}").body
+      expect id == members[0]
+        or get("/families/{id}{path}").body == get("/families/{members[0]}{path}").body
     }
   }
 }
@@ -324,6 +326,30 @@ pub fn random_search(edit rng: random.Rng) -> ModelSearch {
   }
 }
 
+// Most of these are for one of the office's own filings.
+pub fn random_office_search(edit rng: random.Rng) -> ModelSearch {
+  id = pick(edit rng, ids)
+  ModelSearch {
+    ..random_search(edit rng),
+    examined: if rng.below(10) > 0 { id } else { "" },
+    office: if rng.below(5) > 0 { id.first_bytes(2) } else { pick(edit rng, ["EP", "US"]) },
+  }
+}
+
+// Few random posts are links or unpublished filings. Here a third of the filings are unpublished,
+// some are never posted, and chains of links run through both kinds.
+pub fn random_relatives(edit rng: random.Rng) -> List<Post> {
+  posted = ids.filter(_ => rng.below(8) > 0)
+  filings = posted.map(id => ModelFiling {
+    ..random_filing(edit rng, id),
+    filed: "{2000 + rng.below(10)}-01-01",
+    published: if rng.below(3) > 0 { "{2009 + rng.below(2)}-01-01" } else { none },
+  })
+
+  links = posted.filter(_ => rng.below(3) > 0).map(id => link_of(id, pick(edit rng, ids)))
+  filings.map<Post>(it => :filings([it])) + links.map<Post>(it => :links([it]))
+}
+
 pub fn compare_search(view: View, by: Str, search: ModelSearch) {
   terms: List<(Str, Text)> = [
     ("before", search.before),
@@ -332,16 +358,19 @@ pub fn compare_search(view: View, by: Str, search: ModelSearch) {
     ("known", search.known.join(",")),
   ]
 
-  var path = "/prior-art?by={by}"
+  is_public = search.office == ""
+  client = if is_public { anonymous() } else { as_office(search.office) }
+  var path = "{if is_public { "" } else { "/office" }}/prior-art?by={by}"
   for (name, value) in terms {
     if value != "" { path.add("&{name}={value}") }
   }
 
   if view.model.search_refusal(search) is some(refusal) {
-    expect line_at(get(path), "", "error field") == refusal
+    names = if refusal.has(' ') { "error field" } else { "error" }
+    expect line_at(client.get(path), "", names) == refusal
   } else {
-    expect get(path).text_at("before") == view.model.search_date(search)
-    expect lines_at(path, "{label} {standing} document published together")
+    expect client.get(path).text_at("before") == view.model.search_date(search)
+    expect lines_for(client, path, "{label} {standing} document published together")
       == view.prior_art(search)
   }
 }

@@ -7,8 +7,9 @@ import server/scenarios { Reply, TestClient, anonymous, power_loss, set_disk_fau
 import server/two_worlds
 import ./histories {
   citation_of, compare_search, compare_with, link_of, play, play_doubtful_citations,
-  posts_without_secrets, published, random_bursts, random_post, random_post_to_search,
-  random_search, send, send_all, stands_posted, unpublished,
+  posts_without_secrets, published, random_bursts, random_office_search, random_post,
+  random_post_to_search, random_relatives, random_search, send, send_all, stands_posted,
+  unpublished,
 }
 import ./model { Model, ModelFiling, ModelTransfer, Post }
 import ./requests {
@@ -1258,6 +1259,22 @@ test "a search gives what a plain model does, or its refusal" (seed: u64) {
         view = model.view(by)
         for _ in 0..10 { compare_search(view, by, random_search(edit rng)) }
       }
+    }
+  })
+}
+
+test "an office's search gives what a plain model does, or its refusal" (seed: u64) {
+  set_time_limit(5m)
+  with_server(() => {
+    var rng = random.new(seed), model = Model {}
+    for post in random_relatives(edit rng) { play(post, edit model) }
+    for _ in 0..4 {
+      for by in ["examiners", "anyone"] {
+        view = model.view(by)
+        for _ in 0..15 { compare_search(view, by, random_office_search(edit rng)) }
+      }
+
+      for _ in 0..10 { play(random_post_to_search(edit rng, model), edit model) }
     }
   })
 }

@@ -60,11 +60,19 @@ pub fn Model.is_published(self, id: Str) -> Bool {
 }
 
 // The filings in this one's family, with the earliest first.
-pub fn Model.relatives(self, id: Str) -> List<Text> {
+pub fn Model.family_of(self, id: Str) -> List<Text> { @relatives(id, office: "") }
+
+// Another office's unpublished filing is as if it hadn't been posted. The public has no code.
+fn Model.is_known_to(self, id: Str, office: Str) -> Bool {
+  @is_published(id) or (@filings.has(id) and id.first_bytes(2) == office)
+}
+
+// The filings that this office can see to be linked to this one, with the earliest first.
+fn Model.relatives(self, id: Str, office: Str) -> List<Text> {
   var found: List<Text> = [id]
   for _ in 0..@filings.size {
     for ModelLink { filing: a, other: b } in @links {
-      if @is_published(a) and @is_published(b) and (found.has(a) or found.has(b)) {
+      if @is_known_to(a, office) and @is_known_to(b, office) and (found.has(a) or found.has(b)) {
         _ = found.push_unique(a)
         _ = found.push_unique(b)
       }
@@ -95,7 +103,7 @@ pub data View { model: Model, families: List<Text>, counted: List<ModelCitation>
 fn Model.verdict(self, citation: ModelCitation) -> Str {
   ModelCitation { citing, cited, date, .. } = citation
   if not @is_published(citing) or not @is_published(cited) { return "hidden" }
-  if @relatives(citing).has(cited) { return "same_family" }
+  if @family_of(citing).has(cited) { return "same_family" }
   if @filings[citing].owners_on(date).has_any(@filings[cited].owners_on(date)) {
     "same_owner"
   } else {
@@ -109,13 +117,13 @@ pub fn Model.verdicts_on(self, id: Str) -> List<Text> {
 }
 
 pub fn Model.view(self, by: Str) -> View {
-  families = @filings.keys().filter(id => @is_published(id) and @relatives(id)[0] == id).sorted()
+  families = @filings.keys().filter(id => @is_published(id) and @family_of(id)[0] == id).sorted()
   counted = @citations
     .filter(it => @verdict(it) == "counts" and (by == "anyone" or it.source == "examiner"))
     .map(it => ModelCitation {
       ..it,
-      citing: @relatives(it.citing)[0],
-      cited: @relatives(it.cited)[0],
+      citing: @family_of(it.citing)[0],
+      cited: @family_of(it.cited)[0],
     })
 
   View { model: self, families, counted }
@@ -202,29 +210,46 @@ pub fn View.revivals(self, field: Str, as_of: Str) -> List<Text> {
   found.sorted().map(((_, line)) => line)
 }
 
-// An empty text or list is a term that isn't given.
-pub data ModelSearch { before: Text, examined: Text, fields: List<Text>, known: List<Text> }
+// An empty text or list is a term that isn't given. Without an `office`, it's a public search.
+pub data ModelSearch {
+  before: Text,
+  examined: Text,
+  fields: List<Text>,
+  known: List<Text>,
+  office: Text = "",
+}
 
-// The error that a well-formed search gets, and its field.
+// The error that a well-formed search gets, with its field if it has one.
 pub fn Model.search_refusal(self, search: ModelSearch) -> Text? {
+  if search.office != "" and search.examined == "" { return "bad_request for" }
   if search.before == "" and search.examined == "" { return "bad_request before" }
   if search.fields.is_empty() and search.known.is_empty() { return "bad_request field" }
-  if search.examined != "" and not @is_published(search.examined) { return "not_found for" }
+  if not search.examined.starts_with(search.office) { return "other_office" }
+  if search.examined != "" and not @is_known_to(search.examined, search.office) {
+    return "not_found for"
+  }
+
   "not_found known[{try search.known.find_where(id => not @is_published(id))}]"
 }
 
 pub fn Model.search_date(self, search: ModelSearch) -> Text {
   if search.before != "" { return search.before }
-  @relatives(search.examined).map(id => @filings[id].filed).sorted()[0]
+  @relatives(search.examined, search.office).map(id => @filings[id].filed).sorted()[0]
 }
 
 pub fn View.prior_art(self, search: ModelSearch) -> List<Text> {
   date = @model.search_date(search)
-  known = search.known.map(id => @model.relatives(id)[0])
+  known = search.known.map(id => @model.family_of(id)[0])
+  examined: List<Text> = if search.examined == "" {
+    []
+  } else {
+    @model.relatives(search.examined, search.office)
+  }
+
   var found = List<(Int, F64, Int, Text, Text)>()
   for family in @families {
-    filings = @model.relatives(family).map(id => @model.filings[id])
-    if filings.any(it => it.id == search.examined or search.known.has(it.id)) { continue }
+    filings = @model.family_of(family).map(id => @model.filings[id])
+    if filings.any(it => examined.has(it.id) or search.known.has(it.id)) { continue }
 
     in_time = filings.filter(it => it.published is some(day) and day < date)
     in_field = filings.any(it => search.fields.any(field => it.field.starts_with(field)))
