@@ -920,6 +920,10 @@ test "nobody else can tell that an office has an unpublished filing" {
       "/prior-art?for=EP1&field=H",
       "/prior-art?for=EP9&field=H",
       "/prior-art?for=EP1&known=US1,EP9",
+      "/office/prior-art?for=US1&field=H",
+      "/office/prior-art?for=US3&field=H&before=2030-01-01",
+      "/office/prior-art?for=EP9&field=H",
+      "/office/prior-art?for=US1&known=US2,EP9",
       "/office/filings/EP9",
     ])
   })
@@ -939,6 +943,12 @@ const prying_paths: List<Text> = [
   "/prior-art?for=EP1&field=H",
   "/prior-art?for=EP2&field=H",
   "/prior-art?for=US1&known=US2,EP2",
+  "/office/prior-art?for=US1&field=H",
+  "/office/prior-art?for=US1&field=H&before=2030-01-01",
+  "/office/prior-art?for=US2&field=H&before=2030-01-01",
+  "/office/prior-art?for=US3&field=H&before=2030-01-01",
+  "/office/prior-art?for=US1&known=US2,EP2",
+  "/office/prior-art?for=EP2&field=H",
   "/families/EP2",
   "/office/filings/EP2",
 ]
@@ -1092,6 +1102,30 @@ test "a search that races a merge sees all of it or none" {
     expect found_together(query) == "EP2: 1"
     merged = search(query).body
     expect [first.body, second.body].all(body => body == apart or body == merged)
+  })
+}
+
+test "an office's search that races a batch of links sees all of it or none" {
+  with_server(() => {
+    _ = send_all([
+      :filings([published("EP1", filed: "2001-01-01"), published("EP2")]),
+      :filings(["US1", "US2"].map(id => unpublished(id))),
+    ])
+
+    query = "for=US1&field=H&before=2021-01-01"
+    (first, _, second) = simulate(
+      only: [],
+      () => tasks.all(
+        () => found_for(query),
+        () => send_all([
+          :links([link_of("US1", "EP2"), link_of("US1", "US2"), link_of("US2", "EP1")]),
+        ]),
+        () => found_for(query),
+      ),
+    )
+
+    expect found_for(query) == "2021-01-01: "
+    expect [first, second].all(found => found is "2021-01-01: EP1 EP2" | "2021-01-01: ")
   })
 }
 
