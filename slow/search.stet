@@ -4,7 +4,7 @@ import exec
 import random
 import settings
 import web
-import /test/driver { Citation, Filing, check, post_all, start, token }
+import /test/driver { Citation, Filing, Link, check, post_all, start, token }
 
 const filing_count = 200_000
 const known_count = 20
@@ -33,19 +33,42 @@ fn random_citation(edit rng: random.Rng, n: Int) -> Citation {
   }
 }
 
+fn time_page(api: web.Client, name: Str, path: Url, expected: Str) {
+  began = Clock.monotonic()
+  check(api, path, expected)
+  took = Clock.monotonic() - began
+  Console.print("{name}: {took}")
+  if took > 2s { panic("a page took over two seconds") }
+}
+
+// Times it in public, and then for the office's unpublished filing.
 fn time_search(api: web.Client, name: Str, fields: [Text], known: [Text]) {
   (field_list, known_list) = (fields.join(","), known.join(","))
-  path: Url = if known.is_empty() {
+  public: Url = if known.is_empty() {
     "/prior-art?before=2030-01-01&limit=1000&from=150000&field={field_list}"
   } else {
     "/prior-art?before=2030-01-01&limit=1000&from=150000&field={field_list}&known={known_list}"
   }
 
-  began = Clock.monotonic()
-  check(api, path, `"next":"151000"`)
-  took = Clock.monotonic() - began
-  Console.print("{name}: {took}")
-  if took > 2s { panic("a page took over two seconds") }
+  own: Url = if known.is_empty() {
+    "/office/prior-art?for=EPNEW&limit=1000&from=150000&field={field_list}"
+  } else {
+    "/office/prior-art?for=EPNEW&limit=1000&from=150000&field={field_list}&known={known_list}"
+  }
+
+  time_page(api, name, public, `"next":"151000"`)
+  time_page(api, "{name}, for an office", own, `"next":"151000"`)
+}
+
+// Links the unpublished filing to each of the others, so that they're all its relatives.
+fn time_most_relatives(api: web.Client) {
+  post_all(api, "links", List.filled_by(filing_count, n => Link {
+    filing: "EPNEW",
+    other: "EP{n}",
+  }))
+
+  path: Url = "/office/prior-art?for=EPNEW&before=2030-01-01&field={sections.join(",")}"
+  time_page(api, "every field, and every filing a relative", path, `"items":[]`)
 }
 
 fn main() {
@@ -54,6 +77,14 @@ fn main() {
   api.auth = web.bearer_from_secret(token, url)
   post_all(api, "filings", List.filled_by(filing_count, n => random_filing(edit rng, n)))
   post_all(api, "citations", List.filled_by(5 * filing_count, n => random_citation(edit rng, n)))
+  pending = Filing {
+    ..random_filing(edit rng, 0),
+    id: "EPNEW",
+    filed: "2025-01-01",
+    published: none,
+  }
+
+  post_all(api, "filings", [pending])
 
   time_search(api, "every field", sections, [])
   time_search(
@@ -63,5 +94,6 @@ fn main() {
     [],
   )
   time_search(api, "every field, and known", sections, List.filled_by(known_count, n => "EP{n}"))
+  time_most_relatives(api)
   if exec.stop(server, :term, 10s) is not :exited(0) { panic("the server didn't stop cleanly") }
 }

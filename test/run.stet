@@ -1,6 +1,6 @@
 // Runs the built server on real sockets and files: the largest batches, a merge of a much cited
-// family, a crash, and the longest history of owners. Tests of behavior, races and failures go in
-// src/main.tests.
+// family, a crash, a filing with many relatives, and the longest history of owners. Tests of
+// behavior, races and failures go in src/main.tests.
 import exec
 import settings
 import time { Date }
@@ -37,6 +37,28 @@ fn take_back_despite_a_long_history(api: web.Client, url: Url) {
   check(api, "/families/EP3", `"examiners":{"cited_by":1,`)
   post_all(api, "filings", [Filing { ..filing(3), published: none }])
   check(api, "/families/EP4", `"filings":["EP4"],"examiners":{"cited_by":0,`)
+}
+
+// An unpublished filing is linked to each of the citing filings, which leaves one family to list.
+fn search_with_many_relatives(api: web.Client) {
+  post_all(api, "filings", [
+    Filing { ..filing(3), id: "EPNEW", filed: "2024-01-01", published: none },
+  ])
+  post_all(api, "links", List.filled_by(filing_count, n => Link {
+    filing: "EPNEW",
+    other: "EP{n + 3}",
+  }))
+
+  check(
+    api,
+    "/office/prior-art?for=EPNEW&field=H",
+    `{"items":[],"next":null,"before":"2020-01-01"}`,
+  )
+  check(
+    api,
+    "/office/prior-art?for=EPNEW&field=H&before=2022-01-01&limit=1",
+    `"document":"EP0","published":"2021-01-01","together":null}],"next":null`,
+  )
 }
 
 fn main() {
@@ -77,6 +99,7 @@ fn main() {
   check(api, "/rankings?year=2020&field=H04L&limit=1000", `"out_of":10000`)
   check(api, "/revivals?as_of=2026-01-01", `"recent":10000`)
   check(api, "/prior-art?before=2022-01-01&field=H&limit=1000&from=9000", `"next":"10000"`)
+  search_with_many_relatives(api)
   take_back_despite_a_long_history(api, url)
   if exec.stop(server, :term, 10s) is not :exited(0) { panic("the server didn't stop cleanly") }
 }
