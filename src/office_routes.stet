@@ -133,6 +133,10 @@ fn list_prior_art(
   asked: SearchWanted,
   wanted: PageWanted,
 ) -> SearchReply {
+  claim if succeeds {
+    asked.examined is some(id) and office.is_filed_at(id, caller.id)
+  }
+
   id = error.check_field("for", asked.examined, "is needed")
   search = Search(asked)
   database.read(request, state => {

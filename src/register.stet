@@ -1,10 +1,12 @@
 // All that the offices have posted, whether it's published or not.
+part proofs/register
+
 import error
-import graph
 import time { Date }
 import server/saved_state { Tx }
 import server/store
 import ./catalog { Catalog }
+import ./chains { are_linked }
 import ./citation { Citation, CitationKey, CitationTable, citations_at }
 import ./filing { Filing, FilingId, Invention, PublishedFiling }
 import ./link { Link, LinkKey, LinkTable, links_at, neighbors }
@@ -74,25 +76,70 @@ pub fn Register.links_from(
 // filings that the office may know of, or their dates and families would give the others away.
 pub fn Register.relatives(self, by: Office, id: FilingId) -> Invention? {
   claim succeeds == is_filed_at(id, by.code)
+  claim if succeeds { (result is none) == (@posted(id) is none) }
+  claim if succeeds and result is some(found) {
+    @are_relatives(by, id, found.filings) and @is_first_filed(found.priority_date, found.filings)
+  }
 
   by.permit(id)
   if not @filings.has(id) { return none }
-  filings = graph
-    .reachable([id], relative => {
-      neighbors(@links, relative).filter(other => @is_visible_to(by, other))
-    })
-    .keys()
+  filings = @linked_to(by, id)
+  Invention { filings, priority_date: @first_filed(filings) }
+}
 
-  dates = filings.map(relative => @filed_on(relative) else panic("each relative has been posted"))
-  Invention { filings, priority_date: dates.min() else panic("a filing is its own relative") }
+// This isn't `graph.reachable`, for the same reason as `Families.connected_to`.
+fn Register.linked_to(self, by: Office, start: FilingId) -> List<FilingId> {
+  claim @are_relatives(by, start, result)
+
+  var found: List<FilingId> = [start], seen = Set.of([start]), done = 0
+  while done < found.size {
+    invariant 0 <= done <= found.size and found.has(start) and @is_traced(by, start, found)
+    invariant every id: FilingId { seen.has(id) == found.has(id) }
+    invariant every at in 0..done {
+      every id: FilingId {
+        if @leads(by, found[at], id) { seen.has(id) }
+      }
+    }
+
+    spec (found_before, seen_before) = (found, seen)
+    others = @visible_neighbors(by, found[done])
+    for at, other in others {
+      invariant found.size >= found_before.size
+        and every i in 0..found_before.size { found[i] == found_before[i] }
+      invariant @is_traced(by, start, found)
+      invariant every id: FilingId { seen.has(id) == found.has(id) }
+      invariant every id: FilingId {
+        seen.has(id) == (seen_before.has(id) or others[..at].has(id))
+      }
+
+      if seen.add(other) { found.push(other) }
+    }
+
+    done += 1
+  }
+
+  found
+}
+
+fn Register.visible_neighbors(self, by: Office, id: FilingId) -> List<FilingId> {
+  claim every other: FilingId { result.has(other) == @leads(by, id, other) }
+
+  neighbors(@links, id).filter(other => @is_visible_to(by, other))
+}
+
+fn Register.first_filed(self, ids: [FilingId]) -> Date {
+  claim @is_first_filed(result, ids)
+
+  dates = ids.map(
+    id => @filings.read(id, filing => filing.filed) else panic("each relative has been posted")
+  )
+  dates.min() else panic("a filing is its own relative")
 }
 
 // Whether the filing has been posted, and is either published or the office's own.
 fn Register.is_visible_to(self, by: Office, id: FilingId) -> Bool {
   @filings.read(id, filing => filing.published is not none or is_filed_at(id, by.code)) == true
 }
-
-fn Register.filed_on(self, id: FilingId) -> Date? { @filings.read(id, filing => filing.filed) }
 
 // Fails unless each citation is from a filing that this office has posted, and isn't dated before
 // it. The dates come last, so a refusal can't depend on another office's filing.

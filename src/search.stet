@@ -78,13 +78,28 @@ MatchReply is Json { writes_null = true }
 
 pub data SearchReply is Json { page: format.Flat<Page<MatchReply>>, before: Date }
 
-// No family that has one of the examined filings is listed.
 pub fn Search.answer(
   self,
   catalog: Catalog,
   examined: Invention?,
   wanted: PageWanted,
 ) -> SearchReply {
+  claim if succeeds { result.before == (@before else examined?.priority_date) }
+
+  // Each document in the reply was published before the date that the reply gives.
+  claim if succeeds {
+    every it in result.page.value.items {
+      catalog.filings.row(it.document)?.published == it.published and it.published < result.before
+    }
+  }
+
+  // No family that has one of the examined filings is listed.
+  claim if succeeds and examined is some(invention) {
+    every it in result.page.value.items {
+      every id in invention.filings { catalog.families.family_of(id) != it.label.value.family }
+    }
+  }
+
   known = List.filled_by(@known.size, at => family_named_in(catalog, "known[{at}]", @known[at]))
   before = @before else examined?.priority_date else panic("a search has `before` or `for`")
   own_families = (examined?.filings else []).filter_map(id => catalog.families.family_of(id))
