@@ -94,18 +94,15 @@ fn Register.linked_to(self, by: Office, start: FilingId) -> List<FilingId> {
   var found: List<FilingId> = [start], seen = Set.of([start]), done = 0
   while done < found.size {
     invariant 0 <= done <= found.size and found.has(start) and @is_traced(by, start, found)
-    invariant every id: FilingId { seen.has(id) == found.has(id) }
     invariant every at in 0..done {
       every id: FilingId {
         if @leads(by, found[at], id) { seen.has(id) }
       }
     }
 
-    spec (found_before, seen_before) = (found, seen)
+    spec seen_before = seen
     others = @visible_neighbors(by, found[done])
     for at, other in others {
-      invariant found.size >= found_before.size
-        and every i in 0..found_before.size { found[i] == found_before[i] }
       invariant @is_traced(by, start, found)
       invariant every id: FilingId { seen.has(id) == found.has(id) }
       invariant every id: FilingId {
