@@ -38,6 +38,7 @@ Acme had sold EP100 by the date of the citation, so it counts:
 | `POST /office/citations` | `citing` is the office's own, and `source` is `examiner` or `applicant` |
 | `POST /office/links/withdraw`, `/office/citations/withdraw` | Takes back what was posted with the same body |
 | `GET /office/filings/:id`, and its `/links` and `/citations` | What the office has posted, published or not |
+| `GET /office/prior-art?for=&before=&field=&known=` | A search for one of the office's own filings, published or not, as below |
 
 A post has up to 1,000 records in 4 MiB, and gets 204. Sending it twice does no harm. A batch
 with a citation that's dated before its citing filing's `filed` gets 400, `before_filing`, and its
@@ -80,6 +81,22 @@ The highest `together` comes first, then the highest `percentile` as shown, then
 `cited_by`, and then the lowest `family`. A missing or malformed value gets 400, `bad_request`, and
 `field` names it. Otherwise an id that isn't a published filing gets 404, `not_found`, whose `field`
 is `for` or else names the first such entry, as in `known[1]`.
+
+### Before a filing is published
+    curl '127.0.0.1:8080/office/prior-art?for=US300&field=H04' -H 'Authorization: Bearer [REDACTED]'
+
+An office's search has the same terms, reply, order and pages, but it needs `for`, which is one of the
+office's own filings, published or not. That filing's relatives take the place of its family. They're
+the filing itself, and those that a chain of links connects it to, whichever end posted each link.
+- Without `before`, the date is the earliest `filed` among them.
+- A family that has one of them is never listed.
+- A relative is either published or the office's own. **Another office's unpublished filing joins
+  nothing,** just like one that hasn't been posted, since the search would give it away. If that's
+  the first filing, give its date as `before`. NOTES.md has the open question.
+
+All else comes from published filings alone, including the ids that `known` accepts. The first refusal
+that applies is given: 401 without a token, 400 as above, 403 `other_office` for another office's
+`for`, 404 for a `for` that hasn't been posted, and then 404 for `known`.
 
 ## Owners' names
 Names are stored and shown as posted. Two are one owner if they have the same letters and digits in
@@ -128,8 +145,15 @@ At startup, each public citation is judged again. The rest is assumed of data th
   other office. Signing in, and telling a filing's office from its id, are only tested.
 - The test for a revival never passes a steady or falling rate. Counting the rates is only tested.
 - A search finds exactly the families that meet its terms, once each. Each comes with its first
-  published filing, which was published before the search's date. Reading the terms from the query,
-  taking the date from `for`, the order, the standings and the pages are only tested.
+  published filing, which was published before the search's date. In both searches, that's the
+  `before` in the reply. Reading the terms from the query, taking the public search's date from `for`,
+  the order, the standings and the pages are only tested.
+- An office's search succeeds only if `for` is that office's own. Signing in, and which refusal it
+  gets, are only tested.
+- A filing's relatives are exactly what links connect it to, through filings that are published or
+  the office's own, and their date is their earliest `filed`. Other offices' unpublished filings, and
+  links with them, change neither. A search that's given the relatives lists no family that has one,
+  and uses their date unless it has `before`. That the route hands them over is only tested.
 - A search's `together` is the number of families that are stored as citing both that family and a
   known one. Those are the pairs above, so no self-citation adds to it, and no invention is counted
   under two names after a merge.
@@ -144,15 +168,16 @@ between them.
 - That a valid post is accepted and stored as it was sent, and that each public reply matches a plain
   model on random histories. That covers joint owners, ranks, percentiles, `times_average`,
   co-citations, revivals by `field` and `as_of`, searches and their refusals, and every page of each
-  public list.
+  public list. An office's search is compared with the model too.
 - That outsiders get the same bytes with and without an unpublished filing, whether it came alone or
   in a batch with published ones, or was published and taken back. Four random histories are
-  compared in the same way with their outcomes, posted afresh without one office's secrets. Nothing
-  checks how long a reply takes.
+  compared in the same way with their outcomes, posted afresh without one office's secrets. That
+  includes another office's searches. Nothing checks how long a reply takes.
 - That a start corrects the verdicts that an older build saved, and that a long list of transfers
   doesn't slow down a filing's citations.
-- Posts that race, and searches that race a merge. Also a crash, a power loss or a failing disk
-  during a batch of citations, a merge, a split, a publication, a sale or the taking back of a filing.
+- Posts that race, and searches that race a merge or a batch of links. Also a crash, a power loss or
+  a failing disk during a batch of citations, a merge, a split, a publication, a sale or the taking
+  back of a filing.
 
 ## Size
 The data is kept in memory, and saved before each reply. On a four-core machine, 200,000 filings
@@ -163,7 +188,10 @@ A search took 20 ms for a field of 2,500 filings, 0.6 to 0.8 s for all fields, a
 known references that every family cites. With the longest ids, 60 owners for each filing and a field
 for each family, the last took 1.4 to 1.8 s. Each page is searched afresh, and wide searches share
 the cores, so 40 at once took 11 s. One uses up to 130 MB of the 256 MiB that a request may have, so
-a search that covers about 400,000 families may get 507. To time the widest ones again:
+a search that covers about 400,000 families may get 507.
+
+An office's search took as long as the public one, plus 2 µs for each relative, or 0.4 s when all
+200,000 filings were relatives. To time the widest searches again:
 
     stet build && stet build slow/search.stet -o tmp/search
     DATA=$(mktemp -d) PORT=8099 URL=http://127.0.0.1:8099 PROGRAM=tmp/main tmp/search
