@@ -112,8 +112,17 @@ and "Mueller", or "Ørsted" and "Orsted". And two real owners whose names differ
 ignored, such as "A&B" and "AB", are taken for one, so citations between them don't count.
 
 ## What's proved, and what isn't
-The proofs take the store's library at its word, and cover the calls that return. A post that fails
-or panics saves nothing.
+The proofs say nothing of a request that panics. They trust the store's library, which saves a post
+whole or not at all. A post that gets a 5xx or no reply may still have been saved.
+
+These are only tested, though the rules below rely on them:
+- Reading a request, signing in, telling a filing's office from its id, and choosing the refusal.
+- That a valid post is accepted and stored as it was sent.
+- That a reply shows what was stored or found, with the right ranks, percentiles, order and pages.
+- Whether two names are one owner. It's proved only that names which match once case is taken out
+  stay matched. Taking case out, matching other spellings and keeping real owners apart are tested.
+- That a date in the future is refused. To the proofs, a filing is published if it has a `published`
+  date, whatever that is.
 
 **Proved of the stored data.** Each of these is true of an empty server, and every route keeps it
 true, through any late transfer, correction, merge, split or filing that's taken back:
@@ -121,54 +130,51 @@ true, through any late transfer, correction, merge, split or filing that's taken
   links and citations are exactly the posted ones whose two ends are published.
 - Two published filings are in one family exactly when a chain of public links connects them. A
   family goes by its earliest filing, and is ranked in that filing's year and field.
-- Each public citation is ruled to count exactly when its filings are in different families, and
-  had no owner in common on its date.
-- One family is stored as citing another exactly when a citation between them counts, and by
-  examiners, exactly when an examiner's does. The pair has the date of one such citation. That this
-  is the earliest is only tested.
-- So citations between the same two inventions make one pair, whichever filings they name, and no
-  citation makes a pair if it names an unpublished filing or stays within one invention.
+- A public citation counts exactly when its filings are in different families, and had no owner in
+  common on its date. A filing's owners on a date are those of its last transfer by then, or else its
+  first owners, so a later sale doesn't change them.
+- One family is stored as citing another exactly when a citation between them counts. That's called a
+  pair. For the examiners' figures, the citation has to be an examiner's.
+- So citations between the same two families make one pair, whichever filings they name. None makes
+  a pair if it names an unpublished filing or stays within one family.
+- A pair has the date of one of its citations that count. That it's the earliest is only tested.
 
 At startup, each public citation is judged again. The rest is assumed of data that's already on disk.
 
-**Also proved:**
-- A filing's owners on a date are those of its last transfer by then, so a later sale doesn't change
-  them.
-- Names that match once case is ignored are one owner, whatever else is ignored. What ignoring case
-  does, and which other spellings of a name match, are only tested.
-- No route accepts a citation that's dated before its citing filing's `filed`. A batch passes that
-  check exactly when each citation is from a filing that the office has posted, and isn't dated
-  before it, so no other office's filing plays a part. Which refusal it gets is only tested.
-- A batch that has only filings that aren't and weren't public, or only links or citations that name
-  one, leaves the public data exactly as it was. The compiler holds the public routes to that data.
-- No route changes another office's records, and the lookups of an office's records refuse any
-  other office. Signing in, and telling a filing's office from its id, are only tested.
-- The test for a revival never passes a steady or falling rate. Counting the rates is only tested.
-- A search finds exactly the families that meet its terms, once each. Each comes with its first
-  published filing, which was published before the search's date. In both searches, that's the
-  `before` in the reply. Reading the terms from the query, taking the public search's date from `for`,
-  the order, the standings and the pages are only tested.
-- An office's search succeeds only if `for` is that office's own. Signing in, and which refusal it
-  gets, are only tested.
+**Proved of posts:**
+- No office can change what another has posted, though its link can change the other's family, and
+  the date of the other's search. The lookups under `/office/filings/:id` refuse any other office.
+- No citation is added with a date before its citing filing's `filed`. If that filing is posted again
+  with a later date, the citation stays. A batch passes this check exactly when each citation is from
+  a filing that the office has posted, and isn't dated before it.
+- A batch of unpublished filings leaves the public data exactly as it was, unless it takes one back.
+  So does a batch of links or citations that each name an unpublished filing. The compiler lets the
+  public routes read only the public data.
+
+**Proved of searches and revivals:**
+- Given its terms, a search finds exactly the families that meet them, once each, with each one's
+  first published filing. Making the terms from the query, such as the date from the public search's
+  `for`, is only tested.
+- Each document in a search's reply was published before the reply's `before`.
+- A search's `together` is the number of families that have a pair with both the listed family and a
+  known one. So no self-citation adds to it, and no family is counted twice after a merge.
+- An office's search succeeds only if `for` is that office's own.
 - A filing's relatives are exactly what links connect it to, through filings that are published or
-  the office's own, and their date is their earliest `filed`. Other offices' unpublished filings, and
-  links with them, change neither. A search that's given the relatives lists no family that has one,
-  and uses their date unless it has `before`. That the route hands them over is only tested.
-- A search's `together` is the number of families that are stored as citing both that family and a
-  known one. Those are the pairs above, so no self-citation adds to it, and no invention is counted
-  under two names after a merge.
+  the office's own. Other offices' unpublished filings change nothing about them.
+- Given the relatives, a search lists no family that has one, and without `before` it uses their
+  earliest `filed`. That an office's search is given them is only tested.
+- A steady or falling rate of citations is never taken for a revival. Counting the rates, and that
+  real revivals are found, are only tested.
 
 **Checked at every change,** which is refused otherwise: each family's total is the number of pairs
-that cite it. That isn't proved. These checks also stay, behind their proofs: each pair is two
-different families under their present names; linked filings are in one family; no new citation is
-dated before its filing; and the public data has only published filings, and links and citations
-between them.
+that cite it. That isn't proved. These are both proved and checked: each pair is two different
+families under their present names; linked filings are in one family; no new citation is dated before
+its filing; and the public data has only published filings, and links and citations between them.
 
-**Only tested.** The proofs don't reach from a request to the stored data, or from there to a reply.
-- That a valid post is accepted and stored as it was sent, and that each public reply matches a plain
-  model on random histories. That covers joint owners, ranks, percentiles, `times_average`,
-  co-citations, revivals by `field` and `as_of`, searches and their refusals, and every page of each
-  public list. An office's search is compared with the model too.
+**What the tests cover:**
+- That each public reply matches a plain model on random histories of posts. That covers joint
+  owners, ranks, percentiles, `times_average`, co-citations, revivals by `field` and `as_of`, searches
+  and their refusals, and every page of each public list. An office's search is compared with it too.
 - That outsiders get the same bytes with and without an unpublished filing, whether it came alone or
   in a batch with published ones, or was published and taken back. Four random histories are
   compared in the same way with their outcomes, posted afresh without one office's secrets. That
