@@ -56,3 +56,45 @@ README.md or NOTES.md names each of these. Each was tried, and could hurt a user
    decides which owners are compared, and which of a revival's periods the citation is in.
 7. **Long names can make each start take minutes.** With 25,000 citations between filings that each had
    100 owners with names of nearly 300 bytes, in accented Greek, a restart took 120 s.
+
+## 2027-01-09, second review, of 38086d1
+No new bug. The code hasn't changed since the review above, so its bug is still open.
+
+### Tried, on the built server
+- One large history against a new model: 120,000 filings, 590,000 citations and 45,000 links, with
+  the longest ids and fields, and many records posted before their filings were published. Every
+  page of every ranking agreed, as did samples of the other lists and of offices' searches. They
+  agreed again after withdrawals, corrections, filings taken back and a kill.
+- About 40 odd bodies, such as misspelled or repeated names, nulls, bad UTF-8 and two batches in one.
+  Also cut and borrowed cursors, a family renamed between pages, one idempotency key for a link and
+  its withdrawal, shared or empty tokens, and a local date that's ahead of UTC.
+- Data saved by the build of 231a2ca, then opened by this one, posted to by the old one and opened
+  again. Its answers were those of a fresh server.
+- Writes that the disk refused, through a limit on file size. Each got 507 and left nothing, and a
+  filing could still be taken back. Restarts with memory full kept the data too.
+- Wide searches during four offices' batches and during large merges, which all succeeded. With 200
+  at once, a few reads got 503 or 504, and posts weren't held up.
+
+### For the owner to decide
+These add to the list above. Each was tried, and the worst is first.
+
+1. **When memory is nearly full, revivals and wide searches stop working before posts do.** With
+   `STET_MEMORY=1G`, EP posted 200,000 filings, which each cited EP0 and four others at random on
+   2026-01-01. That's README.md's size. On the idle server, `/revivals` then always got 500, `over_cpu`,
+   "ask for less at a time", even with `field=G06&limit=1` and after a restart. Both searches with
+   `known=EP0`, and EP0's `cited-with`, got 503. Posts still got 204. With 1200M, revivals and the
+   public search worked. This isn't counted as a bug, since it's how the library holds off callers,
+   and the log warns of it. But README.md says only that posts fail, and not how much memory to allow.
+2. **An office's search can offer the invention itself as prior art.** US1, filed 2026-03-02, and EP5,
+   published 2026-02-04, are each linked to the unpublished JP7, from both ends. US's search for US1
+   lists EP5, which the ticket says is never listed. It's the other cost of NOTES.md's open question.
+3. **Another office's citations can stop a filing from being taken back.** EP1 and the later EP2 are
+   one family. US posted 70,000 citations of EP2, from 20 filings that each had 100 long Greek names
+   as owners. Taking EP1 back got 503 after 120 s, and it stayed public. With 50,000 it succeeded in
+   120 s, though README.md gives the limit as a minute. Taking EP2 back first gets round it, in 1 s.
+4. **Names that look the same can be two owners, and different ones can be one.** Text copied from a
+   PDF can have Kangxi radicals, such as ⽇ (U+2F47) for 日, and Unicode calls those symbols. So a
+   citation counted between "⽇⽴製作所" and "日立製作所", and was dropped as a self-citation between
+   "⽇⽴製作所" and "⼤⼭製作所". It also counted between "㈱東芝" and "(株)東芝".
+5. **A search of a large field can't be had in smaller pages.** With 800,000 families in H04L, a
+   search of that field got 507, "ask for less at a time", even with `limit=1`. With 700,000 it worked.
