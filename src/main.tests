@@ -851,6 +851,58 @@ test "another office's filing is a relative only while it's published" {
   })
 }
 
+// EP9 is old, and in another field. US1 and US2 aren't published yet.
+fn with_filings_to_link(scene: fn()) {
+  with_offices(["EP", "US", "JP"], [], () => {
+    post_filings([
+      record("EP1", "2005-03-01", "2006-09-06"),
+      record("EP2", "2024-03-01", "2025-09-03"),
+      record("EP9", "1990-01-01", "1991-07-01", field: "A01B"),
+      record("US1", "2026-03-02", published: none),
+      record("US2", "2026-03-02", published: none),
+    ])
+    scene()
+  })
+}
+
+// All that an office's search says of its date, and the families that it lists.
+fn explained(query: Str) -> Text {
+  reply = office_search(query)
+  notes = ["before", "dated_by", "not_followed"].map(name => reply.json_at(name).replace("\"", ""))
+  "{notes.join(" ")}: {column(reply, "family")}"
+}
+
+test "an office's search says which relative gave its date, and which links it didn't follow" {
+  with_filings_to_link(() => {
+    query = "for=US2&field=H04"
+    expect explained(query) == "2026-03-02 US2 []: EP1 EP2"
+    for (filing, other) in [("US2", "US1"), ("US2", "JP7"), ("US1", "US7"), ("US1", "JP7")] {
+      post_link(filing, other)
+    }
+
+    expect explained(query) == "2026-03-02 US1 [JP7,US7]: EP1 EP2"
+    next = office_search("{query}&limit=1").text_at("next")
+    expect explained("{query}&limit=1") == "2026-03-02 US1 [JP7,US7]: EP1"
+    expect explained("{query}&limit=1&from={next}") == "2026-03-02 US1 [JP7,US7]: EP2"
+
+    never_posted = office_search(query).body
+    for id in ["JP7", "JP8"] {
+      post_filings([record(id, "2025-08-01", published: none)])
+      post_link(id, "US1")
+    }
+
+    expect office_search(query).body == never_posted
+    expect explained("{query}&before=2025-08-01") == "2025-08-01 null [JP7,US7]: EP1"
+
+    post_filings([record("JP7", "2025-08-01", "2026-12-01")])
+    expect explained(query) == "2025-08-01 JP7 [US7]: EP1"
+
+    for other in ["US1", "JP8"] { post_link("EP9", other) }
+    expect explained(query) == "1990-01-01 EP9 [US7]: "
+    expect search("for=EP2&field=H04").body.ends_with(`}],"next":null,"before":"2024-03-01"}`)
+  })
+}
+
 test "an office's search is given the first refusal that applies" {
   with_pending_filings(() => {
     for query in ["for=US1&field=H04", "for=x&limit=0"] {
