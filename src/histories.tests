@@ -369,7 +369,15 @@ pub fn compare_search(view: View, by: Str, search: ModelSearch) {
     names = if refusal.has(' ') { "error field" } else { "error" }
     expect line_at(client.get(path), "", names) == refusal
   } else {
-    expect client.get(path).text_at("before") == view.model.search_date(search)
+    reply = client.get(path)
+    expect reply.text_at("before") == view.model.search_date(search)
+    if is_public {
+      expect reply.body.ends_with(",\"before\":{reply.json_at("before")}}")
+    } else {
+      expect line_at(reply, "", "dated_by") == view.model.dated_by(search)
+      expect reply.json_at("not_followed") == json.encode(view.model.not_followed(search))
+    }
+
     expect lines_for(client, path, "{label} {standing} document published together")
       == view.prior_art(search)
   }

@@ -237,6 +237,27 @@ pub fn Model.search_date(self, search: ModelSearch) -> Text {
   @relatives(search.examined, search.office).map(id => @filings[id].filed).sorted()[0]
 }
 
+// The relative that gave an office's search its date, or "null" if it was given one.
+pub fn Model.dated_by(self, search: ModelSearch) -> Text {
+  if search.before != "" { return "null" }
+  date = @search_date(search)
+  @relatives(search.examined, search.office).filter(id => @filings[id].filed == date).sorted()[0]
+}
+
+// What the searching office has itself linked a relative to, and isn't one.
+pub fn Model.not_followed(self, search: ModelSearch) -> List<Text> {
+  relatives = @relatives(search.examined, search.office)
+  var found = List<Text>()
+  for link in @links {
+    is_own = link.filing.starts_with(search.office)
+    if is_own and relatives.has(link.filing) and not relatives.has(link.other) {
+      _ = found.push_unique(link.other)
+    }
+  }
+
+  found.sorted()
+}
+
 pub fn View.prior_art(self, search: ModelSearch) -> List<Text> {
   date = @model.search_date(search)
   known = search.known.map(id => @model.family_of(id)[0])
