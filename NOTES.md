@@ -1,14 +1,7 @@
 # Notes
 
 ## Open questions
-- **Should another office's unpublished filing be a relative in an office's search?** The ticket says
-  that a relative needn't be published, but rule 3 says that no other office can learn of one. A link
-  needs no agreement, so US could link a filing to a guessed JP7, and read from `before` that JP7
-  exists and when it was filed. Rule 3 is kept: until JP7 is published, US's search treats it as not
-  posted, even if JP posted the link. The cost is that the date can be later than the true priority
-  date, and that a family that's only connected through JP7 can be listed. An examiner who knows the
-  date can give it as `before`. To change this, the owner would have to make an exception to rule 3,
-  perhaps for a link that the unpublished filing's own office has posted.
+None.
 
 ## Rules that must always hold
 1. One family citing another counts once, however many of their filings cite each other, and even
@@ -32,6 +25,8 @@
 11. An unpublished filing never affects a public search: not its items, their order, its date or its
     refusal.
 12. Only a filing's own office can run an office's search for it.
+13. Nothing in a search's reply or refusal tells another office's unpublished filing from one that
+    was never posted. So such a filing is never a relative, whoever posted the link.
 
 ## Other rules
 - Examiners see what the public does: one set of families and rankings, made from published filings
@@ -96,7 +91,7 @@
   to, through filings that are published or are that office's own. Its date is their earliest
   `filed`, unless `before` is given, and no family that has one of them is listed.
 - So another office can move that date, by linking its own published filing to the unpublished one.
-  The search doesn't say which relative gave the date.
+  The search's `dated_by` then names that filing.
 - An office's search names a missing `for` in its usual place, so a malformed `before` comes first.
 - A list is paged as it stands at each request, so a post between two pages can move an item across
   them. A cursor that can't be read gives the first page, and so does one for a family's `cited-by`

@@ -85,14 +85,27 @@ is `for` or else names the first such entry, as in `known[1]`.
 ### Before a filing is published
     curl '127.0.0.1:8080/office/prior-art?for=US300&field=H04' -H 'Authorization: Bearer [REDACTED]'
 
-An office's search has the same terms, reply, order and pages, but it needs `for`, which is one of the
+An office's search has the same terms, items, order and pages, but it needs `for`, which is one of the
 office's own filings, published or not. That filing's relatives take the place of its family. They're
 the filing itself, and those that a chain of links connects it to, whichever end posted each link.
 - Without `before`, the date is the earliest `filed` among them.
 - A family that has one of them is never listed.
 - A relative is either published or the office's own. **Another office's unpublished filing joins
-  nothing,** just like one that hasn't been posted, since the search would give it away. If that's
-  the first filing, give its date as `before`. NOTES.md has the open question.
+  nothing,** whoever posted the link, just like one that hasn't been posted. Otherwise the search
+  would give it away.
+
+So the date can be wrong, and each page has two more fields by which to check it:
+- `dated_by` is the relative whose `filed` gave the date, or the lowest id if several tie. It's null
+  when `before` is given. **Check that it's a filing for this invention.** If it isn't, a link is
+  mistaken, and the search may miss documents. Search again with the right date as `before`, and have
+  the link withdrawn by the office that posted it. Until then, the families that it joins stay unlisted.
+- `not_followed` has each id that your own office has linked a relative to, and that isn't a relative,
+  once each and in order, with or without `before`. Each is either unposted or another office's
+  unpublished filing, and the reply doesn't say which. **Look up each one's filing date in the
+  application's papers.** If one is earlier than the reply's `before`, search again with that as
+  `before`, or some documents may be too late to cite. A family that's linked only through one of them
+  can be listed, though it's the same invention. If an id is mistyped, or is your office's own and
+  hasn't been posted, correct the link or post the filing.
 
 All else comes from published filings alone, including the ids that `known` accepts. The first refusal
 that applies is given: 401 without a token, 400 as above, 403 `other_office` for another office's
@@ -160,7 +173,9 @@ At startup, each public citation is judged again. The rest is assumed of data th
   known one. So no self-citation adds to it, and no family is counted twice after a merge.
 - An office's search succeeds only if `for` is that office's own.
 - A filing's relatives are exactly what links connect it to, through filings that are published or
-  the office's own. Other offices' unpublished filings change nothing about them.
+  the office's own. The one that gives the date, and the links that aren't followed, are as described
+  above. Other offices' unpublished filings change none of these. Putting them in the reply as
+  `dated_by` and `not_followed` is only tested.
 - Given the relatives, a search lists no family that has one, and without `before` it uses their
   earliest `filed`. That an office's search is given them is only tested.
 - A steady or falling rate of citations is never taken for a revival. Counting the rates, and that

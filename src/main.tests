@@ -781,11 +781,16 @@ fn found_for(query: Str, code: Str = "US") -> Text {
   "{reply.text_at("before")}: {column(reply, "family")}"
 }
 
-test "an office searches for its filing, published or not, and gets the public search's reply" {
+// What an office's search for a filing with no links should give, if the public's gives this.
+fn as_dated_by(id: Str, public: Reply) -> Text {
+  "{public.body.trim_suffix("}")},\"dated_by\":\"{id}\",\"not_followed\":[]}"
+}
+
+test "an office searches for its filing, published or not, and gets the public search's items" {
   with_pending_filings(() => {
     query = "for=US1&field=H04"
     expect found_for(query) == "2026-03-02: EP1 EP3 EP2 EP4 EP5 JP1"
-    expect office_search(query).body == search("before=2026-03-02&field=H04").body
+    expect office_search(query).body == as_dated_by("US1", search("before=2026-03-02&field=H04"))
     expect refusal_of(query) == "404 not_found for"
 
     first = office_search("{query}&limit=4")
@@ -794,7 +799,8 @@ test "an office searches for its filing, published or not, and gets the public s
     expect column(second, "family") == "EP5 JP1" and second.json_at("next") == "null"
 
     expect found_for("for=US9&field=H04") == "2025-01-06: EP1 EP2"
-    expect office_search("for=US9&field=H04").body == search("for=US9&field=H04").body
+    expect office_search("for=US9&field=H04").body
+      == as_dated_by("US9", search("for=US9&field=H04"))
   })
 }
 
@@ -834,12 +840,13 @@ test "a link to a filing that hasn't been posted joins no relatives" {
 test "another office's filing is a relative only while it's published" {
   with_pending_filings(() => {
     (query, secret) = ("for=US1&field=H04", record("JP7", "2024-01-01", published: none))
+    unlinked = office_search(query).body
+    for id in ["US1", "US2"] { post_link(id, "JP7") }
     alone = office_search(query).body
-    post_filings([secret])
-    for (filing, other) in [("US1", "JP7"), ("JP7", "US1"), ("JP7", "EP4"), ("US2", "JP7")] {
-      post_link(filing, other)
-    }
+    expect alone == unlinked.replace(`"not_followed":[]`, `"not_followed":["JP7"]`)
 
+    post_filings([secret])
+    for other in ["US1", "EP4"] { post_link("JP7", other) }
     expect office_search(query).body == alone
     expect found_for("for=JP7&field=H04&before=2027-01-01", "JP")
       == "2027-01-01: EP1 EP3 EP2 EP5 JP1"

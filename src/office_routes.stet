@@ -127,12 +127,21 @@ fn list_citations(
   })
 }
 
+// `dated_by` is none if the office gave the date itself.
+data OfficeSearchReply {
+  found: format.Flat<SearchReply>,
+  dated_by: FilingId?,
+  not_followed: List<FilingId>,
+}
+
+OfficeSearchReply is Json { writes_null = true }
+
 fn list_prior_art(
   caller: SignedIn<Text>,
   request: Request,
   asked: SearchWanted,
   wanted: PageWanted,
-) -> SearchReply {
+) -> OfficeSearchReply {
   claim if succeeds {
     asked.examined is some(id) and office.is_filed_at(id, caller.id)
   }
@@ -142,6 +151,10 @@ fn list_prior_art(
   database.read(request, state => {
     relatives = state.register.relatives(office.signed_in(caller), id)
       else fail error.with_field(error.not_found(), "for")
-    search.answer(state.catalog, relatives, wanted)
+    OfficeSearchReply {
+      found: format.Flat(search.answer(state.catalog, relatives.invention, wanted)),
+      dated_by: if asked.before is none { relatives.first_filed } else { none },
+      not_followed: relatives.not_followed,
+    }
   })
 }

@@ -72,19 +72,27 @@ pub fn Register.links_from(
   @links.all().under(id).page(cursor, limit, (key, _) => Link.from_key(key))
 }
 
+// `first_filed` gave the invention its date. `not_followed` has each id that the office has linked
+// one of the invention's filings to, and that isn't one of them.
+pub data Relatives { invention: Invention, first_filed: FilingId, not_followed: List<FilingId> }
+
 // A filing and its relatives, or none if it hasn't been posted. The chains of links go only through
 // filings that the office may know of, or their dates and families would give the others away.
-pub fn Register.relatives(self, by: Office, id: FilingId) -> Invention? {
+pub fn Register.relatives(self, by: Office, id: FilingId) -> Relatives? {
   claim succeeds == is_filed_at(id, by.code)
   claim if succeeds { (result is none) == (@posted(id) is none) }
-  claim if succeeds and result is some(found) {
-    @are_relatives(by, id, found.filings) and @is_first_filed(found.priority_date, found.filings)
+  claim if succeeds and result is some(Relatives { invention, first_filed, not_followed }) {
+    @are_relatives(by, id, invention.filings)
+      and @is_first_filed(first_filed, invention.priority_date, invention.filings)
+      and @are_loose_ends(by, invention.filings, not_followed)
   }
 
   by.permit(id)
   if not @filings.has(id) { return none }
   filings = @linked_to(by, id)
-  Invention { filings, priority_date: @first_filed(filings) }
+  (priority_date, first_filed) = @first_filed(filings)
+  not_followed = @loose_ends(by, filings)
+  Relatives { invention: Invention { filings, priority_date }, first_filed, not_followed }
 }
 
 // This isn't `graph.reachable`, for the same reason as `Families.connected_to`.
@@ -124,13 +132,34 @@ fn Register.visible_neighbors(self, by: Office, id: FilingId) -> List<FilingId> 
   neighbors(@links, id).filter(other => @is_visible_to(by, other))
 }
 
-fn Register.first_filed(self, ids: [FilingId]) -> Date {
-  claim @is_first_filed(result, ids)
+fn Register.first_filed(self, ids: [FilingId]) -> (Date, FilingId) {
+  claim @is_first_filed(result.1, result.0, ids)
 
-  dates = ids.map(
-    id => @filings.read(id, filing => filing.filed) else panic("each relative has been posted")
-  )
-  dates.min() else panic("a filing is its own relative")
+  dated = ids.map(id => {
+    (@filings.read(id, filing => filing.filed) else panic("each relative has been posted"), id)
+  })
+
+  dated.min() else panic("a filing is its own relative")
+}
+
+fn Register.loose_ends(self, by: Office, relatives: [FilingId]) -> List<FilingId> {
+  claim @are_loose_ends(by, relatives, result)
+
+  followed = Set.of(relatives)
+  ends = relatives.flat_map(id => @own_links_from(by, id))
+  prove every end: FilingId {
+    ends.has(end) == any id in relatives { @has_own_link(by, id, end) }
+  }
+
+  Set.of(ends.filter(id => not followed.has(id))).keys().sorted()
+}
+
+// Another office's link could name a filing that this one mustn't know of.
+fn Register.own_links_from(self, by: Office, id: FilingId) -> List<FilingId> {
+  claim every other: FilingId { result.has(other) == @has_own_link(by, id, other) }
+
+  if not is_filed_at(id, by.code) { return [] }
+  @links.all().under(id).keys().map(key => key.1)
 }
 
 // Whether the filing has been posted, and is either published or the office's own.

@@ -52,7 +52,7 @@ fn search_with_many_relatives(api: web.Client) {
   check(
     api,
     "/office/prior-art?for=EPNEW&field=H",
-    `{"items":[],"next":null,"before":"2020-01-01"}`,
+    `{"items":[],"next":null,"before":"2020-01-01","dated_by":"EP10","not_followed":[]}`,
   )
   check(
     api,

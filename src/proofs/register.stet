@@ -27,9 +27,23 @@ pub spec fn Register.are_relatives(self, by: Office, start: FilingId, found: [Fi
   }
 }
 
-pub spec fn Register.is_first_filed(self, date: Date, ids: [FilingId]) -> Bool {
-  (any id in ids { @posted(id)?.filed == date })
-    and every id in ids { @posted(id) is some(filing) and date <= filing.filed }
+// Whether `first` was filed on this date, and is the earliest of `ids`, or the lowest of a tie.
+pub spec fn Register.is_first_filed(self, first: FilingId, date: Date, ids: [FilingId]) -> Bool {
+  ids.has(first) and @posted(first)?.filed == date and every id in ids {
+    @posted(id) is some(filing) and (date, first) <= (filing.filed, id)
+  }
+}
+
+spec fn Register.has_own_link(self, by: Office, id: FilingId, other: FilingId) -> Bool {
+  is_filed_at(id, by.code) and @links.row((id, other)) is not none
+}
+
+// Whether `ends` has just the other ids that the office has linked one of `ids` to, in order and
+// once each.
+pub spec fn Register.are_loose_ends(self, by: Office, ids: [FilingId], ends: [FilingId]) -> Bool {
+  (every i in 1..ends.size { ends[i - 1] < ends[i] }) and every end: FilingId {
+    ends.has(end) == (not ids.has(end) and any id in ids { @has_own_link(by, id, end) })
+  }
 }
 
 // Whether the two have the same filings for this office to know of, and the same links between
@@ -45,19 +59,34 @@ pub spec fn Register.looks_like(self, other: Register, by: Office) -> Bool {
     }
 }
 
+pub spec fn Register.has_own_links_of(self, other: Register, by: Office) -> Bool {
+  every a: FilingId {
+    every b: FilingId { @has_own_link(by, a, b) == other.has_own_link(by, a, b) }
+  }
+}
+
 // Another office's unpublished filings, and their links, change nothing about a filing's relatives.
 pub proof fn relatives_keep_secrets(one: Register, other: Register, by: Office, id: FilingId) {
   require one.looks_like(other, by), is_filed_at(id, by.code)
 
   claim (one.relatives(by, id) is none) == (other.relatives(by, id) is none)
   claim if one.relatives(by, id) is some(a) and other.relatives(by, id) is some(b) {
-    a.priority_date == b.priority_date
-      and every it: FilingId { a.filings.has(it) == b.filings.has(it) }
+    a.invention.priority_date == b.invention.priority_date
+      and a.first_filed == b.first_filed
+      and every it: FilingId { a.invention.filings.has(it) == b.invention.filings.has(it) }
+  }
+
+  // Nor do they change which of the office's own links are said not to be followed.
+  claim if one.has_own_links_of(other, by)
+      and one.relatives(by, id) is some(a)
+      and other.relatives(by, id) is some(b) {
+    every it: FilingId { a.not_followed.has(it) == b.not_followed.has(it) }
   }
 
   if one.relatives(by, id) returns some(a) and other.relatives(by, id) returns some(b) {
-    is_found_in_both(one, other, by, id, a.filings, b.filings, a.filings.size)
-    is_found_in_both(other, one, by, id, b.filings, a.filings, b.filings.size)
+    (ours, theirs) = (a.invention.filings, b.invention.filings)
+    is_found_in_both(one, other, by, id, ours, theirs, ours.size)
+    is_found_in_both(other, one, by, id, theirs, ours, theirs.size)
   }
 }
 
