@@ -37,13 +37,35 @@ pub fn start() -> exec.Child {
   server
 }
 
+// A client that's signed in by this token, and waits for a long post.
+pub fn client(secret: Str) -> web.Client {
+  url = settings.url("URL") else panic("URL isn't set")
+  web.Client { site: web.site(url), auth: web.bearer_from_secret(secret, url), timeout: 5m }
+}
+
+// A published filing with an owner of its own.
+pub fn plain_filing(id: Str, filed: Str = "2005-03-01") -> Filing {
+  Filing {
+    id,
+    title: "Title of {id}",
+    field: "H04L",
+    filed,
+    published: "2009-01-01",
+    owners: ["Owner of {id}"],
+  }
+}
+
+pub fn status_of_post<T: Json>(api: web.Client, path: Url, list: Str, batch: [T]) -> Int {
+  body = "\{\"{list}\":{json.encode(batch)}}"
+  call = web.Request { method: "POST", body: :bytes("application/json", copy body.bytes) }
+  :response(response) = api.send(path, call) else panic("a post got no reply")
+  response.status
+}
+
 pub fn post_all<T: Json>(api: web.Client, list: Str, items: [T]) {
   for batch in items.chunks(batch_size) {
-    body = "\{\"{list}\":{json.encode(batch)}}"
-    _ = api.request("/office/{list}", web.Request {
-      method: "POST",
-      body: :bytes("application/json", copy body.bytes),
-    })
+    status = status_of_post(api, "/office/{list}", list, batch)
+    if status != 204 { panic("a post got {status}") }
   }
 }
 
