@@ -2,6 +2,7 @@
 // must always hold, and README.md says what checks each of them.
 
 import cores
+import semaphore
 import settings
 import system
 import server/auth
@@ -12,6 +13,11 @@ import ./office
 import ./office_routes
 import ./public_routes
 import ./state { database, rejudge_stored_citations }
+
+// The store drops a long change if another is waiting for it. So a route waits for its turn before
+// it goes to the store, and nothing else changes the data once the server has started.
+claim before saved_state.Database.write(_, _, _, _) inside semaphore.with_permit { true }
+claim never uses saved_state.Database.change except [rejudge_stored_citations]
 
 fn add_routes(edit router: http.Router<Text>) {
   office_routes.add_routes(edit router)
