@@ -16,7 +16,9 @@ None.
 5. A family is ranked only against those of its own year and field, and never below one that's
    cited less.
 6. An office can change only its own filings, and the links and citations that they make.
-7. What an office was told is saved stays saved, and a batch is saved whole or not at all.
+7. What an office was told is saved stays saved, and a batch is saved whole or not at all, however
+   many offices post at once. A post that succeeds alone succeeds while others post, once it has its
+   turn. If a wait is cut short, it's the waiting post that's refused.
 8. No citation is accepted with a date before its citing filing's filing date.
 9. A search for prior art, public or an office's, never offers a document that was published on or
    after its date, and never leaves out a family that meets its terms.

@@ -44,6 +44,10 @@ A post has up to 1,000 records in 4 MiB, and gets 204. Sending it twice does no 
 with a citation that's dated before its citing filing's `filed` gets 400, `before_filing`, and its
 `field` names the first, as in `citations[1]`. The filing day itself is allowed.
 
+Posts are saved one at a time, in the order that they come, and reads go on meanwhile. A post waits up
+to 10 minutes for its turn, and otherwise gets 503, `busy`, with nothing saved. It then has 2 minutes
+for its own work, however long it waited. So give a client that posts a timeout of over 12 minutes.
+
 | For anyone | |
 |-|-|
 | `GET /filings/:id` | A filing and its family |
@@ -163,6 +167,8 @@ At startup, each public citation is judged again. The rest is assumed of data th
 - A batch of unpublished filings leaves the public data exactly as it was, unless it takes one back.
   So does a batch of links or citations that each name an unpublished filing. The compiler lets the
   public routes read only the public data.
+- A route changes the data only while it holds a semaphore's permit. That this gives the posts one
+  turn at a time, and so lets a long one finish while others wait, is only tested.
 
 **Proved of searches and revivals:**
 - Given its terms, a search finds exactly the families that meet them, once each, with each one's
@@ -217,8 +223,8 @@ An office's search took as long as the public one, plus 2 µs for each relative,
     stet build && stet build slow/search.stet -o tmp/search
     DATA=$(mktemp -d) PORT=8099 URL=http://127.0.0.1:8099 PROGRAM=tmp/main tmp/search
 
-A link that moves 100,000 citations took 6 s, during which other posts wait. A post that needs over
-a minute is refused whole, so a family with a million citations or more may be too large to merge,
+A link that moves 250,000 citations took 25 s, during which other posts wait. A post that needs over
+two minutes is refused whole, so a family with a million citations or more may be too large to merge,
 split or take a filing back from. Once memory is full, such posts get 507 at a much smaller size.
 
 Long names lower that size too. Judging a citation took 2 ms for each of its filings that had 100

@@ -13,6 +13,7 @@ import ./office
 import ./office_routes
 import ./public_routes
 import ./state { database, rejudge_stored_citations }
+import ./turns { Turns }
 
 // The store drops a long change if another is waiting for it. So a route waits for its turn before
 // it goes to the store, and nothing else changes the data once the server has started.
@@ -36,8 +37,8 @@ fn main() {
   http_config.validate(host)
 
   // A merge is one change, however many citations it moves.
-  with saved_state.Store =
-      database.open(saved_state.Options { max_change_bytes: system.no_limit }) {
+  with saved_state.Store = database.open(saved_state.Options { max_change_bytes: system.no_limit }),
+      Turns = turns.new() {
     rejudge_stored_citations()
     cores.each(config.core_count(port), _ => {
       http.serve(

@@ -1143,6 +1143,40 @@ test "links, citations and a publication that arrive at once are counted once" {
   })
 }
 
+// Work takes no time in a scene, so a slow disk stands in for long posts.
+test "posts that have waited for minutes get their usual answers" {
+  with_server(() => {
+    set_disk_fault(:slow(10s))
+    began = Clock.monotonic()
+    statuses = tasks.map_index(20, n => {
+      office = as_office(["EP", "US"][n % 2]).with_timeout(15m)
+      post_batch(office, "filings", [record(["EP{n}", "US{n}", "EP{n}", "EP{n}"][n % 4])]).status()
+    })
+
+    expect Clock.monotonic() - began > 2m
+    expect statuses == List.filled_by(20, n => if n % 4 == 3 { 403 } else { 204 })
+    expect search("before=2021-01-01&field=H").int_at("items.size") == 15
+  })
+}
+
+test "whatever fails while offices post at once, each post is whole, and kept if acknowledged" {
+  set_time_limit(5m)
+  codes: List<Str> = ["EP", "US", "JP"]
+  with_offices(codes, [], () => {
+    replies = simulate(() => tasks.map(codes, code => post_batch(as_office(code), "filings", [
+      record("{code}1"),
+      record("{code}2"),
+    ])))
+
+    power_loss()
+    start([])
+    for n, code in codes {
+      saved = [1, 2].count(number => get("/filings/{code}{number}").status() == 200)
+      expect saved == 2 or (saved == 0 and replies[n].end is not :status(204))
+    }
+  })
+}
+
 test "a search that races a merge sees all of it or none" {
   with_server(() => {
     _ = send_all([

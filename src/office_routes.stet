@@ -13,13 +13,14 @@ import ./office
 import ./paging { Page, PageWanted }
 import ./search { Search, SearchReply, SearchWanted }
 import ./state { database }
+import ./turns { in_turn }
 
 // One link can move every citation of a large family, and an office can't send less than one link.
 // So these routes get all the time and memory that the server can give.
 const batch_limits = http.Options {
   max_body: 4 << 20,
   cpu: 60s,
-  time_limit: 120s,
+  time_limit: turns.time_limit,
   memory: system.no_limit,
 }
 
@@ -56,11 +57,11 @@ fn refuse_future(list: Str, dates: [Date], now: Moment) {
 
 fn post_filings(caller: SignedIn<Text>, request: Request, batch: FilingBatch) -> Response {
   filings = batch.filings.map(record => (record.id, record.filing.value))
-  database.write(request, caller, (state, tx) => {
+  in_turn(() => database.write(request, caller, (state, tx) => {
     refuse_future("filings", filings.map(((_, filing)) => filing.latest_date()), tx.now)
     state.post_filings(office.making(tx), Map.of_pairs(filings))
     http.empty(204)
-  })
+  }))
 }
 
 fn show_filing(caller: SignedIn<Text>, request: Request, id: FilingId) -> FilingRecord {
@@ -74,17 +75,17 @@ data LinkBatch is Json { links: List<Link> }
   where links.size <= max_batch_size, "can have at most 1,000 links"
 
 fn post_links(caller: SignedIn<Text>, request: Request, batch: LinkBatch) -> Response {
-  database.write(request, caller, (state, tx) => {
+  in_turn(() => database.write(request, caller, (state, tx) => {
     state.post_links(office.making(tx), batch.links)
     http.empty(204)
-  })
+  }))
 }
 
 fn withdraw_links(caller: SignedIn<Text>, request: Request, batch: LinkBatch) -> Response {
-  database.write(request, caller, (state, tx) => {
+  in_turn(() => database.write(request, caller, (state, tx) => {
     state.withdraw_links(office.making(tx), batch.links)
     http.empty(204)
-  })
+  }))
 }
 
 fn list_links(
@@ -102,18 +103,18 @@ data CitationBatch is Json { citations: List<Citation> }
   where citations.size <= max_batch_size, "can have at most 1,000 citations"
 
 fn post_citations(caller: SignedIn<Text>, request: Request, batch: CitationBatch) -> Response {
-  database.write(request, caller, (state, tx) => {
+  in_turn(() => database.write(request, caller, (state, tx) => {
     refuse_future("citations", batch.citations.map(citation => citation.date), tx.now)
     state.post_citations(office.making(tx), batch.citations)
     http.empty(204)
-  })
+  }))
 }
 
 fn withdraw_citations(caller: SignedIn<Text>, request: Request, batch: CitationBatch) -> Response {
-  database.write(request, caller, (state, tx) => {
+  in_turn(() => database.write(request, caller, (state, tx) => {
     state.withdraw_citations(office.making(tx), batch.citations)
     http.empty(204)
-  })
+  }))
 }
 
 fn list_citations(
