@@ -946,6 +946,29 @@ test "an office's search is given the first refusal that applies" {
   })
 }
 
+test "a misspelt term is refused, after a missing token and before an unknown id" {
+  with_filings_to_link(() => {
+    post_filings([record("JP8", "2025-08-01", published: none)])
+    expect refusal_of("for=EP2&field=H04&befor=2000-01-01") == "400 bad_request befor"
+    query = "for=US2&field=H04&befor=2000-01-01"
+    expect refusal_in(office_search(query)) == "400 bad_request befor"
+    expect get("/office/prior-art?{query}").status() == 401
+
+    for (path, name) in [
+      ("/rankings?year=2005&field=H04L&bye=anyone&lmit=5", "bye"),
+      ("/revivals?asof=2020-01-01", "asof"),
+      ("/filings/EP1/cited-by?by=anyone", "by"),
+      ("/families/JP8/cited-with?atleast=1", "atleast"),
+      ("/families/JP99/cited-with?atleast=1", "atleast"),
+    ] {
+      expect refusal_in(get(path)) == "400 bad_request {name}"
+    }
+
+    expect get("/rankings?year=2005&field=H04L&by=anyone&limit=5&from=").status() == 200
+    expect get("/families/EP1?by=anyone").status() == 200
+  })
+}
+
 test "nobody else can tell that an office has an unpublished filing" {
   set_time_limit(5m)
   two_worlds.run(with_server, worlds => {
