@@ -969,6 +969,67 @@ test "a misspelt term is refused, after a missing token and before an unknown id
   })
 }
 
+// Each route that gives a list, with the terms that it needs, and all that it takes besides `from`
+// and `limit`. ID stands for a filing.
+table ListRoute | path: Str                          | names: Str {
+  own_links     | "/office/filings/ID/links?"        | ""
+  own_citations | "/office/filings/ID/citations?"    | ""
+  own_search    | "/office/prior-art?for=ID&field=H" | "by before for field known"
+  citations     | "/filings/ID/cited-by?"            | ""
+  citing        | "/families/ID/cited-by?"           | "by"
+  companions    | "/families/ID/cited-with?"         | "by at_least"
+  ranking       | "/rankings?year=2010&field=H04L"   | "by year field"
+  revivals      | "/revivals?"                       | "by field as_of"
+  search        | "/prior-art?for=ID&field=H"        | "by before for field known"
+}
+
+// A good value for each name that any list takes.
+const good_terms: List<(Text, Text)> = [
+  ("from", "1"),
+  ("limit", "5"),
+  ("by", "anyone"),
+  ("before", "2021-01-01"),
+  ("for", "US1"),
+  ("field", "H04L"),
+  ("known", "EP1"),
+  ("at_least", "1"),
+  ("year", "2010"),
+  ("as_of", "2021-01-01"),
+]
+
+test "each list takes just its own names, and refuses the first other one whatever its id" {
+  set_time_limit(120s)
+  route = each(ListRoute.all)
+  with_server(() => {
+    post_filings([record("US1"), record("EP1"), record("EP2", published: none)])
+    (us, path) = (as_office("US"), route.path.replace("ID", "US1"))
+    taken = "{route.names} from limit".words().list()
+    var others: List<Text> = ["examined", "id", "é"]
+    for (name, value) in good_terms {
+      others.extend([name.upper_ascii(), name[1..], "{name}s"])
+      if not taken.has(name) {
+        others.push(name)
+      } else if not path.contains("{name}=") {
+        expect us.get("{path}&{name}={value}").status() == 200
+      }
+    }
+
+    for id in ["US1", "US7", "EP1", "EP2"] {
+      for name in others {
+        asked =
+          "{route.path.replace("ID", id)}&{name.percent_encode()}{["=1", "=", ""][name.size % 3]}"
+        expect refusal_in(us.get("{asked}&aaa=1")) == "400 bad_request {name}"
+        expect get(asked).status() == if path.starts_with("/office") { 401 } else { 400 }
+      }
+    }
+
+    // A name that's written with an escape is the same name, so its value isn't ignored.
+    expect refusal_in(us.get("{path}&%6Cimit=0")) == "400 bad_request limit"
+    expect us.get("{path}&&%6Cimit=1&").status() == 200
+    expect ["=1", "%FF=1", "%=1"].all(term => us.get("{path}&{term}").status() == 400)
+  })
+}
+
 test "nobody else can tell that an office has an unpublished filing" {
   set_time_limit(5m)
   two_worlds.run(with_server, worlds => {
