@@ -94,6 +94,7 @@ None.
   `filed`, unless `before` is given, and no family that has one of them is listed.
 - So another office can move that date, by linking its own published filing to the unpublished one.
   The search's `dated_by` then names that filing.
+- A query's names are case-sensitive, and one that a list doesn't take is refused even with no value.
 - An office's search names a missing `for` in its usual place, so a malformed `before` comes first.
 - A list is paged as it stands at each request, so a post between two pages can move an item across
   them. A cursor that can't be read gives the first page, and so does one for a family's `cited-by`

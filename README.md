@@ -63,6 +63,11 @@ The last five count only examiners' citations, unless you add `by=anyone`. A lis
 `next`. Pass that as `from` for the following page, and `limit` for 1 to 1,000 items in place of 50.
 A refusal has an `error` code and a `message`.
 
+Each route that gives a list, an office's included, refuses a query name that it doesn't take with 400,
+`bad_request`, and `field` is the first such name. That comes after 401, and before a 403 or a 404 for
+a well-formed id. If a value is also missing or malformed, either may be named. Other routes ignore
+their query.
+
 ## Searching for prior art
     curl '127.0.0.1:8080/prior-art?for=US300&field=H04'
 

@@ -10,7 +10,7 @@ import ./citation { Citation }
 import ./filing { Filing, FilingId }
 import ./link { Link }
 import ./office
-import ./paging { Page, PageWanted }
+import ./paging { Page, PageQuery }
 import ./search { Search, SearchReply, SearchWanted }
 import ./state { database }
 import ./turns { in_turn }
@@ -92,8 +92,9 @@ fn list_links(
   caller: SignedIn<Text>,
   request: Request,
   id: FilingId,
-  wanted: PageWanted,
+  paged: PageQuery,
 ) -> Page<Link> {
+  wanted = paged.alone_in(request)
   database.read(request, state => {
     Page(state.register.links_from(office.signed_in(caller), id, wanted.from, wanted.limit))
   })
@@ -121,8 +122,9 @@ fn list_citations(
   caller: SignedIn<Text>,
   request: Request,
   id: FilingId,
-  wanted: PageWanted,
+  paged: PageQuery,
 ) -> Page<Citation> {
+  wanted = paged.alone_in(request)
   database.read(request, state => {
     Page(state.register.citations_from(office.signed_in(caller), id, wanted.from, wanted.limit))
   })
@@ -141,12 +143,13 @@ fn list_prior_art(
   caller: SignedIn<Text>,
   request: Request,
   asked: SearchWanted,
-  wanted: PageWanted,
+  paged: PageQuery,
 ) -> OfficeSearchReply {
   claim if succeeds {
     asked.examined is some(id) and office.is_filed_at(id, caller.id)
   }
 
+  wanted = paged.beside(asked, request)
   id = error.check_field("for", asked.examined, "is needed")
   search = Search(asked)
   database.read(request, state => {

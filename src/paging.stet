@@ -1,12 +1,40 @@
 // Lists that are sent a page at a time.
+import error
+import format
 import json { Json }
+import url
 import server/http
 import server/store
 
 pub type PageSize = Int where 1 <= it <= 1_000
 
 // `from` is the previous page's `next`.
-pub data PageWanted is http.Query { from: Text = "", limit: PageSize = 50 }
+pub type PageQuery { from: Text = "", limit: PageSize = 50 }
+pub PageQuery is http.Query
+
+// The library ignores a name that it doesn't know, so a misspelt term would give the wrong list. A
+// route can only get one of these by having its query's names checked.
+pub check PageWanted { pub readonly from: Text, pub readonly limit: PageSize }
+
+const names_in<T: http.Query>: List<Str> = format.names_of<T, http.InQuery>()
+
+// For a list that takes no other terms.
+pub fn PageQuery.alone_in(self, request: http.Request) -> PageWanted { @checked(request, []) }
+
+// For a list that also takes these terms.
+pub fn PageQuery.beside<T: http.Query>(self, _terms: T, request: http.Request) -> PageWanted {
+  @checked(request, names_in<T>)
+}
+
+fn PageQuery.checked(self, request: http.Request, other_names: [Str]) -> PageWanted {
+  for param in url.parse_query(request.target().cut('?').1 else "") {
+    if not names_in<PageQuery>.has(param.name) and not other_names.has(param.name) {
+      fail error.with_field(error.bad_request("isn't a term that this list takes"), param.name)
+    }
+  }
+
+  PageWanted { from: @from, limit: @limit }
+}
 
 pub data Page<T> { items: List<T>, next: Text? }
 pub Page<T: Json> is Json { writes_null = true }

@@ -11,7 +11,7 @@ import ./cocitation
 import ./families { FamilyId }
 import ./filing { Field, Filing, FilingId, Invention }
 import ./labels { FamilyLabel, label }
-import ./paging { Page, PageWanted }
+import ./paging { Page, PageQuery }
 import ./pairs { Basis }
 import ./rankings { Cohort, Standing }
 import ./revivals { Periods }
@@ -58,8 +58,9 @@ fn list_citations(
   _: Anyone,
   request: Request,
   id: FilingId,
-  wanted: PageWanted,
+  paged: PageQuery,
 ) -> Page<CitationReply> {
+  wanted = paged.alone_in(request)
   read_catalog(request, catalog => {
     if not catalog.filings.has(id) { fail error.not_found() }
     page = catalog.tally.citations_of(id, wanted.from, wanted.limit)
@@ -99,8 +100,9 @@ fn list_citing_families(
   request: Request,
   id: FilingId,
   basis: BasisWanted,
-  wanted: PageWanted,
+  paged: PageQuery,
 ) -> Page<CitingFamily> {
+  wanted = paged.beside(basis, request)
   read_catalog(request, catalog => {
     family = find_family(catalog, id)
     page = catalog.tally.pairs.page_citing(basis.by, family, wanted.from, wanted.limit)
@@ -122,8 +124,9 @@ fn list_companions(
   request: Request,
   id: FilingId,
   asked: CompanionsWanted,
-  wanted: PageWanted,
+  paged: PageQuery,
 ) -> Page<CompanionReply> {
+  wanted = paged.beside(asked, request)
   read_catalog(request, catalog => {
     family = find_family(catalog, id)
     found = cocitation.companions(catalog.tally.pairs, asked.by, family, asked.at_least)
@@ -141,8 +144,9 @@ fn list_ranking(
   _: Anyone,
   request: Request,
   asked: CohortWanted,
-  wanted: PageWanted,
+  paged: PageQuery,
 ) -> Page<RankedFamily> {
+  wanted = paged.beside(asked, request)
   read_catalog(request, catalog => {
     cohort = Cohort { year: asked.year, field: asked.field }
     page = catalog.rankings.page(asked.by, cohort, wanted.from, wanted.limit)
@@ -162,8 +166,9 @@ fn list_revivals(
   _: Anyone,
   request: Request,
   asked: RevivalsWanted,
-  wanted: PageWanted,
+  paged: PageQuery,
 ) -> Page<RevivalReply> {
+  wanted = paged.beside(asked, request)
   as_of = asked.as_of else time.date(Clock.now())
   periods = error.check_field("as_of", Periods.ending(as_of), "is too early")
   read_catalog(request, catalog => {
@@ -180,8 +185,9 @@ fn list_prior_art(
   _: Anyone,
   request: Request,
   asked: SearchWanted,
-  wanted: PageWanted,
+  paged: PageQuery,
 ) -> SearchReply {
+  wanted = paged.beside(asked, request)
   if asked.before is none and asked.examined is none {
     fail error.with_field(error.bad_request("is needed unless `for` is given"), "before")
   }
