@@ -273,6 +273,32 @@ test "a citation counts between owners whose names are only alike" {
   expect_verdict_between(pairs, "counts", cited_by: 1)
 }
 
+test "the longest names are matched through a sale, a taking back, a correction and a restart" {
+  with_server(() => {
+    owners = List.filled_by(100, n => "{n + 1}{"ά".repeat(140)}")
+    citing = ModelFiling { ..published("US5", "2008-01-01"), field: "G06F", owners }
+    sale: (Str, Str) = ("2015-01-01", "100{"Α".repeat(140)}")
+    post_filings([
+      record("EP3", "2004-01-01", field: "G06F"),
+      record("EP4", "2005-03-01", sales: [sale], field: "G06F"),
+    ])
+    post_link("EP4", "EP3")
+    _ = send_all([:filings([citing])])
+    post_citations(["2010-01-01", "2016-01-01"].map(date => cites("US5", "EP4", date)))
+    expect verdicts_on("EP4") == "counts same_owner"
+
+    post_filings([record("EP3", "2004-01-01", published: none, field: "G06F")])
+    expect verdicts_on("EP4") == "counts same_owner"
+    expect family_of("EP4") == "EP4" and totals_of("EP4") == (1, 1)
+
+    _ = send_all([:filings([ModelFiling { ..citing, owners: copy owners[..99] }])])
+    for restarts in [false, true] {
+      if restarts { start([]) }
+      expect verdicts_on("EP4") == "counts counts" and totals_of("EP4") == (1, 1)
+    }
+  })
+}
+
 // This was saved by a build that took "ARÇELİK A.Ş.", who owns EP1, and "Arçelik A.Ş.", who owns
 // US1, for two owners. US1 and US2 both cite EP1, and it counted both.
 const old_journal_0: [u8] = embed "old_data/state.0"
