@@ -2,7 +2,7 @@
 // rule were weakened or removed.
 import tasks
 import time { Date }
-import ./ownership { Transfer }
+import ./ownership { Owners, Transfer }
 import ./samples { day, sample_filing }
 
 // The name of the rule that's broken if EP makes this edit, or "" if there's none.
@@ -51,22 +51,17 @@ test "the catalog has just the published filings" {
   ).contains("just the published")
 }
 
-// A post that touches each citation of EP1 by US1.
-type Step = cite | correct | merge | split | take_back | publish | withdraw
+// A post or a start that touches each citation of EP1 by US1.
+type Step = cite | restart | correct | merge | split | take_back | publish | withdraw
 
-// A post may go through a large filing a few times, but not once for each citation. A test counts
-// CPU time in steps, so the machine's speed doesn't matter.
-test "a post's work doesn't grow as its citations times their filings' transfers" {
+fn days(count: Size) -> List<Date> { List.filled_by(count, n => Date.from_day_number(n + 15_000)) }
+
+// A step may go through a large filing a few times, but not once for each of 1,000 citations. A
+// test counts CPU time in steps, so the machine's speed doesn't matter.
+fn expect_quick_steps(cited: Filing, citing: Filing) {
   (ep, us) = (office.for_test("EP"), office.for_test("US"))
-  dates = List.filled_by(10_000, n => Date.from_day_number(n + 15_000))
-  transfers = dates.map(date => Transfer { date, owners: ["Bolt"] })
-  (cited, citing) = each(
-    (Filing { ..sample_filing(), transfers }, sample_filing(owner: "Cog")),
-    (sample_filing(), Filing { ..sample_filing(), transfers }),
-  )
-
   citations =
-    dates[..1_000].map(date => Citation { citing: "US1", cited: "EP1", date, source: :examiner })
+    days(1_000).map(date => Citation { citing: "US1", cited: "EP1", date, source: :examiner })
   link = Link { filing: "EP1", other: "EP0" }
 
   var state = State {}
@@ -78,6 +73,7 @@ test "a post's work doesn't grow as its citations times their filings' transfers
       var after = copy state
       match step {
         :cite => after.post_citations(us, citations)
+        :restart => after.rejudge(["EP1", "US1"])
         :correct => after.post_filing("EP1", Filing { ..cited, title: "A gadget" })
         :merge => after.post_links(ep, [link])
         :split => after.withdraw_links(ep, [link])
@@ -93,4 +89,33 @@ test "a post's work doesn't grow as its citations times their filings' transfers
     family = if step is :merge { "EP0" } else { "EP1" }
     expect (state.catalog.tally.pairs.count_citing(:anyone, family) == 1) == is_counted
   }
+}
+
+test "a post's work doesn't grow as its citations times their filings' transfers" {
+  transfers = days(10_000).map(date => Transfer { date, owners: ["Bolt"] })
+  (cited, citing) = each(
+    (Filing { ..sample_filing(), transfers }, sample_filing(owner: "Cog")),
+    (sample_filing(), Filing { ..sample_filing(), transfers }),
+  )
+
+  expect_quick_steps(cited, citing)
+}
+
+// It has as many owners as it may, whose names are about as long as they may be.
+fn owned_by_many(prefix: Str, letter: Str, by_sale: Bool) -> Filing {
+  owners: Owners = List.filled_by(100, n => "{prefix}{n}{letter.repeat(290 / letter.size)}")
+  if not by_sale { return Filing { ..sample_filing(), owners } }
+  Filing { ..sample_filing(), transfers: [Transfer { date: day("2010-06-01"), owners }] }
+}
+
+test "a post's work doesn't grow as its citations times the length of their owners' names" {
+  set_time_limit(120s)
+  (letter, by_sale) = (each("ά", "É", "й", "각", "ﾊﾞ", "株", "’"), each(false, true))
+  (cited, citing) = each(
+    (owned_by_many("a", letter, by_sale), sample_filing(owner: "Cog")),
+    (sample_filing(), owned_by_many("b", letter, by_sale)),
+    (owned_by_many("a", letter, by_sale), owned_by_many("b", letter, by_sale)),
+  )
+
+  expect_quick_steps(cited, citing)
 }
