@@ -232,6 +232,7 @@ A link that moves 250,000 citations took 25 s, during which other posts wait. A 
 two minutes is refused whole, so a family with a million citations or more may be too large to merge,
 split or take a filing back from. Once memory is full, such posts get 507 at a much smaller size.
 
-Long names lower that size too. Judging a citation took 2 ms for each of its filings that had 100
-owners with the longest names allowed, in accented Greek, and 0.06 ms in ASCII. So 30,000 citations
-from such filings may be too many to move, or 15,000 between them. Each start judges them again.
+Long names add little, since a post or a start works out how each name matches just once. That took
+2 ms for a filing that had 100 owners with the longest names allowed, in accented Greek. With 70,000
+citations from 20 such filings, a merge, a split and a taking back each took under 2 s, and a restart
+1 s. A start remembers one name for each 12 KB of the memory limit, and is slower if there are more.

@@ -12,7 +12,7 @@ import ./families {
 }
 import ./filing { Field, Filing, FilingId, PublishedFiling }
 import ./link { Link }
-import ./ownership { share_an_owner }
+import ./ownership { OwnerMatcher, share_an_owner }
 import ./rankings { Cohort, Rankings }
 import ./ruling { Party, Ruling, judge }
 import ./tally { Tally }
@@ -292,6 +292,42 @@ fn Catalog.public_citations(self, citations: [Citation]) -> List<Citation> {
   citations.filter(citation => @filings.has(citation.citing) and @filings.has(citation.cited))
 }
 
+// The filings that make a citation whose stored ruling is wrong. It goes through all the citations
+// with one matcher, so a long name isn't worked out again for each filing that it's compared with.
+pub fn Catalog.misjudged(self, max_bytes: Int) -> Set<FilingId> {
+  claim every citation: Citation {
+    if @tally.ruling(citation) is some(ruling) and @is_published(citation.citing) {
+      result.has(citation.citing) or @is_right(citation, ruling)
+    }
+  }
+
+  var matcher = OwnerMatcher(max_bytes), found = Set<FilingId>()
+  ids = @filings.all().keys()
+  for done, id in ids {
+    invariant every citation: Citation {
+      if @tally.ruling(citation) is some(ruling) and ids[..done].has(citation.citing) {
+        found.has(citation.citing) or @is_right(citation, ruling)
+      }
+    }
+
+    if not @are_right(@tally.rulings_from(id), edit matcher) { found.add(id) }
+  }
+
+  found
+}
+
+fn Catalog.are_right(self, rulings: [(Citation, Ruling)], edit matcher: OwnerMatcher) -> Bool {
+  claim if result {
+    every given in rulings { @is_right(given.0, given.1) }
+  }
+
+  for (citation, ruling) in rulings {
+    if @ruling_on(citation, edit matcher) != ruling { return false }
+  }
+
+  true
+}
+
 // Judges afresh each citation that has one of these filings at either end.
 pub fn Catalog.rejudge(edit self, ids: [FilingId]) {
   claim if (old self).is_valid() { @is_valid() and @has_citations_of(old self) }
@@ -323,8 +359,18 @@ fn Catalog.judge_all(edit self, citations: [Citation]) {
     }
   }
 
-  cited = @tally.record(citations.map(citation => (citation, @ruling_on(citation))))
+  cited = @tally.record(@rulings_on(citations))
   @rescore(cited)
+}
+
+fn Catalog.rulings_on(self, citations: [Citation]) -> List<(Citation, Ruling?)> {
+  claim result.size == citations.size
+  claim every at, given in result { given.0 == citations[at] and @is_due(given.0, given.1) }
+  claim every given in result { (given.1 is none) == @hides_citation(given.0) }
+
+  var matcher = OwnerMatcher(), rulings = List<(Citation, Ruling?)>()
+  for citation in citations { rulings.push((citation, @ruling_on(citation, edit matcher))) }
+  rulings
 }
 
 // Brings up to date all that depends on these filings' families, owners, dates and fields.
@@ -369,14 +415,16 @@ fn Catalog.rescore(edit self, ids: [FilingId]) {
 }
 
 // Returns none unless both of the citation's ends are published.
-fn Catalog.ruling_on(self, citation: Citation) -> Ruling? {
+fn Catalog.ruling_on(self, citation: Citation, edit matcher: OwnerMatcher) -> Ruling? {
   claim @is_due(citation, result)
   claim (result is none) == @hides_citation(citation)
   claim if @filings.row(citation.citing) is some(citing)
       and @filings.row(citation.cited) is some(cited) {
-    (result is some(:counts(_)))
-      == (@families.family_of(citation.citing) != @families.family_of(citation.cited)
-        and not share_an_owner(citing.ownership(), cited.ownership(), citation.date))
+    if share_an_owner(citing.ownership(), cited.ownership(), citation.date) returns is_own {
+      (result is some(:counts(_)))
+        == (@families.family_of(citation.citing) != @families.family_of(citation.cited)
+          and not is_own)
+    }
   }
 
   claim if result is some(:counts(pair)) {
@@ -386,7 +434,12 @@ fn Catalog.ruling_on(self, citation: Citation) -> Ruling? {
 
   // `get` would copy both filings, with all their transfers, for each citation.
   try @filings.read(citation.citing, citing => @filings.read(citation.cited, cited => {
-    judge(@party(citation.citing, citing), @party(citation.cited, cited), citation.date)
+    judge(
+      @party(citation.citing, citing),
+      @party(citation.cited, cited),
+      citation.date,
+      edit matcher,
+    )
   }))
 }
 

@@ -214,3 +214,13 @@ test "owning both filings, but never at once, isn't sharing an owner" {
   bought = Ownership { owners: ["Cog"], transfers: [Transfer { date, owners: ["Acme"] }] }
   expect not share_an_owner(sold, bought, day(each("2015-05-31", "2015-06-01")))
 }
+
+test "a matcher that has to forget names stays small, and gives the same answers" {
+  var matcher = OwnerMatcher(max_bytes: 3 * bytes_per_name)
+  for a in 0..6 {
+    for b in 0..6 {
+      expect matcher.have_one_in_common(["Dent", "Café {a}"], ["CAFE {b}", "Bolt"]) == (a == b)
+      expect matcher.keys.size <= 3
+    }
+  }
+}

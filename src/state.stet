@@ -3,6 +3,8 @@
 // Offices post to the register. The methods here pass on the published part of that to the catalog,
 // in the same change.
 import error
+import runtime
+import system
 import server/http
 import server/rules
 import server/saved_state { Tx }
@@ -46,7 +48,9 @@ pub fn read_catalog<T: Copy + Owned>(
 // The stored rulings may be those of a build that matched owners' names differently, if only by
 // another version of Unicode. This saves just those that turn out to be wrong.
 pub fn rejudge_stored_citations() {
-  ids = database.state().catalog.filings.all().keys()
+  // A server that's full has a quarter of its memory left, and still has to start.
+  spare_bytes = (runtime.read(:memory_limit) else system.no_limit) / 8
+  ids = database.state().catalog.misjudged(spare_bytes).keys()
   for some_ids in ids.chunks(filings_per_change) {
     database.change(rules.no_caller(), (state, _) => state.rejudge(some_ids))
   }

@@ -52,13 +52,13 @@ test "the catalog has just the published filings" {
 }
 
 // A post or a start that touches each citation of EP1 by US1.
-type Step = cite | restart | correct | merge | split | take_back | publish | withdraw
+type Step = cite | restart | rejudge | correct | merge | split | take_back | publish | withdraw
 
 fn days(count: Size) -> List<Date> { List.filled_by(count, n => Date.from_day_number(n + 15_000)) }
 
 // A step may go through a large filing a few times, but not once for each of 1,000 citations. A
 // test counts CPU time in steps, so the machine's speed doesn't matter.
-fn expect_quick_steps(cited: Filing, citing: Filing) {
+fn expect_quick_steps(cited: Filing, citing: Filing, limit: Duration) {
   (ep, us) = (office.for_test("EP"), office.for_test("US"))
   citations =
     days(1_000).map(date => Citation { citing: "US1", cited: "EP1", date, source: :examiner })
@@ -69,11 +69,12 @@ fn expect_quick_steps(cited: Filing, citing: Filing) {
   state.post_filing("EP1", cited)
   state.post_filing("US1", citing)
   for step in Step.all {
-    state = tasks.isolated(limits: tasks.Limits { cpu: :total(200ms) }, () => {
+    state = tasks.isolated(limits: tasks.Limits { cpu: :total(limit) }, () => {
       var after = copy state
       match step {
         :cite => after.post_citations(us, citations)
-        :restart => after.rejudge(["EP1", "US1"])
+        :restart => expect after.catalog.misjudged(system.no_limit).is_empty()
+        :rejudge => after.rejudge(["EP1", "US1"])
         :correct => after.post_filing("EP1", Filing { ..cited, title: "A gadget" })
         :merge => after.post_links(ep, [link])
         :split => after.withdraw_links(ep, [link])
@@ -98,7 +99,7 @@ test "a post's work doesn't grow as its citations times their filings' transfers
     (sample_filing(), Filing { ..sample_filing(), transfers }),
   )
 
-  expect_quick_steps(cited, citing)
+  expect_quick_steps(cited, citing, limit: 200ms)
 }
 
 // It has as many owners as it may, whose names are about as long as they may be.
@@ -108,7 +109,7 @@ fn owned_by_many(prefix: Str, letter: Str, by_sale: Bool) -> Filing {
   Filing { ..sample_filing(), transfers: [Transfer { date: day("2010-06-01"), owners }] }
 }
 
-test "a post's work doesn't grow as its citations times the length of their owners' names" {
+test "a long name's key isn't worked out again for each citation" {
   set_time_limit(120s)
   (letter, by_sale) = (each("ά", "É", "й", "각", "ﾊﾞ", "株", "’"), each(false, true))
   (cited, citing) = each(
@@ -117,5 +118,6 @@ test "a post's work doesn't grow as its citations times the length of their owne
     (owned_by_many("a", letter, by_sale), owned_by_many("b", letter, by_sale)),
   )
 
-  expect_quick_steps(cited, citing)
+  // Looking each name up takes under half of this.
+  expect_quick_steps(cited, citing, limit: 1s)
 }

@@ -175,6 +175,17 @@ pub fn Tally.citations_at(self, ids: [FilingId]) -> List<Citation> {
   keys.map(key => Citation.from_key(key))
 }
 
+// The citations that a filing makes, each with its ruling.
+pub fn Tally.rulings_from(self, id: FilingId) -> List<(Citation, Ruling)> {
+  claim every citation: Citation {
+    if citation.citing == id and @ruling(citation) is some(ruling) {
+      result.has((citation, ruling))
+    }
+  }
+
+  @rulings.all().under(id).to_list().map(((key, ruling)) => (Citation.from_key(key), ruling))
+}
+
 // A page of the citations that a filing has received.
 pub fn Tally.citations_of(
   self,
