@@ -1,26 +1,52 @@
-// Searches a field of 800,000 families. It takes a few minutes, so the gate doesn't run it.
-// README.md says how to.
+// Asks for each list that's worked out whole, in a field of 1,500,000 families. It takes about
+// seven minutes, so the gate doesn't run it. README.md says how to.
 import exec
 import web
-import /test/driver { Filing, check, client, plain_filing, post_all, start, token }
+import /test/driver { Citation, Filing, client, plain_filing, post_all, start, token }
 
-const family_count = 800_000
+const family_count = 1_500_000
+const citing_ids: List<Text> = ["EPA", "EPB", "EPC"]
 
-fn time_page(api: web.Client, name: Str, path: Url) {
+// The longest ids take the most memory.
+fn id_of(n: Int) -> Text { "EP{n.zero_pad(30)}" }
+
+// Whether the list's first page came, and has more to follow.
+fn gets_page(api: web.Client, name: Str, path: Url) -> Bool {
   began = Clock.monotonic()
-  check(api, path, `"next":"1"`)
-  Console.print("{name}: {Clock.monotonic() - began}")
+  :response(response) = api.send(path, web.Request {}) else panic("a read got no reply")
+  Console.print("{name}: {response.status} in {Clock.monotonic() - began}")
+  response.status == 200 and response.body.contains(`"next":"1"`)
 }
 
 fn main() {
   var server = start()
   ep = client(token)
-  post_all(ep, "filings", List.filled_by(family_count, n => plain_filing("EP{n}")))
+  post_all(ep, "filings", List.filled_by(family_count, n => plain_filing(id_of(n))))
+  post_all(ep, "filings", citing_ids.map(id => plain_filing(id)))
   post_all(ep, "filings", [
     Filing { ..plain_filing("EPNEW", filed: "2020-01-01"), published: none },
   ])
 
-  time_page(ep, "a search", "/prior-art?before=2020-01-01&field=H04L&limit=1")
-  time_page(ep, "an office's search", "/office/prior-art?for=EPNEW&field=H04L&limit=1")
-  if exec.stop(server, :term, 10s) is not :exited(0) { panic("the server didn't stop cleanly") }
+  // So each family is a revival, and is cited together with each other.
+  for citing in citing_ids {
+    post_all(ep, "citations", List.filled_by(family_count, n => Citation {
+      citing,
+      cited: id_of(n),
+      date: "2025-01-01",
+      source: "examiner",
+    }))
+  }
+
+  known = id_of(0)
+  came = [
+    gets_page(ep, "a search", "/prior-art?before=2020-01-01&field=H04L&limit=1"),
+    gets_page(ep, "a search by known", "/prior-art?before=2020-01-01&known={known}&limit=1"),
+    gets_page(ep, "an office's search", "/office/prior-art?for=EPNEW&field=H04L&limit=1"),
+    gets_page(ep, "an office's by known", "/office/prior-art?for=EPNEW&known={known}&limit=1"),
+    gets_page(ep, "cited together", "/families/{known}/cited-with?limit=1"),
+    gets_page(ep, "revivals", "/revivals?as_of=2026-01-01&limit=1"),
+  ]
+
+  if came.has(false) { panic("a list was refused") }
+  if exec.stop(server, :term, 1m) is not :exited(0) { panic("the server didn't stop cleanly") }
 }
