@@ -205,34 +205,43 @@ its filing; and the public data has only published filings, and links and citati
   in a batch with published ones, or was published and taken back. Four random histories are
   compared in the same way with their outcomes, posted afresh without one office's secrets. That
   includes another office's searches. Nothing checks how long a reply takes.
-- That a start corrects the verdicts that an older build saved, and that a long list of transfers
-  doesn't slow down a filing's citations.
-- Posts that race, and searches that race a merge or a batch of links. Also a crash, a power loss or
-  a failing disk during a batch of citations, a merge, a split, a publication, a sale or the taking
-  back of a filing.
+- That each list takes just its own query names.
+- That a start corrects the verdicts that an older build saved, and that neither a long list of
+  transfers nor long names make a filing's citations slow.
+- How long a post may wait and work. That a long post outlasts others', and that the largest lists
+  are answered, are tested only by the scripts in slow/, which the gate doesn't run.
+- Posts that race, even through a crash, and searches that race a merge or a batch of links. Also a
+  crash, a power loss or a failing disk during a batch of citations, a merge, a split, a publication,
+  a sale or the taking back of a filing.
 
 ## Size
 The data is kept in memory, and saved before each reply. On a four-core machine, 200,000 filings
 with a million citations took 700 to 850 MB, loaded at 6,700 citations a second, and restarted in
-15 s. A page of a ranking took 4 ms, and revivals 0.1 to 0.4 s.
+11 s. A page of a ranking took 4 ms, and revivals 0.1 to 0.4 s.
 
 A search took 20 ms for a field of 2,500 filings, 0.6 to 0.8 s for all fields, and 0.9 to 1.1 s for
 known references that every family cites. With the longest ids, 60 owners for each filing and a field
 for each family, the last took 1.4 to 1.8 s. Each page is searched afresh, and wide searches share
-the cores, so 40 at once took 11 s. One uses up to 130 MB of the 256 MiB that a request may have, so
-a search that covers about 400,000 families may get 507.
+the cores, so 40 at once took 11 s. An office's search took as long as the public one, plus 2 µs
+for each relative, or 0.6 s when all 200,000 filings were relatives.
 
-An office's search took as long as the public one, plus 2 µs for each relative, or 0.4 s when all
-200,000 filings were relatives. To time the widest searches again:
-
-    stet build && stet build slow/search.stet -o tmp/search
-    DATA=$(mktemp -d) PORT=8099 URL=http://127.0.0.1:8099 PROGRAM=tmp/main tmp/search
+A search, `cited-with` and `/revivals` aren't refused for how many families they cover. Each may take
+10 minutes, and any memory that the server can spare. A search of 800,000 families took 1 to 2 s and
+270 MB, and each of these lists took under 4 s with 1,500,000. They get 503 when the server's memory
+runs short, which happens before posts are refused, so set `STET_MEMORY` to three times the data's size.
+That search worked with 320 MB of data and a limit of 1G, but not with 800M.
 
 A link that moves 250,000 citations took 25 s, during which other posts wait. A post that needs over
 two minutes is refused whole, so a family with a million citations or more may be too large to merge,
 split or take a filing back from. Once memory is full, such posts get 507 at a much smaller size.
+Posts of one filing each were saved at about 3,000 a second, however many clients sent them.
 
 Long names add little, since a post or a start works out how each name matches just once. That took
 2 ms for a filing that had 100 owners with the longest names allowed, in accented Greek. With 70,000
 citations from 20 such filings, a merge, a split and a taking back each took under 2 s, and a restart
 1 s. A start remembers one name for each 12 KB of the memory limit, and is slower if there are more.
+
+The scripts in slow/ try these sizes: `search`, `long_post` and `large_field`. To run one:
+
+    stet build && stet build slow/search.stet -o tmp/slow
+    DATA=$(mktemp -d) PORT=8099 URL=http://127.0.0.1:8099 PROGRAM=tmp/main tmp/slow

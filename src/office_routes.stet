@@ -10,7 +10,7 @@ import ./citation { Citation }
 import ./filing { Filing, FilingId }
 import ./link { Link }
 import ./office
-import ./paging { Page, PageQuery }
+import ./paging { Page, PageQuery, whole_list_limits }
 import ./search { Search, SearchReply, SearchWanted }
 import ./state { database }
 import ./turns { in_turn }
@@ -28,7 +28,7 @@ pub fn add_routes(edit router: http.Router<Text>) {
   router.read("GET /office/filings/:id", show_filing)
   router.read("GET /office/filings/:id/links", list_links)
   router.read("GET /office/filings/:id/citations", list_citations)
-  router.read("GET /office/prior-art", list_prior_art)
+  router.with(whole_list_limits, group => group.read("GET /office/prior-art", list_prior_art))
 
   router.with(batch_limits, group => {
     // allow(mass-assignment): a Filing holds only what its office says about it.

@@ -2,6 +2,7 @@
 import error
 import format
 import json { Json }
+import system
 import url
 import server/http
 import server/store
@@ -42,6 +43,10 @@ pub Page<T: Json> is Json { writes_null = true }
 pub fn Page.new<T: Owned>(take page: store.Page<T>) -> Page<T> {
   Page { items: page.items, next: page.next }
 }
+
+// For a route that calls `select`. Its work grows with the data and not with the page, so a reader
+// can't ask for less. The server still refuses it if its own memory runs short.
+pub const whole_list_limits = http.Options { memory: system.no_limit, time_limit: 10m }
 
 // A page of a list that's worked out for each request. Its cursor is a position. As in the store,
 // one that can't be read gives the first page.

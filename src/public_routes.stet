@@ -11,7 +11,7 @@ import ./cocitation
 import ./families { FamilyId }
 import ./filing { Field, Filing, FilingId, Invention }
 import ./labels { FamilyLabel, label }
-import ./paging { Page, PageQuery }
+import ./paging { Page, PageQuery, whole_list_limits }
 import ./pairs { Basis }
 import ./rankings { Cohort, Standing }
 import ./revivals { Periods }
@@ -24,10 +24,13 @@ pub fn add_routes(edit router: http.Router<Text>) {
   router.read("GET /filings/:id/cited-by", list_citations)
   router.read("GET /families/:id", show_family)
   router.read("GET /families/:id/cited-by", list_citing_families)
-  router.read("GET /families/:id/cited-with", list_companions)
   router.read("GET /rankings", list_ranking)
-  router.read("GET /revivals", list_revivals)
-  router.read("GET /prior-art", list_prior_art)
+
+  router.with(whole_list_limits, group => {
+    group.read("GET /families/:id/cited-with", list_companions)
+    group.read("GET /revivals", list_revivals)
+    group.read("GET /prior-art", list_prior_art)
+  })
 }
 
 // Any of a family's filings leads to it, so a saved address still works after a merge.
