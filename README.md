@@ -227,7 +227,7 @@ for each relative, or 0.6 s when all 200,000 filings were relatives.
 
 A search, `cited-with` and `/revivals` aren't refused for how many families they cover. Each may take
 10 minutes, and any memory that the server can spare. A search of 800,000 families took 1 to 2 s and
-270 MB, and each of these lists took under 4 s with 1,500,000. They get 503 when the server's memory
+270 MB, and each of these lists took 1.5 to 4 s with 1,500,000. They get 503 when the server's memory
 runs short, which happens before posts are refused, so set `STET_MEMORY` to three times the data's size.
 That search worked with 320 MB of data and a limit of 1G, but not with 800M.
 
