@@ -1,20 +1,21 @@
 // These tests run the real server on a simulated network, disk and clock, on 2027-03-01.
+import json
 import random
 import tasks
 import server/access_test { Customer }
 import server/request_search
-import server/scenarios { Reply, TestClient, anonymous, power_loss, set_disk_fault, start, wait }
+import server/scenarios { Reply, anonymous, power_loss, set_disk_fault, start, wait }
 import server/two_worlds
-import ./histories {
-  citation_of, compare_search, compare_with, link_of, play, play_doubtful_citations,
-  posts_without_secrets, published, random_bursts, random_office_search, random_post,
-  random_post_to_search, random_relatives, random_search, send, send_all, stands_posted,
-  unpublished,
+import ./model { Model, ModelFiling, Post }
+import ./scenes/helpers/histories {
+  compare_search, compare_with, play_doubtful_citations, posts_without_secrets, random_bursts,
+  random_office_search, random_post, random_post_to_search, random_relatives, random_search,
+  stands_posted,
 }
-import ./model { Model, ModelFiling, ModelTransfer, Post }
-import ./requests {
-  as_office, cites, get, links_body, post_batch, post_citations, post_filings, post_link, record,
-  token_of, withdraw_citations, withdraw_link,
+import ./scenes/helpers/records { citation, filing, link, recently, transfer }
+import ./scenes/helpers/requests {
+  as_office, get, office_of, play, post_citations, post_filings, post_link, send, send_accepted,
+  send_all, send_as, token_of, withdraw_citations, withdraw_link,
 }
 
 with scenarios
@@ -30,45 +31,51 @@ fn with_offices(codes: [Str], files: [(Str, [u8])], scene: fn()) {
 
 test "only its own office can post a filing" {
   with_server(() => {
-    expect post_batch(anonymous(), "filings", [record("EP1")]).status() == 401
-    expect post_batch(as_office("JP"), "filings", [record("JP1")]).status() == 401
-    expect post_batch(as_office("US"), "filings", [record("EP1")]).status() == 403
-    expect post_batch(as_office("EP"), "filings", [record("EP1")]).status() == 204
+    expect send_as(anonymous(), :filings([filing("EP1")])).status() == 401
+    expect send_as(as_office("JP"), :filings([filing("JP1")])).status() == 401
+    expect send_as(as_office("US"), :filings([filing("EP1")])).status() == 403
+    expect send_as(as_office("EP"), :filings([filing("EP1")])).status() == 204
   })
 }
 
 test "a malformed filing is refused" {
   with_server(() => {
     for bad in [
-      record("EP"),
-      record("ep1"),
-      record("EP 1"),
-      record("E1234"),
-      record("EP1", filed: "2010-02-30"),
-      record("EP1", filed: "2020-01-02", published: "2020-01-01"),
-      record("EP1").replace("H04L", "h04l"),
-      record("EP1", owner: " "),
-      record("EP1", sales: [("2016-01-01", "Acme"), ("2015-01-01", "Bolt")]),
-      record("EP1", sales: [("2016-01-01", "Acme"), ("2016-01-01", "Bolt")]),
-      record("EP1", sales: [("2027-03-02", "Acme")]),
+      filing("EP"),
+      filing("ep1"),
+      filing("EP 1"),
+      filing("E1234"),
+      filing("EP1", filed: "2010-02-30"),
+      filing("EP1", filed: "2020-01-02", published: "2020-01-01"),
+      filing("EP1", field: "h04l"),
+      filing("EP1", owners: [" "]),
+      filing("EP1", transfers: [
+        transfer("2016-01-01", ["Acme"]),
+        transfer("2015-01-01", ["Bolt"]),
+      ]),
+      filing("EP1", transfers: [
+        transfer("2016-01-01", ["Acme"]),
+        transfer("2016-01-01", ["Bolt"]),
+      ]),
+      filing("EP1", transfers: [transfer("2027-03-02", ["Acme"])]),
     ] {
-      expect post_batch(as_office("EP"), "filings", [bad]).status() == 400
+      expect send_as(as_office("EP"), :filings([bad])).status() == 400
     }
   })
 }
 
 test "a filing can't be dated in the future" {
   with_server(() => {
-    (ep, today) = (as_office("EP"), record("EP1", published: "2027-03-01"))
-    refusal = post_batch(ep, "filings", [today, record("EP2", published: "2027-03-02")])
+    (ep, today) = (as_office("EP"), filing("EP1", published: "2027-03-01"))
+    refusal = send_as(ep, :filings([today, filing("EP2", published: "2027-03-02")]))
     expect refusal.text_at("error") == "future_date" and refusal.text_at("field") == "filings[1]"
-    expect post_batch(ep, "filings", [today]).status() == 204
+    expect send_as(ep, :filings([today])).status() == 204
   })
 }
 
 test "only its own office can tell that an unpublished filing exists" {
   with_server(() => {
-    post_filings([record("EP1", published: none)])
+    post_filings([filing("EP1", published: none)])
     expect as_office("EP").get("/office/filings/EP1").text_at("title") == "Title of EP1"
     expect as_office("EP").get("/office/filings/EP2").status() == 404
     for id in ["EP1", "EP2"] {
@@ -81,22 +88,22 @@ test "only its own office can tell that an unpublished filing exists" {
 
 test "a filing is published, corrected and taken back by posting it again" {
   with_server(() => {
-    post_filings([record("EP1", published: none), record("EP1")])
+    post_filings([filing("EP1", published: none), filing("EP1")])
     expect get("/filings/EP1").text_at("published") == "2020-01-01"
 
-    post_filings([record("EP1", sales: [("2021-01-01", "Acme")])])
+    post_filings([filing("EP1", transfers: [transfer("2021-01-01", ["Acme"])])])
     expect get("/filings/EP1").text_at("transfers.0.owners.0") == "Acme"
 
-    post_filings([record("EP1", published: none)])
+    post_filings([filing("EP1", published: none)])
     expect get("/filings/EP1").status() == 404
   })
 }
 
 test "if a batch has a filing twice, the later one stands" {
   with_server(() => {
-    (shown, hidden) = (record("EP1"), record("EP1", published: none))
+    (shown, hidden) = (filing("EP1"), filing("EP1", published: none))
     for (batch, status) in [([hidden, shown], 200), ([shown, hidden], 404)] {
-      expect post_batch(as_office("EP"), "filings", batch).status() == 204
+      expect send_as(as_office("EP"), :filings(batch)).status() == 204
       expect get("/filings/EP1").status() == status
     }
   })
@@ -104,7 +111,7 @@ test "if a batch has a filing twice, the later one stands" {
 
 test "none of a batch is saved if part of it is refused" {
   with_server(() => {
-    expect post_batch(as_office("EP"), "filings", [record("EP1"), record("US1")]).status() == 403
+    expect send_as(as_office("EP"), :filings([filing("EP1"), filing("US1")])).status() == 403
     expect as_office("EP").get("/office/filings/EP1").status() == 404
     expect get("/filings/EP1").status() == 404
   })
@@ -114,7 +121,7 @@ fn family_of(id: Str) -> Text { get("/filings/{id}").text_at("family") }
 
 test "a link joins two offices' filings until each office that posted it withdraws it" {
   with_server(() => {
-    post_filings([record("EP1"), record("US1", filed: "2009-01-01")])
+    post_filings([filing("EP1"), filing("US1", filed: "2009-01-01")])
     post_link("EP1", "US1")
     post_link("US1", "EP1")
     expect get("/families/EP1").json_at("filings") == `["EP1","US1"]`
@@ -130,29 +137,26 @@ test "a link joins two offices' filings until each office that posted it withdra
 
 test "an office can link only filings that it has posted" {
   with_server(() => {
-    post_filings([record("EP1")])
-    expect as_office("EP").post("/office/links", links_body("EP2", "EP1")).text_at("error")
-      == "unknown_filing"
-    for path in ["/office/links", "/office/links/withdraw"] {
-      expect as_office("US").post(path, links_body("EP1", "US1")).status() == 403
-    }
-
+    post_filings([filing("EP1")])
+    expect send(:links([link("EP2", "EP1")])).text_at("error") == "unknown_filing"
+    expect send_as(as_office("US"), :links([link("EP1", "US1")])).status() == 403
+    expect send_as(as_office("US"), :withdrawn_links([link("EP1", "US1")])).status() == 403
     expect as_office("US").get("/office/filings/EP1/links").status() == 403
   })
 }
 
 test "a filing joins two families only while it's published" {
   with_server(() => {
-    post_filings([record("EP1"), record("EP2")])
+    post_filings([filing("EP1"), filing("EP2")])
     post_link("EP1", "US1")
-    post_filings([record("US1", filed: "2001-01-01", published: none)])
+    post_filings([filing("US1", filed: "2001-01-01", published: none)])
     post_link("US1", "EP2")
     expect ["EP1", "EP2"].all(id => family_of(id) == id)
 
-    post_filings([record("US1", filed: "2001-01-01")])
+    post_filings([filing("US1", filed: "2001-01-01")])
     expect ["EP1", "EP2"].all(id => family_of(id) == "US1")
 
-    post_filings([record("US1", filed: "2001-01-01", published: none)])
+    post_filings([filing("US1", filed: "2001-01-01", published: none)])
     expect ["EP1", "EP2"].all(id => family_of(id) == id)
     expect get("/families/US1").status() == 404
   })
@@ -161,30 +165,30 @@ test "a filing joins two families only while it's published" {
 test "an office posts, lists and withdraws its citations" {
   with_server(() => {
     (ep, path) = (as_office("EP"), "/office/filings/EP1/citations")
-    (first, second) = (cites("EP1", "US1"), cites("EP1", "US2", source: "applicant"))
-    post_filings([record("EP1")])
+    (first, second) = (citation("EP1", "US1"), citation("EP1", "US2", source: "applicant"))
+    post_filings([filing("EP1")])
     post_citations([second, first, first])
     page = ep.get("{path}?limit=1")
-    expect page.json_at("items") == "[{first}]"
-    expect ep.get("{path}?from={page.text_at("next")}").json_at("items") == "[{second}]"
+    expect page.json_at("items") == json.encode([first])
+    expect ep.get("{path}?from={page.text_at("next")}").json_at("items") == json.encode([second])
 
     withdraw_citations([first, first])
-    expect ep.get(path).json_at("items") == "[{second}]"
+    expect ep.get(path).json_at("items") == json.encode([second])
   })
 }
 
 test "a citation has to be the office's own, and well formed" {
   with_server(() => {
-    (ep, us, good) = (as_office("EP"), as_office("US"), cites("EP1", "US1"))
-    post_filings([record("EP1")])
-    expect post_batch(us, "citations", [good]).status() == 403
-    expect us.post("/office/citations/withdraw", `{"citations":[` + good + "]}").status() == 403
+    (ep, us, good) = (as_office("EP"), as_office("US"), citation("EP1", "US1"))
+    post_filings([filing("EP1")])
+    expect send_as(us, :citations([good])).status() == 403
+    expect send_as(us, :withdrawn_citations([good])).status() == 403
     expect us.get("/office/filings/EP1/citations").status() == 403
-    expect post_batch(ep, "citations", [cites("EP2", "US1")]).status() == 409
-    expect post_batch(ep, "citations", [cites("EP1", "US1", date: "2027-03-02")]).status() == 400
-    expect post_batch(ep, "citations", [cites("EP1", "US1", source: "rival")]).status() == 400
-    expect post_batch(ep, "citations", List.filled(1_001, good)).status() == 400
-    expect post_batch(ep, "citations", List.filled(1_000, good)).status() == 204
+    expect send_as(ep, :citations([citation("EP2", "US1")])).status() == 409
+    expect send_as(ep, :citations([citation("EP1", "US1", date: "2027-03-02")])).status() == 400
+    expect send_as(ep, :citations([citation("EP1", "US1", source: "rival")])).status() == 400
+    expect send_as(ep, :citations(List.filled(1_001, good))).status() == 400
+    expect send_as(ep, :citations(List.filled(1_000, good))).status() == 204
   })
 }
 
@@ -197,16 +201,16 @@ fn verdicts_on(id: Str) -> Text { column(get("/filings/{id}/cited-by"), "verdict
 
 test "self-citation goes by the owners on the citation's date, even if a sale is posted late" {
   with_server(() => {
-    post_filings([record("EP1", owner: "Acme"), record("US1", owner: "Bolt")])
+    post_filings([filing("EP1", owners: ["Acme"]), filing("US1", owners: ["Bolt"])])
     post_citations(
-      ["2021-05-31", "2021-06-01", "2023-01-01"].map(date => cites("US1", "EP1", date))
+      ["2021-05-31", "2021-06-01", "2023-01-01"].map(date => citation("US1", "EP1", date))
     )
     expect verdicts_on("EP1") == "counts counts counts"
 
-    post_filings([record("EP1", owner: "Acme", sales: [("2021-06-01", "BOLT")])])
+    post_filings([filing("EP1", owners: ["Acme"], transfers: [transfer("2021-06-01", ["BOLT"])])])
     expect verdicts_on("EP1") == "counts same_owner same_owner"
 
-    post_filings([record("US1", owner: "Bolt", sales: [("2022-01-01", "Cog")])])
+    post_filings([filing("US1", owners: ["Bolt"], transfers: [transfer("2022-01-01", ["Cog"])])])
     expect verdicts_on("EP1") == "counts same_owner counts"
   })
 }
@@ -215,8 +219,8 @@ test "an owner's citation of itself doesn't count when one office writes its nam
   (name, capitals) =
     each(("Arçelik A.Ş.", "ARÇELİK A.Ş."), ("Ελληνικά Πετρέλαια", "ΕΛΛΗΝΙΚΑ ΠΕΤΡΕΛΑΙΑ"))
   with_server(() => {
-    post_filings([record("EP1", owner: capitals), record("US1", owner: name)])
-    post_citations([cites("US1", "EP1")])
+    post_filings([filing("EP1", owners: [capitals]), filing("US1", owners: [name])])
+    post_citations([citation("US1", "EP1")])
     expect verdicts_on("EP1") == "same_owner" and totals_of("EP1") == (0, 0)
   })
 }
@@ -227,11 +231,14 @@ fn expect_verdict_between(pairs: [(Str, Str)], verdict: Str, cited_by: Int) {
     for n, (first, second) in pairs {
       (cited, citing) = ("EP{n}", "US{n}")
       owned: List<(Str, Str)> = [(cited, first), (citing, second)]
-      post_filings(owned.map(((id, owner)) => record(id, "2005-03-01", "2006-09-06", owner)))
-      post_citations([cites(citing, cited, "2022-01-10")])
+      for (id, owner) in owned {
+        post_filings([filing(id, "2005-03-01", "2006-09-06", owners: [owner])])
+      }
+
+      post_citations([citation(citing, cited, "2022-01-10")])
       expect verdicts_on(cited) == verdict and totals_of(cited) == (cited_by, cited_by)
       for (id, owner) in owned {
-        expect as_office(id.first_bytes(2)).get("/office/filings/{id}").text_at("owners.0") == owner
+        expect office_of(id).get("/office/filings/{id}").text_at("owners.0") == owner
         expect get("/filings/{id}").text_at("owners.0") == owner
       }
     }
@@ -276,22 +283,22 @@ test "a citation counts between owners whose names are only alike" {
 test "the longest names are matched through a sale, a taking back, a correction and a restart" {
   with_server(() => {
     owners = List.filled_by(100, n => "{n + 1}{"ά".repeat(140)}")
-    citing = ModelFiling { ..published("US5", "2008-01-01"), field: "G06F", owners }
-    sale: (Str, Str) = ("2015-01-01", "100{"Α".repeat(140)}")
+    citing = filing("US5", "2008-01-01", field: "G06F", owners: owners)
+    sale = transfer("2015-01-01", ["100{"Α".repeat(140)}"])
     post_filings([
-      record("EP3", "2004-01-01", field: "G06F"),
-      record("EP4", "2005-03-01", sales: [sale], field: "G06F"),
+      filing("EP3", "2004-01-01", field: "G06F"),
+      filing("EP4", "2005-03-01", field: "G06F", transfers: [sale]),
     ])
     post_link("EP4", "EP3")
-    _ = send_all([:filings([citing])])
-    post_citations(["2010-01-01", "2016-01-01"].map(date => cites("US5", "EP4", date)))
+    post_filings([citing])
+    post_citations(["2010-01-01", "2016-01-01"].map(date => citation("US5", "EP4", date)))
     expect verdicts_on("EP4") == "counts same_owner"
 
-    post_filings([record("EP3", "2004-01-01", published: none, field: "G06F")])
+    post_filings([filing("EP3", "2004-01-01", published: none, field: "G06F")])
     expect verdicts_on("EP4") == "counts same_owner"
     expect family_of("EP4") == "EP4" and totals_of("EP4") == (1, 1)
 
-    _ = send_all([:filings([ModelFiling { ..citing, owners: copy owners[..99] }])])
+    post_filings([ModelFiling { ..citing, owners: copy owners[..99] }])
     for restarts in [false, true] {
       if restarts { start([]) }
       expect verdicts_on("EP4") == "counts counts" and totals_of("EP4") == (1, 1)
@@ -325,8 +332,8 @@ test "a self-citation that an older build counted through a spelling stops count
 
 test "a restart that has nothing to correct needs no room on the disk" {
   with_server(() => {
-    post_filings([record("EP1"), record("US1")])
-    post_citations([cites("US1", "EP1")])
+    post_filings([filing("EP1"), filing("US1")])
+    post_citations([citation("US1", "EP1")])
     set_disk_fault(:full, optional: true)
     start([])
     expect totals_of("EP1") == (1, 1)
@@ -336,9 +343,11 @@ test "a restart that has nothing to correct needs no room on the disk" {
 // EP1 passed from Acme to Bolt in 2015. Bolt's US1 and Dent's US2 were filed on 2020-05-04.
 fn post_filings_of_a_sold_invention() {
   post_filings([
-    record("EP1", "2005-03-01", "2006-09-06", "Acme", sales: [("2015-01-01", "Bolt")]),
-    record("US1", "2020-05-04", "2021-11-04", "Bolt"),
-    record("US2", "2020-05-04", "2021-11-04", "Dent"),
+    filing("EP1", "2005-03-01", "2006-09-06", owners: ["Acme"], transfers: [
+      transfer("2015-01-01", ["Bolt"]),
+    ]),
+    filing("US1", "2020-05-04", "2021-11-04", owners: ["Bolt"]),
+    filing("US2", "2020-05-04", "2021-11-04", owners: ["Dent"]),
   ])
 }
 
@@ -351,13 +360,13 @@ test "a batch with a citation that's dated before its filing is refused whole" {
   with_server(() => {
     us = as_office("US")
     post_filings_of_a_sold_invention()
-    batch = [cites("US2", "EP1", "2022-01-10"), cites("US1", "EP1", "1926-01-10")]
-    expect_before_filing(post_batch(us, "citations", batch), "citations[1]")
+    batch = [citation("US2", "EP1", "2022-01-10"), citation("US1", "EP1", "1926-01-10")]
+    expect_before_filing(send_as(us, :citations(batch)), "citations[1]")
     expect us.get("/office/filings/US2/citations").json_at("items") == "[]"
 
-    day_before = cites("US2", "EP1", "2020-05-03")
-    expect_before_filing(post_batch(us, "citations", [day_before]), "citations[0]")
-    post_citations([cites("US2", "EP1", "2020-05-04")])
+    day_before = citation("US2", "EP1", "2020-05-03")
+    expect_before_filing(send_as(us, :citations([day_before])), "citations[0]")
+    post_citations([citation("US2", "EP1", "2020-05-04")])
     expect verdicts_on("EP1") == "counts" and totals_of("EP1") == (1, 1)
   })
 }
@@ -365,33 +374,33 @@ test "a batch with a citation that's dated before its filing is refused whole" {
 test "only its own office is told that a citation is dated before an unpublished filing" {
   with_server(() => {
     post_filings_of_a_sold_invention()
-    post_filings([record("EP2", filed: "2025-01-01", published: none)])
-    post_citations(["EP2", "EP3"].map(id => cites("US2", id, "2022-01-10")))
+    post_filings([filing("EP2", filed: "2025-01-01", published: none)])
+    post_citations(["EP2", "EP3"].map(id => citation("US2", id, "2022-01-10")))
 
     (from_secret, from_nothing) =
-      (cites("EP2", "EP1", "2022-01-10"), cites("EP3", "EP1", "2022-01-10"))
-    refusal = post_batch(as_office("US"), "citations", [from_secret])
-    other_refusal = post_batch(as_office("US"), "citations", [from_nothing])
+      (citation("EP2", "EP1", "2022-01-10"), citation("EP3", "EP1", "2022-01-10"))
+    refusal = send_as(as_office("US"), :citations([from_secret]))
+    other_refusal = send_as(as_office("US"), :citations([from_nothing]))
     expect refusal.status() == 403 and other_refusal.status() == 403
     expect refusal.body == other_refusal.body
-    expect_before_filing(post_batch(as_office("EP"), "citations", [from_secret]), "citations[0]")
+    expect_before_filing(send_as(as_office("EP"), :citations([from_secret])), "citations[0]")
   })
 }
 
 test "a citation stands when its filing is posted again with a later date, and can be withdrawn" {
   with_server(() => {
     post_filings_of_a_sold_invention()
-    citation = cites("US2", "EP1", "2020-05-04")
-    post_citations([citation])
-    post_filings([record("US2", "2020-06-01", "2021-11-04", "Dent")])
-    expect_before_filing(post_batch(as_office("US"), "citations", [citation]), "citations[0]")
+    first_day = citation("US2", "EP1", "2020-05-04")
+    post_citations([first_day])
+    post_filings([filing("US2", "2020-06-01", "2021-11-04", owners: ["Dent"])])
+    expect_before_filing(send_as(as_office("US"), :citations([first_day])), "citations[0]")
     for restarts in [false, true] {
       if restarts { start([]) }
       citing = get("/families/EP1/cited-by")
       expect column(citing, "family") == "US2" and column(citing, "first_cited") == "2020-05-04"
     }
 
-    withdraw_citations([citation])
+    withdraw_citations([first_day])
     expect totals_of("EP1") == (0, 0)
   })
 }
@@ -399,15 +408,15 @@ test "a citation stands when its filing is posted again with a later date, and c
 test "a citation that an older build took before its filing stands, and can be withdrawn" {
   with_server_on([("data/state.0", spellings_0), ("data/state.1", spellings_1)], () => {
     expect column(get("/families/EP2/cited-by"), "first_cited") == "1926-01-10"
-    withdraw_citations([cites("US2", "EP2", "1926-01-10")])
+    withdraw_citations([citation("US2", "EP2", "1926-01-10")])
     expect totals_of("EP2") == (0, 0)
   })
 }
 
 test "a citation stops counting while its filings are in one family" {
   with_server(() => {
-    post_filings([record("EP1"), record("US1")])
-    post_citations([cites("US1", "EP1"), cites("US1", "US1")])
+    post_filings([filing("EP1"), filing("US1")])
+    post_citations([citation("US1", "EP1"), citation("US1", "US1")])
     expect verdicts_on("EP1") == "counts" and verdicts_on("US1") == "same_family"
     post_link("EP1", "US1")
     expect verdicts_on("EP1") == "same_family"
@@ -418,15 +427,15 @@ test "a citation stops counting while its filings are in one family" {
 
 test "a citation is shown only while both of its filings are published" {
   with_server(() => {
-    post_filings([record("US1", published: none), record("US2")])
-    post_citations([cites("US1", "EP1"), cites("US2", "EP1")])
+    post_filings([filing("US1", published: none), filing("US2")])
+    post_citations([citation("US1", "EP1"), citation("US2", "EP1")])
     expect get("/filings/EP1/cited-by").status() == 404
 
-    post_filings([record("EP1")])
+    post_filings([filing("EP1")])
     expect column(get("/filings/EP1/cited-by"), "citing") == "US2"
-    post_filings([record("US1"), record("US2", published: none)])
+    post_filings([filing("US1"), filing("US2", published: none)])
     expect column(get("/filings/EP1/cited-by"), "citing") == "US1"
-    withdraw_citations([cites("US1", "EP1")])
+    withdraw_citations([citation("US1", "EP1")])
     expect verdicts_on("EP1") == ""
   })
 }
@@ -439,12 +448,12 @@ fn totals_of(id: Str) -> (Int, Int) {
 
 test "one family citing another counts once, even when late links merge either of them" {
   with_server(() => {
-    post_filings(["EP1", "EP2", "US1", "US2"].map(id => record(id)))
+    post_filings(["EP1", "EP2", "US1", "US2"].map(id => filing(id)))
     post_citations([
-      cites("US1", "EP1", "2022-01-01"),
-      cites("US1", "EP1", "2023-01-01"),
-      cites("US2", "EP1", "2021-01-01", "applicant"),
-      cites("US2", "EP2", "2024-01-01"),
+      citation("US1", "EP1", "2022-01-01"),
+      citation("US1", "EP1", "2023-01-01"),
+      citation("US2", "EP1", "2021-01-01", "applicant"),
+      citation("US2", "EP2", "2024-01-01"),
     ])
     expect totals_of("EP1") == (1, 2) and totals_of("EP2") == (1, 1)
 
@@ -458,9 +467,7 @@ test "one family citing another counts once, even when late links merge either o
 
     post_link("US1", "EP2")
     expect totals_of("US1") == (0, 0)
-    for (filing, other) in [("US1", "EP2"), ("US2", "US1"), ("EP2", "EP1")] {
-      withdraw_link(filing, other)
-    }
+    for (id, other) in [("US1", "EP2"), ("US2", "US1"), ("EP2", "EP1")] { withdraw_link(id, other) }
 
     expect totals_of("EP1") == (1, 2) and totals_of("EP2") == (1, 1)
   })
@@ -469,11 +476,11 @@ test "one family citing another counts once, even when late links merge either o
 test "a pair counts for as long as one of its citations does" {
   with_server(() => {
     post_filings([
-      record("EP1", owner: "Acme", sales: [("2022-01-01", "Bolt")]),
-      record("US1", owner: "Acme"),
+      filing("EP1", owners: ["Acme"], transfers: [transfer("2022-01-01", ["Bolt"])]),
+      filing("US1", owners: ["Acme"]),
     ])
     (own, applicant) =
-      (cites("US1", "EP1", "2021-01-01"), cites("US1", "EP1", "2022-01-01", "applicant"))
+      (citation("US1", "EP1", "2021-01-01"), citation("US1", "EP1", "2022-01-01", "applicant"))
     post_citations([own, applicant])
     expect totals_of("EP1") == (0, 1)
     withdraw_citations([applicant])
@@ -483,11 +490,11 @@ test "a pair counts for as long as one of its citations does" {
 
 test "a family is ranked against those of its own year and field, by examiners unless asked" {
   with_server(() => {
-    post_filings(["EP1", "EP2", "EP3"].map(id => record(id)))
-    post_filings([record("EP4").replace("H04L", "A61K"), record("EP5", published: none)])
-    post_filings(["US1", "US2"].map(id => record(id, filed: "2011-01-01")))
-    post_citations([cites("US1", "EP2"), cites("US1", "EP4"), cites("US2", "EP4")])
-    post_citations(["US1", "US2"].map(id => cites(id, "EP3", source: "applicant")))
+    post_filings(["EP1", "EP2", "EP3"].map(id => filing(id)))
+    post_filings([filing("EP4", field: "A61K"), filing("EP5", published: none)])
+    post_filings(["US1", "US2"].map(id => filing(id, filed: "2011-01-01")))
+    post_citations([citation("US1", "EP2"), citation("US1", "EP4"), citation("US2", "EP4")])
+    post_citations(["US1", "US2"].map(id => citation(id, "EP3", source: "applicant")))
 
     path = "/rankings?year=2010&field=H04L"
     expect column(get(path), "family") == "EP2 EP1 EP3" and column(get(path), "rank") == "1 2 2"
@@ -507,9 +514,9 @@ test "a family is ranked against those of its own year and field, by examiners u
 
 test "families are cited together once for each family that cites both" {
   with_server(() => {
-    post_filings(["EP1", "EP2", "EP3", "US1", "US2", "US3"].map(id => record(id)))
-    post_citations(["US1", "US2", "US3"].flat_map(id => [cites(id, "EP1"), cites(id, "EP3")]))
-    post_citations([cites("US1", "EP2"), cites("US2", "EP2", source: "applicant")])
+    post_filings(["EP1", "EP2", "EP3", "US1", "US2", "US3"].map(id => filing(id)))
+    post_citations(["US1", "US2", "US3"].flat_map(id => [citation(id, "EP1"), citation(id, "EP3")]))
+    post_citations([citation("US1", "EP2"), citation("US2", "EP2", source: "applicant")])
 
     path = "/families/EP1/cited-with"
     expect column(get(path), "family") == "EP3"
@@ -526,9 +533,9 @@ test "families are cited together once for each family that cites both" {
 test "an old family that's suddenly cited is a revival, until the burst is two years old" {
   with_server(() => {
     citing = ["US1", "US2", "US3", "US4"]
-    post_filings(["EP1", "EP2"].map(id => record(id)) + citing.map(id => record(id)))
-    post_citations(citing[..3].map(id => cites(id, "EP1", "2025-03-02")))
-    post_citations(citing.map(id => cites(id, "EP2", "2026-01-01", "applicant")))
+    post_filings(["EP1", "EP2"].map(id => filing(id)) + citing.map(id => filing(id)))
+    post_citations(citing[..3].map(id => citation(id, "EP1", "2025-03-02")))
+    post_citations(citing.map(id => citation(id, "EP2", "2026-01-01", "applicant")))
     expect column(get("/revivals"), "family") == "EP1"
     expect column(get("/revivals?by=anyone&field=H04L"), "family") == "EP2 EP1"
     expect column(get("/revivals?field=A61K"), "family") == ""
@@ -544,25 +551,25 @@ test "an old family that's suddenly cited is a revival, until the burst is two y
 // US1 was filed after its relative EP1, in another field, but was published first.
 fn post_prior_art() {
   post_filings([
-    record("EP1", "2005-03-01", "2006-09-06"),
-    record("US1", "2006-02-27", "2006-08-31", field: "G06F"),
-    record("EP2", "2005-06-01", "2006-12-06"),
-    record("EP3", "2005-09-01", "2010-01-15"),
-    record("EP4", "2008-01-10", "2009-07-15", field: "H04W"),
-    record("EP5", "2008-02-01", "2009-08-05", field: "H04W"),
-    record("EP6", "2007-04-02", "2008-10-08", field: "G06F"),
-    record("US9", "2010-06-01", "2011-12-01", field: "A61K"),
+    filing("EP1", "2005-03-01", "2006-09-06"),
+    filing("US1", "2006-02-27", "2006-08-31", field: "G06F"),
+    filing("EP2", "2005-06-01", "2006-12-06"),
+    filing("EP3", "2005-09-01", "2010-01-15"),
+    filing("EP4", "2008-01-10", "2009-07-15", field: "H04W"),
+    filing("EP5", "2008-02-01", "2009-08-05", field: "H04W"),
+    filing("EP6", "2007-04-02", "2008-10-08", field: "G06F"),
+    filing("US9", "2010-06-01", "2011-12-01", field: "A61K"),
   ])
   post_filings(
-    List.filled_by(4, n => record("US{11 + n}", "2020-05-04", "2021-11-04", field: "E05B"))
+    List.filled_by(4, n => filing("US{11 + n}", "2020-05-04", "2021-11-04", field: "E05B"))
   )
   post_link("US1", "EP1")
 
   date = "2022-01-10"
-  post_citations(["EP1", "US1", "EP2", "EP4", "EP6"].map(id => cites("US11", id, date)))
-  post_citations(["EP1", "EP3", "EP6"].map(id => cites("US12", id, date)))
-  post_citations(["US1", "EP2"].map(id => cites("US13", id, date)))
-  post_citations(["US13", "US14"].map(id => cites(id, "EP5", date, "applicant")))
+  post_citations(["EP1", "US1", "EP2", "EP4", "EP6"].map(id => citation("US11", id, date)))
+  post_citations(["EP1", "EP3", "EP6"].map(id => citation("US12", id, date)))
+  post_citations(["US1", "EP2"].map(id => citation("US13", id, date)))
+  post_citations(["US13", "US14"].map(id => citation(id, "EP5", date, "applicant")))
 }
 
 fn search(query: Str) -> Reply { get("/prior-art?{query}") }
@@ -612,7 +619,7 @@ test "any of a family's filings can put it before a search's date, or in its fie
 
 test "of the filings that were published on a family's first day, the lowest id is its document" {
   with_server(() => {
-    post_filings([record("US1", filed: "2009-01-01"), record("EP2"), record("EP10")])
+    post_filings([filing("US1", filed: "2009-01-01"), filing("EP2"), filing("EP10")])
     for id in ["EP2", "EP10"] { post_link(id, "US1") }
     reply = search("before=2020-01-02&field=H")
     expect column(reply, "family") == "US1" and column(reply, "document") == "EP10"
@@ -622,13 +629,13 @@ test "of the filings that were published on a family's first day, the lowest id 
 test "families whose percentiles are shown as equal are in order of how much they're cited" {
   with_server(() => {
     // One in each year is uncited. So the rest are above 2.77% in 2010, and above 2.70% in 2011.
-    older = List.filled_by(36, n => published("EP{n}", filed: "2010-01-01"))
-    newer = List.filled_by(37, n => published("EP{100 + n}", filed: "2011-01-01"))
+    older = List.filled_by(36, n => filing("EP{n}", filed: "2010-01-01"))
+    newer = List.filled_by(37, n => filing("EP{100 + n}", filed: "2011-01-01"))
     _ = send_all([
       :filings(older + newer),
-      :filings(["US1", "US2"].map(id => published(id, filed: "2012-01-01"))),
-      :citations((older[1..] + newer[1..]).map(it => citation_of("US1", it.id))),
-      :citations(newer[1..].map(it => citation_of("US2", it.id))),
+      :filings(["US1", "US2"].map(id => filing(id, filed: "2012-01-01"))),
+      :citations((older[1..] + newer[1..]).map(it => citation("US1", it.id))),
+      :citations(newer[1..].map(it => citation("US2", it.id))),
     ])
 
     reply = search("before=2021-01-01&field=H&from=35&limit=2")
@@ -675,13 +682,13 @@ test "an earlier relative changes a search only once it's published" {
     queries = ["for=US9&field=H04", "for=JP1&field=H04", "before=2011-01-01&known=EP1,JP1"]
     bodies = queries.map(query => search(query).body)
 
-    post_filings([record("JP1", filed: "2009-08-01", published: none)])
+    post_filings([filing("JP1", filed: "2009-08-01", published: none)])
     post_link("US9", "JP1")
     expect queries.map(query => search(query).body) == bodies
     expect refusal_of(queries[1]) == "404 not_found for"
     expect refusal_of(queries[2]) == "404 not_found known[1]"
 
-    post_filings([record("JP1", "2009-08-01", "2011-02-10")])
+    post_filings([filing("JP1", "2009-08-01", "2011-02-10")])
     expect search(queries[0]).text_at("before") == "2009-08-01"
     expect found_by(queries[0]) == "EP1 EP4 EP2"
   })
@@ -700,8 +707,8 @@ test "a search follows a late split, merge or sale" {
     start([])
     expect found_together(query) == "US1 EP4 EP3 EP6: 2 1 1 1"
 
-    sold = record("EP6", "2007-04-02", "2008-10-08", sales: [("2021-01-01", "Both")], field: "G06F")
-    post_filings([sold.replace(`"Both"`, `"Owner of US11","Owner of US12"`)])
+    sale = transfer("2021-01-01", ["Owner of US11", "Owner of US12"])
+    post_filings([filing("EP6", "2007-04-02", "2008-10-08", field: "G06F", transfers: [sale])])
     expect found_together(query) == "US1 EP4 EP3: 2 1 1"
   })
 }
@@ -768,7 +775,7 @@ test "a search with a missing or malformed value is refused, and told which" {
 
 test "a search is told the first of its ids that isn't a published filing" {
   with_server(() => {
-    post_filings([record("EP1"), record("EP2", published: none)])
+    post_filings([filing("EP1"), filing("EP2", published: none)])
     expect refusal_of("before=2011-01-01&known=EP1,EP2,EP3") == "404 not_found known[1]"
     expect refusal_of("before=2011-01-01&known=EP1,EP1,EP3") == "404 not_found known[2]"
     expect refusal_of("for=JP2&known=JP3") == "404 not_found for"
@@ -782,17 +789,17 @@ test "a search is told the first of its ids that isn't a published filing" {
 fn with_pending_filings(scene: fn()) {
   with_offices(["EP", "US", "JP"], [], () => {
     post_filings([
-      record("EP1", "2005-03-01", "2006-09-06"),
-      record("EP2", "2023-01-10", "2024-07-17"),
-      record("EP3", "2023-09-01", "2025-03-05", field: "H04W"),
-      record("EP4", "2024-03-01", "2025-09-03"),
-      record("EP5", "2024-08-01", "2026-02-04"),
-      record("JP1", "2024-07-17", "2026-01-21"),
-      record("US1", "2026-03-02", published: none),
-      record("US2", "2025-09-03", published: none),
-      record("US9", "2025-01-06", "2026-07-09", field: "E05B"),
+      filing("EP1", "2005-03-01", "2006-09-06"),
+      filing("EP2", "2023-01-10", "2024-07-17"),
+      filing("EP3", "2023-09-01", "2025-03-05", field: "H04W"),
+      filing("EP4", "2024-03-01", "2025-09-03"),
+      filing("EP5", "2024-08-01", "2026-02-04"),
+      filing("JP1", "2024-07-17", "2026-01-21"),
+      filing("US1", "2026-03-02", published: none),
+      filing("US2", "2025-09-03", published: none),
+      filing("US9", "2025-01-06", "2026-07-09", field: "E05B"),
     ])
-    post_citations(["EP1", "EP3"].map(id => cites("US9", id, "2026-08-03")))
+    post_citations(["EP1", "EP3"].map(id => citation("US9", id, "2026-08-03")))
     scene()
   })
 }
@@ -858,14 +865,14 @@ test "a link to a filing that hasn't been posted joins no relatives" {
   with_pending_filings(() => {
     for id in ["US1", "EP2"] { post_link(id, "US7") }
     expect found_for("for=US1&field=H04") == "2026-03-02: EP1 EP3 EP2 EP4 EP5 JP1"
-    post_filings([record("US7", "2026-06-01", published: none)])
+    post_filings([filing("US7", "2026-06-01", published: none)])
     expect found_for("for=US1&field=H04") == "2023-01-10: EP1"
   })
 }
 
 test "another office's filing is a relative only while it's published" {
   with_pending_filings(() => {
-    (query, secret) = ("for=US1&field=H04", record("JP7", "2024-01-01", published: none))
+    (query, secret) = ("for=US1&field=H04", filing("JP7", "2024-01-01", published: none))
     unlinked = office_search(query).body
     for id in ["US1", "US2"] { post_link(id, "JP7") }
     alone = office_search(query).body
@@ -877,7 +884,7 @@ test "another office's filing is a relative only while it's published" {
     expect found_for("for=JP7&field=H04&before=2027-01-01", "JP")
       == "2027-01-01: EP1 EP3 EP2 EP5 JP1"
 
-    post_filings([record("JP7", "2024-01-01", "2025-07-01")])
+    post_filings([filing("JP7", "2024-01-01", "2025-07-01")])
     expect found_for(query) == "2024-01-01: EP1"
     post_filings([secret])
     expect office_search(query).body == alone
@@ -888,11 +895,11 @@ test "another office's filing is a relative only while it's published" {
 fn with_filings_to_link(scene: fn()) {
   with_offices(["EP", "US", "JP"], [], () => {
     post_filings([
-      record("EP1", "2005-03-01", "2006-09-06"),
-      record("EP2", "2024-03-01", "2025-09-03"),
-      record("EP9", "1990-01-01", "1991-07-01", field: "A01B"),
-      record("US1", "2026-03-02", published: none),
-      record("US2", "2026-03-02", published: none),
+      filing("EP1", "2005-03-01", "2006-09-06"),
+      filing("EP2", "2024-03-01", "2025-09-03"),
+      filing("EP9", "1990-01-01", "1991-07-01", field: "A01B"),
+      filing("US1", "2026-03-02", published: none),
+      filing("US2", "2026-03-02", published: none),
     ])
     scene()
   })
@@ -909,8 +916,8 @@ test "an office's search says which relative gave its date, and which links it d
   with_filings_to_link(() => {
     query = "for=US2&field=H04"
     expect explained(query) == "2026-03-02 US2 []: EP1 EP2"
-    for (filing, other) in [("US2", "US1"), ("US2", "JP7"), ("US1", "US7"), ("US1", "JP7")] {
-      post_link(filing, other)
+    for (id, other) in [("US2", "US1"), ("US2", "JP7"), ("US1", "US7"), ("US1", "JP7")] {
+      post_link(id, other)
     }
 
     expect explained(query) == "2026-03-02 US1 [JP7,US7]: EP1 EP2"
@@ -920,14 +927,14 @@ test "an office's search says which relative gave its date, and which links it d
 
     never_posted = office_search(query).body
     for id in ["JP7", "JP8"] {
-      post_filings([record(id, "2025-08-01", published: none)])
+      post_filings([filing(id, "2025-08-01", published: none)])
       post_link(id, "US1")
     }
 
     expect office_search(query).body == never_posted
     expect explained("{query}&before=2025-08-01") == "2025-08-01 null [JP7,US7]: EP1"
 
-    post_filings([record("JP7", "2025-08-01", "2026-12-01")])
+    post_filings([filing("JP7", "2025-08-01", "2026-12-01")])
     expect explained(query) == "2025-08-01 JP7 [US7]: EP1"
 
     for other in ["US1", "JP8"] { post_link("EP9", other) }
@@ -963,7 +970,7 @@ test "an office's search is given the first refusal that applies" {
     }
 
     // One of these is published, one isn't, and one hasn't been posted.
-    post_filings([record("EP6", published: none)])
+    post_filings([filing("EP6", published: none)])
     refusal = office_search("for=EP1&field=H04")
     expect refusal.status() == 403 and refusal.text_at("error") == "other_office"
     for id in ["EP6", "EP7"] {
@@ -974,7 +981,7 @@ test "an office's search is given the first refusal that applies" {
 
 test "a misspelt term is refused, after a missing token and before an unknown id" {
   with_filings_to_link(() => {
-    post_filings([record("JP8", "2025-08-01", published: none)])
+    post_filings([filing("JP8", "2025-08-01", published: none)])
     expect refusal_of("for=EP2&field=H04&befor=2000-01-01") == "400 bad_request befor"
     query = "for=US2&field=H04&befor=2000-01-01"
     expect refusal_in(office_search(query)) == "400 bad_request befor"
@@ -1027,7 +1034,7 @@ test "each list takes just its own names, and refuses the first other one whatev
   set_time_limit(120s)
   route = each(ListRoute.all)
   with_server(() => {
-    post_filings([record("US1"), record("EP1"), record("EP2", published: none)])
+    post_filings([filing("US1"), filing("EP1"), filing("EP2", published: none)])
     (us, path) = (as_office("US"), route.path.replace("ID", "US1"))
     taken = "{route.names} from limit".words().list()
     var others: List<Text> = ["examined", "id", "é"]
@@ -1060,25 +1067,25 @@ test "nobody else can tell that an office has an unpublished filing" {
   set_time_limit(5m)
   two_worlds.run(with_server, worlds => {
     (ep, us) = (as_office("EP"), as_office("US"))
-    post_filings(["EP1", "US1", "US2", "US3"].map(id => record(id)))
-    post_citations([cites("US1", "EP1"), cites("US2", "EP1"), cites("US2", "EP9")])
+    post_filings(["EP1", "US1", "US2", "US3"].map(id => filing(id)))
+    post_citations([citation("US1", "EP1"), citation("US2", "EP1"), citation("US2", "EP9")])
 
     // If it were published, it would merge two families, change their year and be cited by a third.
     _ = worlds.secretly(owner: ep, outsiders: [us, anonymous()], () => {
-      post_filings([record("EP9", filed: "2001-01-01", published: none)])
+      post_filings([filing("EP9", filed: "2001-01-01", published: none)])
       post_link("EP9", "EP1")
       post_link("EP9", "US3")
-      post_batch(ep, "citations", [cites("EP9", "US1"), cites("EP9", "US2")])
+      send_as(ep, :citations([citation("EP9", "US1"), citation("EP9", "US2")]))
     })
 
     post_link("US1", "EP9")
-    post_citations([cites("US3", "EP9")])
+    post_citations([citation("US3", "EP9")])
     for date in ["2000-12-31", "2001-01-01"] {
-      expect post_batch(us, "citations", [cites("EP9", "US3", date)]).status() == 403
-      expect_before_filing(post_batch(us, "citations", [cites("US3", "EP9", date)]), "citations[0]")
+      expect send_as(us, :citations([citation("EP9", "US3", date)])).status() == 403
+      expect_before_filing(send_as(us, :citations([citation("US3", "EP9", date)])), "citations[0]")
     }
 
-    post_filings([record("US3", filed: "2009-01-01")])
+    post_filings([filing("US3", filed: "2009-01-01")])
     worlds.also_get([
       "/rankings?year=2001&field=H04L",
       "/rankings?year=2010&field=H04L&limit=1",
@@ -1125,45 +1132,40 @@ const prying_paths: List<Text> = [
 test "nobody else can tell that an unpublished filing was in a batch with published ones" {
   set_time_limit(5m)
   two_worlds.run(with_server, worlds => {
-    post_filings(["US1", "US2", "US3"].map(id => record(id)))
-    (first, last) = (published("EP1"), published("EP3"))
-    secret = ModelFiling { ..unpublished("EP2"), filed: "2001-01-01" }
-    (link, wrong_link) = (link_of("EP3", "US3"), link_of("EP3", "US2"))
-    (citation, wrong_citation) = (citation_of("EP1", "US1"), citation_of("EP3", "US1"))
+    post_filings(["US1", "US2", "US3"].map(id => filing(id)))
+    (first, last) = (filing("EP1"), filing("EP3"))
+    secret = filing("EP2", filed: "2001-01-01", published: none)
+    (kept_link, wrong_link) = (link("EP3", "US3"), link("EP3", "US2"))
+    (kept_citation, wrong_citation) =
+      (citation("EP1", "US1", recently), citation("EP3", "US1", recently))
     _ = worlds.secretly_either(
       owner: as_office("EP"),
       outsiders: [as_office("US"), anonymous()],
       () => send_all([
         :filings([first, secret, last]),
-        :links([
-          link_of("EP2", "EP1"),
-          link,
-          link_of("EP3", "EP2"),
-          link_of("EP2", "US2"),
-          wrong_link,
-        ]),
+        :links([link("EP2", "EP1"), kept_link, link("EP3", "EP2"), link("EP2", "US2"), wrong_link]),
         :citations([
-          citation_of("EP2", "US1"),
-          citation,
-          citation_of("EP1", "EP2"),
-          citation_of("EP2", "US2"),
+          citation("EP2", "US1", recently),
+          kept_citation,
+          citation("EP1", "EP2", recently),
+          citation("EP2", "US2", recently),
           wrong_citation,
         ]),
-        :withdrawn_links([link_of("EP2", "US2"), wrong_link]),
-        :withdrawn_citations([citation_of("EP2", "US2"), wrong_citation]),
+        :withdrawn_links([link("EP2", "US2"), wrong_link]),
+        :withdrawn_citations([citation("EP2", "US2", recently), wrong_citation]),
       ]),
       () => send_all([
         :filings([first, last]),
-        :links([link, wrong_link]),
-        :citations([citation, wrong_citation]),
+        :links([kept_link, wrong_link]),
+        :citations([kept_citation, wrong_citation]),
         :withdrawn_links([wrong_link]),
         :withdrawn_citations([wrong_citation]),
       ]),
     )
 
     _ = send_all([
-      :links([link_of("US1", "EP2"), link_of("US2", "US3")]),
-      :citations([citation_of("US2", "EP2"), citation_of("US2", "EP1")]),
+      :links([link("US1", "EP2"), link("US2", "US3")]),
+      :citations([citation("US2", "EP2", recently), citation("US2", "EP1", recently)]),
     ])
     worlds.also_get(prying_paths)
   })
@@ -1172,24 +1174,24 @@ test "nobody else can tell that an unpublished filing was in a batch with publis
 test "a filing that's taken back leaves no trace that it was ever published" {
   set_time_limit(5m)
   two_worlds.run(with_server, worlds => {
-    post_filings(["EP1", "EP3", "US1", "US2", "US3"].map(id => record(id)))
-    post_citations(["US1", "US2", "US3"].map(id => cites(id, "EP2", "2026-01-01")))
-    post_citations([cites("EP1", "EP3"), cites("EP1", "US1"), cites("EP3", "US1")])
+    post_filings(["EP1", "EP3", "US1", "US2", "US3"].map(id => filing(id)))
+    post_citations(["US1", "US2", "US3"].map(id => citation(id, "EP2", recently)))
+    post_citations([citation("EP1", "EP3"), citation("EP1", "US1"), citation("EP3", "US1")])
 
     // While it's published, it merges two families, names them, changes their year and revives
     // them.
     _ = worlds.secretly(owner: as_office("EP"), outsiders: [as_office("US"), anonymous()], () => {
       _ = send_all([
-        :filings([published("EP2", filed: "2001-01-01")]),
-        :links([link_of("EP2", "EP1"), link_of("EP2", "EP3")]),
-        :citations([citation_of("EP2", "US1"), citation_of("EP2", "US2")]),
+        :filings([filing("EP2", filed: "2001-01-01")]),
+        :links([link("EP2", "EP1"), link("EP2", "EP3")]),
+        :citations([citation("EP2", "US1", recently), citation("EP2", "US2", recently)]),
       ])
       expect column(as_office("EP").get("/revivals"), "family") == "EP2"
-      send_all([:filings([unpublished("EP2")])])
+      send_all([:filings([filing("EP2", published: none)])])
     })
 
     post_link("US1", "EP2")
-    withdraw_citations([cites("US3", "EP2", "2026-01-01")])
+    withdraw_citations([citation("US3", "EP2", recently)])
     worlds.also_get(prying_paths)
   })
 }
@@ -1199,7 +1201,12 @@ test "outsiders can't tell a random history from its outcome posted without the 
   var rng = random.new(u64(each(0..4))), model = Model {}, history = List<Post>()
   for step in 1..=40 {
     // The last post makes sure that there's a secret.
-    post = if step < 40 { random_post(edit rng, model) } else { :filings([unpublished("EP2")]) }
+    post = if step < 40 {
+      random_post(edit rng, model)
+    } else {
+      :filings([filing("EP2", published: none)])
+    }
+
     model.apply(post)
     history.push(post)
   }
@@ -1220,9 +1227,9 @@ test "another office's cursor doesn't lead to that office's records" {
   with_server(() => {
     for id in ["EP1", "US1"] {
       _ = send_all([
-        :filings([unpublished(id)]),
-        :links(["JP1", "JP2"].map(other => link_of(id, other))),
-        :citations(["JP1", "JP2"].map(other => citation_of(id, other))),
+        :filings([filing(id, published: none)]),
+        :links(["JP1", "JP2"].map(other => link(id, other))),
+        :citations(["JP1", "JP2"].map(other => citation(id, other))),
       ])
     }
 
@@ -1238,14 +1245,14 @@ test "another office's cursor doesn't lead to that office's records" {
 
 test "links, citations and a publication that arrive at once are counted once" {
   with_server(() => {
-    post_filings([record("EP1"), record("EP2", published: none), record("US1"), record("US2")])
+    post_filings([filing("EP1"), filing("EP2", published: none), filing("US1"), filing("US2")])
     simulate(
       only: [],
       () => tasks.all(
         () => post_link("EP2", "EP1"),
         () => post_link("US1", "US2"),
-        () => post_citations([cites("US1", "EP1"), cites("US2", "EP2")]),
-        () => post_filings([record("EP2")]),
+        () => post_citations([citation("US1", "EP1"), citation("US2", "EP2")]),
+        () => post_filings([filing("EP2")]),
       ),
     )
 
@@ -1260,7 +1267,7 @@ test "posts that have waited for minutes get their usual answers" {
     began = Clock.monotonic()
     statuses = tasks.map_index(20, n => {
       office = as_office(["EP", "US"][n % 2]).with_timeout(15m)
-      post_batch(office, "filings", [record(["EP{n}", "US{n}", "EP{n}", "EP{n}"][n % 4])]).status()
+      send_as(office, :filings([filing(["EP{n}", "US{n}", "EP{n}", "EP{n}"][n % 4])])).status()
     })
 
     expect Clock.monotonic() - began > 2m
@@ -1273,10 +1280,12 @@ test "whatever fails while offices post at once, each post is whole, and kept if
   set_time_limit(5m)
   codes: List<Str> = ["EP", "US", "JP"]
   with_offices(codes, [], () => {
-    replies = simulate(() => tasks.map(codes, code => post_batch(as_office(code), "filings", [
-      record("{code}1"),
-      record("{code}2"),
-    ])))
+    replies = simulate(
+      () => tasks.map(
+        codes,
+        code => send_as(as_office(code), :filings([filing("{code}1"), filing("{code}2")])),
+      )
+    )
 
     power_loss()
     start([])
@@ -1290,9 +1299,9 @@ test "whatever fails while offices post at once, each post is whole, and kept if
 test "a search that races a merge sees all of it or none" {
   with_server(() => {
     _ = send_all([
-      :filings(["EP1", "EP2"].map(id => published(id))),
-      :filings(["US1", "US2"].map(id => published(id))),
-      :citations(["US1", "US2"].flat_map(id => [citation_of(id, "EP1"), citation_of(id, "EP2")])),
+      :filings(["EP1", "EP2"].map(id => filing(id))),
+      :filings(["US1", "US2"].map(id => filing(id))),
+      :citations(["US1", "US2"].flat_map(id => [citation(id, "EP1"), citation(id, "EP2")])),
     ])
 
     query = "before=2021-01-01&known=EP1"
@@ -1311,8 +1320,8 @@ test "a search that races a merge sees all of it or none" {
 test "an office's search that races a batch of links sees all of it or none" {
   with_server(() => {
     _ = send_all([
-      :filings([published("EP1", filed: "2001-01-01"), published("EP2")]),
-      :filings(["US1", "US2"].map(id => unpublished(id))),
+      :filings([filing("EP1", filed: "2001-01-01"), filing("EP2")]),
+      :filings(["US1", "US2"].map(id => filing(id, published: none))),
     ])
 
     query = "for=US1&field=H&before=2021-01-01"
@@ -1320,9 +1329,7 @@ test "an office's search that races a batch of links sees all of it or none" {
       only: [],
       () => tasks.all(
         () => found_for(query),
-        () => send_all([
-          :links([link_of("US1", "EP2"), link_of("US1", "US2"), link_of("US2", "EP1")]),
-        ]),
+        () => send_all([:links([link("US1", "EP2"), link("US1", "US2"), link("US2", "EP1")])]),
         () => found_for(query),
       ),
     )
@@ -1336,16 +1343,16 @@ test "an office's search that races a batch of links sees all of it or none" {
 test "whatever fails, a batch is saved whole or not at all, and is kept if it was acknowledged" {
   set_time_limit(5m)
   with_server(() => {
-    post_filings(["EP1", "EP2", "US1"].map(id => record(id)))
-    batch = [cites("US1", "EP1"), cites("US1", "EP2")]
-    reply = simulate(() => post_batch(as_office("US"), "citations", batch))
+    post_filings(["EP1", "EP2", "US1"].map(id => filing(id)))
+    batch = [citation("US1", "EP1"), citation("US1", "EP2")]
+    reply = simulate(() => send_as(as_office("US"), :citations(batch)))
 
     saved = as_office("US").get("/office/filings/US1/citations").int_at("items.size")
     expect saved == 2 or (saved == 0 and reply.end is not :status(204))
     expect ["EP1", "EP2"].all(id => totals_of(id) == (saved / 2, saved / 2))
 
     // An office that got no reply can't tell what was saved, so it posts the batch again.
-    expect post_batch(as_office("US"), "citations", batch).status() == 204
+    expect send_as(as_office("US"), :citations(batch)).status() == 204
     expect ["EP1", "EP2"].all(id => totals_of(id) == (1, 1))
   })
 }
@@ -1357,14 +1364,16 @@ fn send_under_faults(post: Post) {
   with_server(() => {
     var before = Model {}
     play(
-      :filings(["EP1", "EP2", "EP3", "EP4"].map(id => published(id)) + [unpublished("EP10")]),
+      :filings(
+        ["EP1", "EP2", "EP3", "EP4"].map(id => filing(id)) + [filing("EP10", published: none)]
+      ),
       edit before,
     )
-    play(:filings(["US1", "US2", "US3"].map(id => published(id))), edit before)
-    play(:links([link_of("EP1", "EP2"), link_of("EP2", "EP3")]), edit before)
-    play(:links([link_of("EP10", "EP4"), link_of("EP10", "US3")]), edit before)
+    play(:filings(["US1", "US2", "US3"].map(id => filing(id))), edit before)
+    play(:links([link("EP1", "EP2"), link("EP2", "EP3")]), edit before)
+    play(:links([link("EP10", "EP4"), link("EP10", "US3")]), edit before)
     for cited in ["EP2", "EP3", "EP4", "EP10"] {
-      play(:citations(["US1", "US2", "US3"].map(id => citation_of(id, cited))), edit before)
+      play(:citations(["US1", "US2", "US3"].map(id => citation(id, cited, recently))), edit before)
     }
 
     var after = copy before
@@ -1384,41 +1393,40 @@ fn send_under_faults(post: Post) {
 
 test "whatever fails, a merge is saved with all that follows from it, or not at all" {
   set_time_limit(5m)
-  send_under_faults(:links([link_of("US1", "US2"), link_of("US3", "EP3")]))
+  send_under_faults(:links([link("US1", "US2"), link("US3", "EP3")]))
 }
 
 test "whatever fails, a split is saved with all that follows from it, or not at all" {
   set_time_limit(5m)
-  send_under_faults(:withdrawn_links([link_of("EP1", "EP2"), link_of("EP2", "EP3")]))
+  send_under_faults(:withdrawn_links([link("EP1", "EP2"), link("EP2", "EP3")]))
 }
 
 test "whatever fails, a filing is taken back with all that follows from it, or not at all" {
   set_time_limit(5m)
-  send_under_faults(:filings([unpublished("EP2")]))
+  send_under_faults(:filings([filing("EP2", published: none)]))
 }
 
 test "whatever fails, a batch that publishes, sells and takes back is saved whole or not at all" {
   set_time_limit(5m)
-  sale = ModelTransfer { date: "2025-01-01", owners: ["Owner of US1"] }
-  sold = ModelFiling { ..published("EP3"), transfers: [sale] }
-  send_under_faults(:filings([published("EP10"), sold, unpublished("EP1")]))
+  sold = filing("EP3", transfers: [transfer("2025-01-01", ["Owner of US1"])])
+  send_under_faults(:filings([filing("EP10"), sold, filing("EP1", published: none)]))
 }
 
 // One office, which has sent each kind of request. Only its unpublished filing bears `name`.
 fn set_up_office(name: Str) -> Customer {
   code = if name == access_test.names[0] { "EP" } else { "US" }
   (secret, first, second) = ("{code}{name.upper_ascii()}", "{code}1", "{code}2")
-  sales: List<(Str, Str)> = [("2015-01-01", "Acme"), ("2016-01-01", "Bolt")]
+  transfers = [transfer("2015-01-01", ["Acme"]), transfer("2016-01-01", ["Bolt"])]
   post_filings([
-    record(secret, published: none, owner: name, sales: sales),
-    record(first),
-    record(second),
+    filing(secret, published: none, owners: [name], transfers: transfers),
+    filing(first),
+    filing(second),
   ])
   for id in [secret, first] {
     post_link(id, second)
     withdraw_link(id, second)
-    post_citations([cites(id, second), cites(id, second, source: "applicant")])
-    withdraw_citations([cites(id, second, source: "applicant")])
+    post_citations([citation(id, second), citation(id, second, source: "applicant")])
+    withdraw_citations([citation(id, second, source: "applicant")])
   }
 
   post_link(secret, first)

@@ -18,7 +18,7 @@ pub data ModelFiling is Json {
 pub data ModelLink is Json { filing: Text, other: Text }
 pub data ModelCitation is Json { citing: Text, cited: Text, date: Text, source: Text }
 
-// A batch from one office, with at least one record.
+// A batch from one office.
 pub type Post =
   | filings(List<ModelFiling>)
   | links(List<ModelLink>)

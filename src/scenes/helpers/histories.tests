@@ -2,56 +2,11 @@
 import json
 import random
 import server/scenarios { Reply, TestClient, anonymous }
-import ./model {
+import ../../model {
   Model, ModelCitation, ModelFiling, ModelLink, ModelSearch, ModelTransfer, Post, View,
 }
-import ./requests { as_office, get, post_batch }
-
-pub fn send(post: Post) -> Reply {
-  (id, path, list) = match post {
-    :filings(batch) => (batch[0].id, "filings", json.encode(batch))
-    :links(batch) => (batch[0].filing, "links", json.encode(batch))
-    :withdrawn_links(batch) => (batch[0].filing, "links/withdraw", json.encode(batch))
-    :citations(batch) => (batch[0].citing, "citations", json.encode(batch))
-    :withdrawn_citations(batch) => (batch[0].citing, "citations/withdraw", json.encode(batch))
-  }
-
-  as_office(id.first_bytes(2)).post("/office/{path}", "\{\"{path.cut('/').0}\":{list}}")
-}
-
-// Returns the last post's reply.
-pub fn send_all(posts: [Post]) -> Reply {
-  replies = posts.map(post => send(post))
-  expect replies.all(reply => reply.status() == 204)
-  replies[replies.size - 1]
-}
-
-// Makes a post to both the server and the model.
-pub fn play(post: Post, edit model: Model) {
-  expect send(post).status() == 204
-  model.apply(post)
-}
-
-// A published filing with an owner of its own.
-pub fn published(id: Str, filed: Str = "2010-01-01") -> ModelFiling {
-  ModelFiling {
-    id,
-    title: "Title of {id}",
-    field: "H04L",
-    filed,
-    published: "2020-01-01",
-    owners: ["Owner of {id}"],
-    transfers: [],
-  }
-}
-
-pub fn unpublished(id: Str) -> ModelFiling { ModelFiling { ..published(id), published: none } }
-
-pub fn link_of(id: Str, other: Str) -> ModelLink { ModelLink { filing: id, other } }
-
-pub fn citation_of(citing: Str, cited: Str) -> ModelCitation {
-  ModelCitation { citing, cited, date: "2026-01-01", source: "examiner" }
-}
+import ./records { link }
+import ./requests { as_office, get, office_of, send_as }
 
 // There are few of each thing, so that random posts often meet.
 const ids: List<Text> = ["EP1", "EP10", "EP2", "EP3", "EP4", "US1", "US2", "US3", "US4", "US5"]
@@ -131,7 +86,7 @@ pub fn play_doubtful_citations(edit rng: random.Rng, edit model: Model) {
     source: "examiner",
   })
 
-  reply = post_batch(as_office(code), "citations", batch.map(it => json.encode(it)))
+  reply = send_as(as_office(code), :citations(batch))
   if model.refusal(code, batch, today) is some(refusal) {
     names = if refusal.has(' ') { "error field" } else { "error" }
     expect reply.status() != 204 and line_at(reply, "", names) == refusal
@@ -219,12 +174,12 @@ fn lines_for(client: TestClient, path: Str, names: Str) -> List<Text> {
 // Whether the offices read back just the records that the model has.
 pub fn stands_posted(model: Model) -> Bool {
   Set.of(ids + model.filings.keys()).all(id => {
-    (office, path) = (as_office(id.first_bytes(2)), "/office/filings/{id}")
+    (office, path) = (office_of(id), "/office/filings/{id}")
     links = office.get("{path}/links?limit=1000")
     citations = office.get("{path}/citations?limit=1000")
     json.try_decode<ModelFiling>(office.get(path).body) == model.filings.get(id)
-      and lists_just(links, model.links.filter(link => link.filing == id))
-      and lists_just(citations, model.citations.filter(citation => citation.citing == id))
+      and lists_just(links, model.links.filter(it => it.filing == id))
+      and lists_just(citations, model.citations.filter(it => it.citing == id))
   })
 }
 
@@ -346,7 +301,7 @@ pub fn random_relatives(edit rng: random.Rng) -> List<Post> {
     published: if rng.below(3) > 0 { "{2009 + rng.below(2)}-01-01" } else { none },
   })
 
-  links = posted.filter(_ => rng.below(3) > 0).map(id => link_of(id, pick(edit rng, ids)))
+  links = posted.filter(_ => rng.below(3) > 0).map(id => link(id, pick(edit rng, ids)))
   filings.map<Post>(it => :filings([it])) + links.map<Post>(it => :links([it]))
 }
 
