@@ -7,11 +7,18 @@ import server/request_search
 import server/scenarios { Reply, anonymous, power_loss, set_disk_fault, start, wait }
 import server/two_worlds
 import ./model { Model, ModelFiling, Post }
-import ./scenes/helpers/histories {
-  compare_search, compare_with, play_doubtful_citations, posts_without_secrets, random_bursts,
-  random_office_search, random_post, random_post_to_search, random_relatives, random_search,
-  stands_posted,
+import ./scenes/helpers/comparisons {
+  compare_citations, compare_search, compare_with, stands_posted,
 }
+import ./scenes/helpers/histories {
+  posts_without_secrets, random_bursts, random_doubtful_citations, random_office_search,
+  random_post, random_post_to_search, random_relatives, random_search,
+}
+import ./scenes/helpers/lookups {
+  family_of, found_by, found_for, found_together, office_search, refusal_of, search, totals_of,
+  verdicts_on,
+}
+import ./scenes/helpers/replies { column, fields_in, refusal_in }
 import ./scenes/helpers/records { citation, filing, link, recently, transfer }
 import ./scenes/helpers/requests {
   as_office, get, office_of, play, post_citations, post_filings, post_link, send, send_accepted,
@@ -68,7 +75,7 @@ test "a filing can't be dated in the future" {
   with_server(() => {
     (ep, today) = (as_office("EP"), filing("EP1", published: "2027-03-01"))
     refusal = send_as(ep, :filings([today, filing("EP2", published: "2027-03-02")]))
-    expect refusal.text_at("error") == "future_date" and refusal.text_at("field") == "filings[1]"
+    expect refusal_in(refusal) == "400 future_date filings[1]"
     expect send_as(ep, :filings([today])).status() == 204
   })
 }
@@ -117,8 +124,6 @@ test "none of a batch is saved if part of it is refused" {
   })
 }
 
-fn family_of(id: Str) -> Text { get("/filings/{id}").text_at("family") }
-
 test "a link joins two offices' filings until each office that posted it withdraws it" {
   with_server(() => {
     post_filings([filing("EP1"), filing("US1", filed: "2009-01-01")])
@@ -138,7 +143,7 @@ test "a link joins two offices' filings until each office that posted it withdra
 test "an office can link only filings that it has posted" {
   with_server(() => {
     post_filings([filing("EP1")])
-    expect send(:links([link("EP2", "EP1")])).text_at("error") == "unknown_filing"
+    expect refusal_in(send(:links([link("EP2", "EP1")]))) == "409 unknown_filing"
     expect send_as(as_office("US"), :links([link("EP1", "US1")])).status() == 403
     expect send_as(as_office("US"), :withdrawn_links([link("EP1", "US1")])).status() == 403
     expect as_office("US").get("/office/filings/EP1/links").status() == 403
@@ -191,13 +196,6 @@ test "a citation has to be the office's own, and well formed" {
     expect send_as(ep, :citations(List.filled(1_000, good))).status() == 204
   })
 }
-
-// One field of each item in a reply's list, joined by spaces.
-fn column(reply: Reply, field: Str) -> Text {
-  List.filled_by(reply.int_at("items.size"), i => reply.text_at("items.{i}.{field}")).join(" ")
-}
-
-fn verdicts_on(id: Str) -> Text { column(get("/filings/{id}/cited-by"), "verdict") }
 
 test "self-citation goes by the owners on the citation's date, even if a sale is posted late" {
   with_server(() => {
@@ -351,21 +349,16 @@ fn post_filings_of_a_sold_invention() {
   ])
 }
 
-fn expect_before_filing(reply: Reply, field: Str) {
-  expect reply.status() == 400
-  expect reply.text_at("error") == "before_filing" and reply.text_at("field") == field
-}
-
 test "a batch with a citation that's dated before its filing is refused whole" {
   with_server(() => {
     us = as_office("US")
     post_filings_of_a_sold_invention()
     batch = [citation("US2", "EP1", "2022-01-10"), citation("US1", "EP1", "1926-01-10")]
-    expect_before_filing(send_as(us, :citations(batch)), "citations[1]")
+    expect refusal_in(send_as(us, :citations(batch))) == "400 before_filing citations[1]"
     expect us.get("/office/filings/US2/citations").json_at("items") == "[]"
 
     day_before = citation("US2", "EP1", "2020-05-03")
-    expect_before_filing(send_as(us, :citations([day_before])), "citations[0]")
+    expect refusal_in(send_as(us, :citations([day_before]))) == "400 before_filing citations[0]"
     post_citations([citation("US2", "EP1", "2020-05-04")])
     expect verdicts_on("EP1") == "counts" and totals_of("EP1") == (1, 1)
   })
@@ -383,7 +376,8 @@ test "only its own office is told that a citation is dated before an unpublished
     other_refusal = send_as(as_office("US"), :citations([from_nothing]))
     expect refusal.status() == 403 and other_refusal.status() == 403
     expect refusal.body == other_refusal.body
-    expect_before_filing(send_as(as_office("EP"), :citations([from_secret])), "citations[0]")
+    expect refusal_in(send_as(as_office("EP"), :citations([from_secret])))
+      == "400 before_filing citations[0]"
   })
 }
 
@@ -393,7 +387,8 @@ test "a citation stands when its filing is posted again with a later date, and c
     first_day = citation("US2", "EP1", "2020-05-04")
     post_citations([first_day])
     post_filings([filing("US2", "2020-06-01", "2021-11-04", owners: ["Dent"])])
-    expect_before_filing(send_as(as_office("US"), :citations([first_day])), "citations[0]")
+    expect refusal_in(send_as(as_office("US"), :citations([first_day])))
+      == "400 before_filing citations[0]"
     for restarts in [false, true] {
       if restarts { start([]) }
       citing = get("/families/EP1/cited-by")
@@ -438,12 +433,6 @@ test "a citation is shown only while both of its filings are published" {
     withdraw_citations([citation("US1", "EP1")])
     expect verdicts_on("EP1") == ""
   })
-}
-
-// How many families cite this one, by examiners and by anyone.
-fn totals_of(id: Str) -> (Int, Int) {
-  reply = get("/families/{id}")
-  (reply.int_at("examiners.cited_by"), reply.int_at("anyone.cited_by"))
 }
 
 test "one family citing another counts once, even when late links merge either of them" {
@@ -572,10 +561,6 @@ fn post_prior_art() {
   post_citations(["US13", "US14"].map(id => citation(id, "EP5", date, "applicant")))
 }
 
-fn search(query: Str) -> Reply { get("/prior-art?{query}") }
-
-fn found_by(query: Str) -> Text { column(search(query), "family") }
-
 test "a search lists what was published before its date, by standing in its own year and field" {
   with_server(() => {
     post_prior_art()
@@ -593,7 +578,7 @@ test "a search lists what was published before its date, by standing in its own 
     for families in ["EP1 EP4", "EP2 EP3", "EP5"] {
       page = search("before=2010-01-16&field=H04&limit=2&from={from}")
       expect column(page, "family") == families and page.text_at("before") == "2010-01-16"
-      from = page.json_at("next").replace("\"", "")
+      from = fields_in(page, "next")
     }
 
     expect from == "null"
@@ -642,9 +627,6 @@ test "families whose percentiles are shown as equal are in order of how much the
     expect column(reply, "family") == "EP136 EP1" and column(reply, "percentile") == "2.7 2.7"
   })
 }
-
-// The families that a search lists, and each one's `together`.
-fn found_together(query: Str) -> Text { "{found_by(query)}: {column(search(query), "together")}" }
 
 test "a search by known references lists what's most often cited with any of them" {
   with_server(() => {
@@ -718,13 +700,6 @@ test "what an older build saved can be searched" {
     expect found_by("before=2030-01-01&field=H04") == "EP1 EP2 US1 US2"
     expect found_together("before=2030-01-01&known=EP1") == "EP2: 1"
   })
-}
-
-fn refusal_of(query: Str) -> Text { refusal_in(search(query)) }
-
-// A refusal's status, its code and its field.
-fn refusal_in(reply: Reply) -> Text {
-  "{reply.status()} {reply.text_at("error")} {reply.text_at("field")}"
 }
 
 fn repeated(entry: Str, times: Size) -> Text { List.filled_by(times, _ => entry).join(",") }
@@ -802,16 +777,6 @@ fn with_pending_filings(scene: fn()) {
     post_citations(["EP1", "EP3"].map(id => citation("US9", id, "2026-08-03")))
     scene()
   })
-}
-
-fn office_search(query: Str, code: Str = "US") -> Reply {
-  as_office(code).get("/office/prior-art?{query}")
-}
-
-// The date of an office's search, and the families that it lists.
-fn found_for(query: Str, code: Str = "US") -> Text {
-  reply = office_search(query, code)
-  "{reply.text_at("before")}: {column(reply, "family")}"
 }
 
 // What an office's search for a filing with no links should give, if the public's gives this.
@@ -906,11 +871,7 @@ fn with_filings_to_link(scene: fn()) {
 }
 
 // All that an office's search says of its date, and the families that it lists.
-fn explained(query: Str) -> Text {
-  reply = office_search(query)
-  notes = ["before", "dated_by", "not_followed"].map(name => reply.json_at(name).replace("\"", ""))
-  "{notes.join(" ")}: {column(reply, "family")}"
-}
+fn explained(query: Str) -> Text { found_for(query, fields: "before dated_by not_followed") }
 
 test "an office's search says which relative gave its date, and which links it didn't follow" {
   with_filings_to_link(() => {
@@ -972,7 +933,7 @@ test "an office's search is given the first refusal that applies" {
     // One of these is published, one isn't, and one hasn't been posted.
     post_filings([filing("EP6", published: none)])
     refusal = office_search("for=EP1&field=H04")
-    expect refusal.status() == 403 and refusal.text_at("error") == "other_office"
+    expect refusal_in(refusal) == "403 other_office"
     for id in ["EP6", "EP7"] {
       expect office_search("for={id}&known=US7").body == refusal.body
     }
@@ -1082,7 +1043,8 @@ test "nobody else can tell that an office has an unpublished filing" {
     post_citations([citation("US3", "EP9")])
     for date in ["2000-12-31", "2001-01-01"] {
       expect send_as(us, :citations([citation("EP9", "US3", date)])).status() == 403
-      expect_before_filing(send_as(us, :citations([citation("US3", "EP9", date)])), "citations[0]")
+      expect refusal_in(send_as(us, :citations([citation("US3", "EP9", date)])))
+        == "400 before_filing citations[0]"
     }
 
     post_filings([filing("US3", filed: "2009-01-01")])
@@ -1477,7 +1439,8 @@ test "a batch of citations is refused just when a plain model says, and for its 
     var rng = random.new(seed), model = Model {}
     for _ in 0..40 {
       play(random_post(edit rng, model), edit model)
-      play_doubtful_citations(edit rng, edit model)
+      (code, batch) = random_doubtful_citations(edit rng)
+      compare_citations(code, batch, edit model)
     }
 
     compare_with(model)
