@@ -1,12 +1,11 @@
 // These tests run the real server on a simulated network, disk and clock, on 2027-03-01.
-import json
 import random
 import tasks
 import server/access_test { Customer }
 import server/request_search
-import server/scenarios { Reply, anonymous, power_loss, set_disk_fault, start, wait }
+import server/scenarios { Reply, anonymous, power_loss, set_disk_fault, start }
 import server/two_worlds
-import ./model { Model, ModelFiling, Post }
+import ./model { Model, Post }
 import ./scenes/helpers/comparisons {
   compare_citations, compare_search, compare_with, stands_posted,
 }
@@ -16,68 +15,23 @@ import ./scenes/helpers/histories {
 }
 import ./scenes/helpers/lookups {
   family_of, found_by, found_for, found_together, office_search, refusal_of, search, totals_of,
-  verdicts_on,
 }
-import ./scenes/helpers/replies { column, fields_in, refusal_in }
 import ./scenes/helpers/records { citation, filing, link, recently, transfer }
+import ./scenes/helpers/replies { column, fields_in, refusal_in }
 import ./scenes/helpers/requests {
-  as_office, get, office_of, play, post_citations, post_filings, post_link, send, send_accepted,
-  send_all, send_as, token_of, withdraw_citations, withdraw_link,
+  as_office, get, play, post_citations, post_filings, post_link, send, send_all, send_as, token_of,
+  withdraw_citations, withdraw_link,
 }
 
 with scenarios
 
-fn with_server(scene: fn()) { with_server_on([], scene) }
+// EP, US and JP have tokens.
+pub fn with_server(scene: fn()) { with_server_on([], scene) }
 
-fn with_server_on(files: [(Str, [u8])], scene: fn()) { with_offices(["EP", "US"], files, scene) }
-
-fn with_offices(codes: [Str], files: [(Str, [u8])], scene: fn()) {
-  tokens = codes.map(code => "{code}:{token_of(code)}").join(",")
+// `files` has the path and the bytes of each file that the disk starts with.
+pub fn with_server_on(files: [(Str, [u8])], scene: fn()) {
+  tokens = ["EP", "US", "JP"].map(code => "{code}:{token_of(code)}").join(",")
   scenarios.run(main, settings: ["OFFICE_TOKENS={tokens}"], files: files, scene)
-}
-
-test "only its own office can post a filing" {
-  with_server(() => {
-    expect send_as(anonymous(), :filings([filing("EP1")])).status() == 401
-    expect send_as(as_office("JP"), :filings([filing("JP1")])).status() == 401
-    expect send_as(as_office("US"), :filings([filing("EP1")])).status() == 403
-    expect send_as(as_office("EP"), :filings([filing("EP1")])).status() == 204
-  })
-}
-
-test "a malformed filing is refused" {
-  with_server(() => {
-    for bad in [
-      filing("EP"),
-      filing("ep1"),
-      filing("EP 1"),
-      filing("E1234"),
-      filing("EP1", filed: "2010-02-30"),
-      filing("EP1", filed: "2020-01-02", published: "2020-01-01"),
-      filing("EP1", field: "h04l"),
-      filing("EP1", owners: [" "]),
-      filing("EP1", transfers: [
-        transfer("2016-01-01", ["Acme"]),
-        transfer("2015-01-01", ["Bolt"]),
-      ]),
-      filing("EP1", transfers: [
-        transfer("2016-01-01", ["Acme"]),
-        transfer("2016-01-01", ["Bolt"]),
-      ]),
-      filing("EP1", transfers: [transfer("2027-03-02", ["Acme"])]),
-    ] {
-      expect send_as(as_office("EP"), :filings([bad])).status() == 400
-    }
-  })
-}
-
-test "a filing can't be dated in the future" {
-  with_server(() => {
-    (ep, today) = (as_office("EP"), filing("EP1", published: "2027-03-01"))
-    refusal = send_as(ep, :filings([today, filing("EP2", published: "2027-03-02")]))
-    expect refusal_in(refusal) == "400 future_date filings[1]"
-    expect send_as(ep, :filings([today])).status() == 204
-  })
 }
 
 test "only its own office can tell that an unpublished filing exists" {
@@ -90,450 +44,6 @@ test "only its own office can tell that an unpublished filing exists" {
       expect get("/office/filings/{id}").status() == 401
       expect as_office("US").get("/office/filings/{id}").status() == 403
     }
-  })
-}
-
-test "a filing is published, corrected and taken back by posting it again" {
-  with_server(() => {
-    post_filings([filing("EP1", published: none), filing("EP1")])
-    expect get("/filings/EP1").text_at("published") == "2020-01-01"
-
-    post_filings([filing("EP1", transfers: [transfer("2021-01-01", ["Acme"])])])
-    expect get("/filings/EP1").text_at("transfers.0.owners.0") == "Acme"
-
-    post_filings([filing("EP1", published: none)])
-    expect get("/filings/EP1").status() == 404
-  })
-}
-
-test "if a batch has a filing twice, the later one stands" {
-  with_server(() => {
-    (shown, hidden) = (filing("EP1"), filing("EP1", published: none))
-    for (batch, status) in [([hidden, shown], 200), ([shown, hidden], 404)] {
-      expect send_as(as_office("EP"), :filings(batch)).status() == 204
-      expect get("/filings/EP1").status() == status
-    }
-  })
-}
-
-test "none of a batch is saved if part of it is refused" {
-  with_server(() => {
-    expect send_as(as_office("EP"), :filings([filing("EP1"), filing("US1")])).status() == 403
-    expect as_office("EP").get("/office/filings/EP1").status() == 404
-    expect get("/filings/EP1").status() == 404
-  })
-}
-
-test "a link joins two offices' filings until each office that posted it withdraws it" {
-  with_server(() => {
-    post_filings([filing("EP1"), filing("US1", filed: "2009-01-01")])
-    post_link("EP1", "US1")
-    post_link("US1", "EP1")
-    expect get("/families/EP1").json_at("filings") == `["EP1","US1"]`
-    expect as_office("EP").get("/office/filings/EP1/links").json_at("items")
-      == `[{"filing":"EP1","other":"US1"}]`
-
-    withdraw_link("EP1", "US1")
-    expect family_of("EP1") == "US1"
-    withdraw_link("US1", "EP1")
-    expect family_of("EP1") == "EP1"
-  })
-}
-
-test "an office can link only filings that it has posted" {
-  with_server(() => {
-    post_filings([filing("EP1")])
-    expect refusal_in(send(:links([link("EP2", "EP1")]))) == "409 unknown_filing"
-    expect send_as(as_office("US"), :links([link("EP1", "US1")])).status() == 403
-    expect send_as(as_office("US"), :withdrawn_links([link("EP1", "US1")])).status() == 403
-    expect as_office("US").get("/office/filings/EP1/links").status() == 403
-  })
-}
-
-test "a filing joins two families only while it's published" {
-  with_server(() => {
-    post_filings([filing("EP1"), filing("EP2")])
-    post_link("EP1", "US1")
-    post_filings([filing("US1", filed: "2001-01-01", published: none)])
-    post_link("US1", "EP2")
-    expect ["EP1", "EP2"].all(id => family_of(id) == id)
-
-    post_filings([filing("US1", filed: "2001-01-01")])
-    expect ["EP1", "EP2"].all(id => family_of(id) == "US1")
-
-    post_filings([filing("US1", filed: "2001-01-01", published: none)])
-    expect ["EP1", "EP2"].all(id => family_of(id) == id)
-    expect get("/families/US1").status() == 404
-  })
-}
-
-test "an office posts, lists and withdraws its citations" {
-  with_server(() => {
-    (ep, path) = (as_office("EP"), "/office/filings/EP1/citations")
-    (first, second) = (citation("EP1", "US1"), citation("EP1", "US2", source: "applicant"))
-    post_filings([filing("EP1")])
-    post_citations([second, first, first])
-    page = ep.get("{path}?limit=1")
-    expect page.json_at("items") == json.encode([first])
-    expect ep.get("{path}?from={page.text_at("next")}").json_at("items") == json.encode([second])
-
-    withdraw_citations([first, first])
-    expect ep.get(path).json_at("items") == json.encode([second])
-  })
-}
-
-test "a citation has to be the office's own, and well formed" {
-  with_server(() => {
-    (ep, us, good) = (as_office("EP"), as_office("US"), citation("EP1", "US1"))
-    post_filings([filing("EP1")])
-    expect send_as(us, :citations([good])).status() == 403
-    expect send_as(us, :withdrawn_citations([good])).status() == 403
-    expect us.get("/office/filings/EP1/citations").status() == 403
-    expect send_as(ep, :citations([citation("EP2", "US1")])).status() == 409
-    expect send_as(ep, :citations([citation("EP1", "US1", date: "2027-03-02")])).status() == 400
-    expect send_as(ep, :citations([citation("EP1", "US1", source: "rival")])).status() == 400
-    expect send_as(ep, :citations(List.filled(1_001, good))).status() == 400
-    expect send_as(ep, :citations(List.filled(1_000, good))).status() == 204
-  })
-}
-
-test "self-citation goes by the owners on the citation's date, even if a sale is posted late" {
-  with_server(() => {
-    post_filings([filing("EP1", owners: ["Acme"]), filing("US1", owners: ["Bolt"])])
-    post_citations(
-      ["2021-05-31", "2021-06-01", "2023-01-01"].map(date => citation("US1", "EP1", date))
-    )
-    expect verdicts_on("EP1") == "counts counts counts"
-
-    post_filings([filing("EP1", owners: ["Acme"], transfers: [transfer("2021-06-01", ["BOLT"])])])
-    expect verdicts_on("EP1") == "counts same_owner same_owner"
-
-    post_filings([filing("US1", owners: ["Bolt"], transfers: [transfer("2022-01-01", ["Cog"])])])
-    expect verdicts_on("EP1") == "counts same_owner counts"
-  })
-}
-
-test "an owner's citation of itself doesn't count when one office writes its name in capitals" {
-  (name, capitals) =
-    each(("Arçelik A.Ş.", "ARÇELİK A.Ş."), ("Ελληνικά Πετρέλαια", "ΕΛΛΗΝΙΚΑ ΠΕΤΡΕΛΑΙΑ"))
-  with_server(() => {
-    post_filings([filing("EP1", owners: [capitals]), filing("US1", owners: [name])])
-    post_citations([citation("US1", "EP1")])
-    expect verdicts_on("EP1") == "same_owner" and totals_of("EP1") == (0, 0)
-  })
-}
-
-// For each pair of names, a US filing with the second cites an EP filing with the first.
-fn expect_verdict_between(pairs: [(Str, Str)], verdict: Str, cited_by: Int) {
-  with_server(() => {
-    for n, (first, second) in pairs {
-      (cited, citing) = ("EP{n}", "US{n}")
-      owned: List<(Str, Str)> = [(cited, first), (citing, second)]
-      for (id, owner) in owned {
-        post_filings([filing(id, "2005-03-01", "2006-09-06", owners: [owner])])
-      }
-
-      post_citations([citation(citing, cited, "2022-01-10")])
-      expect verdicts_on(cited) == verdict and totals_of(cited) == (cited_by, cited_by)
-      for (id, owner) in owned {
-        expect office_of(id).get("/office/filings/{id}").text_at("owners.0") == owner
-        expect get("/filings/{id}").text_at("owners.0") == owner
-      }
-    }
-  })
-}
-
-test "an owner's citation of itself doesn't count when the offices spell its name differently" {
-  pairs: List<(Str, Str)> = [
-    ("L'Oréal", "L’Oréal"),
-    ("L'Oréal", "L´Oreal"),
-    ("L'Oréal", "L'OREAL"),
-    ("Acme, Inc.", "ACME INC"),
-    ("Nestlé S.A.", "NESTLE SA"),
-    ("Rolls-Royce", "ROLLS ROYCE"),
-    ("Arçelik A.Ş.", "ARCELIK AS"),
-    ("NEC", "ＮＥＣ"),
-    ("ソニー", "ｿﾆｰ"),
-    ("Acme Inc", "Acme\u{a0}Inc"),
-    ("-", " - "),
-  ]
-
-  expect_verdict_between(pairs, "same_owner", cited_by: 0)
-}
-
-test "a citation counts between owners whose names are only alike" {
-  pairs: List<(Str, Str)> = [
-    ("Acme", "Acme Inc."),
-    ("Müller", "Mueller"),
-    ("Ørsted", "Orsted"),
-    ("3M", "4M"),
-    ("AT&T", "AT and T"),
-    ("バンダイ", "ハンタイ"),
-    ("ソニー", "ソニ"),
-    ("Йота", "Иота"),
-    ("कमल", "कमला"),
-    ("-", "?"),
-  ]
-
-  expect_verdict_between(pairs, "counts", cited_by: 1)
-}
-
-test "the longest names are matched through a sale, a taking back, a correction and a restart" {
-  with_server(() => {
-    owners = List.filled_by(100, n => "{n + 1}{"ά".repeat(140)}")
-    citing = filing("US5", "2008-01-01", field: "G06F", owners: owners)
-    sale = transfer("2015-01-01", ["100{"Α".repeat(140)}"])
-    post_filings([
-      filing("EP3", "2004-01-01", field: "G06F"),
-      filing("EP4", "2005-03-01", field: "G06F", transfers: [sale]),
-    ])
-    post_link("EP4", "EP3")
-    post_filings([citing])
-    post_citations(["2010-01-01", "2016-01-01"].map(date => citation("US5", "EP4", date)))
-    expect verdicts_on("EP4") == "counts same_owner"
-
-    post_filings([filing("EP3", "2004-01-01", published: none, field: "G06F")])
-    expect verdicts_on("EP4") == "counts same_owner"
-    expect family_of("EP4") == "EP4" and totals_of("EP4") == (1, 1)
-
-    post_filings([ModelFiling { ..citing, owners: copy owners[..99] }])
-    for restarts in [false, true] {
-      if restarts { start([]) }
-      expect verdicts_on("EP4") == "counts counts" and totals_of("EP4") == (1, 1)
-    }
-  })
-}
-
-// This was saved by a build that took "ARÇELİK A.Ş.", who owns EP1, and "Arçelik A.Ş.", who owns
-// US1, for two owners. US1 and US2 both cite EP1, and it counted both.
-const old_journal_0: [u8] = embed "old_data/state.0"
-const old_journal_1: [u8] = embed "old_data/state.1"
-
-test "a verdict that an older build saved is corrected at startup" {
-  with_server_on([("data/state.0", old_journal_0), ("data/state.1", old_journal_1)], () => {
-    expect verdicts_on("EP1") == "same_owner counts" and totals_of("EP1") == (1, 1)
-  })
-}
-
-// This was saved by a build that took "L'Oréal", who owns EP1, and "L'OREAL", who owns US1, for two
-// owners. US1 and Dent's US2 both cite EP1, and it counted both. US2, which was filed in 2005, also
-// has a citation of EP2 that's dated 1926-01-10.
-const spellings_0: [u8] = embed "old_data/spellings/state.0"
-const spellings_1: [u8] = embed "old_data/spellings/state.1"
-
-test "a self-citation that an older build counted through a spelling stops counting at startup" {
-  with_server_on([("data/state.0", spellings_0), ("data/state.1", spellings_1)], () => {
-    expect verdicts_on("EP1") == "same_owner counts" and totals_of("EP1") == (1, 1)
-    expect column(get("/families/EP1/cited-by"), "family") == "US2"
-  })
-}
-
-test "a restart that has nothing to correct needs no room on the disk" {
-  with_server(() => {
-    post_filings([filing("EP1"), filing("US1")])
-    post_citations([citation("US1", "EP1")])
-    set_disk_fault(:full, optional: true)
-    start([])
-    expect totals_of("EP1") == (1, 1)
-  })
-}
-
-// EP1 passed from Acme to Bolt in 2015. Bolt's US1 and Dent's US2 were filed on 2020-05-04.
-fn post_filings_of_a_sold_invention() {
-  post_filings([
-    filing("EP1", "2005-03-01", "2006-09-06", owners: ["Acme"], transfers: [
-      transfer("2015-01-01", ["Bolt"]),
-    ]),
-    filing("US1", "2020-05-04", "2021-11-04", owners: ["Bolt"]),
-    filing("US2", "2020-05-04", "2021-11-04", owners: ["Dent"]),
-  ])
-}
-
-test "a batch with a citation that's dated before its filing is refused whole" {
-  with_server(() => {
-    us = as_office("US")
-    post_filings_of_a_sold_invention()
-    batch = [citation("US2", "EP1", "2022-01-10"), citation("US1", "EP1", "1926-01-10")]
-    expect refusal_in(send_as(us, :citations(batch))) == "400 before_filing citations[1]"
-    expect us.get("/office/filings/US2/citations").json_at("items") == "[]"
-
-    day_before = citation("US2", "EP1", "2020-05-03")
-    expect refusal_in(send_as(us, :citations([day_before]))) == "400 before_filing citations[0]"
-    post_citations([citation("US2", "EP1", "2020-05-04")])
-    expect verdicts_on("EP1") == "counts" and totals_of("EP1") == (1, 1)
-  })
-}
-
-test "only its own office is told that a citation is dated before an unpublished filing" {
-  with_server(() => {
-    post_filings_of_a_sold_invention()
-    post_filings([filing("EP2", filed: "2025-01-01", published: none)])
-    post_citations(["EP2", "EP3"].map(id => citation("US2", id, "2022-01-10")))
-
-    (from_secret, from_nothing) =
-      (citation("EP2", "EP1", "2022-01-10"), citation("EP3", "EP1", "2022-01-10"))
-    refusal = send_as(as_office("US"), :citations([from_secret]))
-    other_refusal = send_as(as_office("US"), :citations([from_nothing]))
-    expect refusal.status() == 403 and other_refusal.status() == 403
-    expect refusal.body == other_refusal.body
-    expect refusal_in(send_as(as_office("EP"), :citations([from_secret])))
-      == "400 before_filing citations[0]"
-  })
-}
-
-test "a citation stands when its filing is posted again with a later date, and can be withdrawn" {
-  with_server(() => {
-    post_filings_of_a_sold_invention()
-    first_day = citation("US2", "EP1", "2020-05-04")
-    post_citations([first_day])
-    post_filings([filing("US2", "2020-06-01", "2021-11-04", owners: ["Dent"])])
-    expect refusal_in(send_as(as_office("US"), :citations([first_day])))
-      == "400 before_filing citations[0]"
-    for restarts in [false, true] {
-      if restarts { start([]) }
-      citing = get("/families/EP1/cited-by")
-      expect column(citing, "family") == "US2" and column(citing, "first_cited") == "2020-05-04"
-    }
-
-    withdraw_citations([first_day])
-    expect totals_of("EP1") == (0, 0)
-  })
-}
-
-test "a citation that an older build took before its filing stands, and can be withdrawn" {
-  with_server_on([("data/state.0", spellings_0), ("data/state.1", spellings_1)], () => {
-    expect column(get("/families/EP2/cited-by"), "first_cited") == "1926-01-10"
-    withdraw_citations([citation("US2", "EP2", "1926-01-10")])
-    expect totals_of("EP2") == (0, 0)
-  })
-}
-
-test "a citation stops counting while its filings are in one family" {
-  with_server(() => {
-    post_filings([filing("EP1"), filing("US1")])
-    post_citations([citation("US1", "EP1"), citation("US1", "US1")])
-    expect verdicts_on("EP1") == "counts" and verdicts_on("US1") == "same_family"
-    post_link("EP1", "US1")
-    expect verdicts_on("EP1") == "same_family"
-    withdraw_link("EP1", "US1")
-    expect verdicts_on("EP1") == "counts"
-  })
-}
-
-test "a citation is shown only while both of its filings are published" {
-  with_server(() => {
-    post_filings([filing("US1", published: none), filing("US2")])
-    post_citations([citation("US1", "EP1"), citation("US2", "EP1")])
-    expect get("/filings/EP1/cited-by").status() == 404
-
-    post_filings([filing("EP1")])
-    expect column(get("/filings/EP1/cited-by"), "citing") == "US2"
-    post_filings([filing("US1"), filing("US2", published: none)])
-    expect column(get("/filings/EP1/cited-by"), "citing") == "US1"
-    withdraw_citations([citation("US1", "EP1")])
-    expect verdicts_on("EP1") == ""
-  })
-}
-
-test "one family citing another counts once, even when late links merge either of them" {
-  with_server(() => {
-    post_filings(["EP1", "EP2", "US1", "US2"].map(id => filing(id)))
-    post_citations([
-      citation("US1", "EP1", "2022-01-01"),
-      citation("US1", "EP1", "2023-01-01"),
-      citation("US2", "EP1", "2021-01-01", "applicant"),
-      citation("US2", "EP2", "2024-01-01"),
-    ])
-    expect totals_of("EP1") == (1, 2) and totals_of("EP2") == (1, 1)
-
-    post_link("EP2", "EP1")
-    expect totals_of("EP2") == (2, 2)
-    post_link("US2", "US1")
-    expect totals_of("EP2") == (1, 1)
-    expect get("/families/EP2/cited-by").json_at("items")
-      == `[{"family":"US1","title":"Title of US1","year":2010,"field":"H04L","first_cited":"2022-01-01"}]`
-    expect column(get("/families/EP2/cited-by?by=anyone"), "first_cited") == "2021-01-01"
-
-    post_link("US1", "EP2")
-    expect totals_of("US1") == (0, 0)
-    for (id, other) in [("US1", "EP2"), ("US2", "US1"), ("EP2", "EP1")] { withdraw_link(id, other) }
-
-    expect totals_of("EP1") == (1, 2) and totals_of("EP2") == (1, 1)
-  })
-}
-
-test "a pair counts for as long as one of its citations does" {
-  with_server(() => {
-    post_filings([
-      filing("EP1", owners: ["Acme"], transfers: [transfer("2022-01-01", ["Bolt"])]),
-      filing("US1", owners: ["Acme"]),
-    ])
-    (own, applicant) =
-      (citation("US1", "EP1", "2021-01-01"), citation("US1", "EP1", "2022-01-01", "applicant"))
-    post_citations([own, applicant])
-    expect totals_of("EP1") == (0, 1)
-    withdraw_citations([applicant])
-    expect totals_of("EP1") == (0, 0)
-  })
-}
-
-test "a family is ranked against those of its own year and field, by examiners unless asked" {
-  with_server(() => {
-    post_filings(["EP1", "EP2", "EP3"].map(id => filing(id)))
-    post_filings([filing("EP4", field: "A61K"), filing("EP5", published: none)])
-    post_filings(["US1", "US2"].map(id => filing(id, filed: "2011-01-01")))
-    post_citations([citation("US1", "EP2"), citation("US1", "EP4"), citation("US2", "EP4")])
-    post_citations(["US1", "US2"].map(id => citation(id, "EP3", source: "applicant")))
-
-    path = "/rankings?year=2010&field=H04L"
-    expect column(get(path), "family") == "EP2 EP1 EP3" and column(get(path), "rank") == "1 2 2"
-    expect column(get("{path}&by=anyone"), "family") == "EP3 EP2 EP1"
-    expect column(get("{path}&from={get("{path}&limit=2").text_at("next")}"), "rank") == "2"
-    expect get("/families/EP2").json_at("anyone")
-      == `{"cited_by":1,"rank":2,"out_of":3,"percentile":33.3,"times_average":1.00}`
-
-    // The merged family takes its earliest filing's year, and leaves the other cohort.
-    post_link("US2", "EP1")
-    expect get("/families/US2").int_at("year") == 2010
-    expect column(get("/rankings?year=2011&field=H04L"), "family") == "US1"
-    expect column(get("/rankings?year=1066&field=H04L"), "family") == ""
-    expect get("/rankings?year=2010").status() == 400
-  })
-}
-
-test "families are cited together once for each family that cites both" {
-  with_server(() => {
-    post_filings(["EP1", "EP2", "EP3", "US1", "US2", "US3"].map(id => filing(id)))
-    post_citations(["US1", "US2", "US3"].flat_map(id => [citation(id, "EP1"), citation(id, "EP3")]))
-    post_citations([citation("US1", "EP2"), citation("US2", "EP2", source: "applicant")])
-
-    path = "/families/EP1/cited-with"
-    expect column(get(path), "family") == "EP3"
-    expect column(get("{path}?at_least=1"), "together") == "3 1"
-    expect column(get("{path}?by=anyone"), "family") == "EP3 EP2"
-    expect column(get("{path}?by=anyone"), "together") == "3 2"
-
-    post_link("US1", "US2")
-    expect column(get("{path}?by=anyone&at_least=1"), "together") == "2 1"
-    expect get("/families/EP9/cited-with").status() == 404
-  })
-}
-
-test "an old family that's suddenly cited is a revival, until the burst is two years old" {
-  with_server(() => {
-    citing = ["US1", "US2", "US3", "US4"]
-    post_filings(["EP1", "EP2"].map(id => filing(id)) + citing.map(id => filing(id)))
-    post_citations(citing[..3].map(id => citation(id, "EP1", "2025-03-02")))
-    post_citations(citing.map(id => citation(id, "EP2", "2026-01-01", "applicant")))
-    expect column(get("/revivals"), "family") == "EP1"
-    expect column(get("/revivals?by=anyone&field=H04L"), "family") == "EP2 EP1"
-    expect column(get("/revivals?field=A61K"), "family") == ""
-
-    wait(24h)
-    expect column(get("/revivals"), "family") == ""
-    expect column(get("/revivals?as_of=2027-03-01"), "recent") == "3"
-    expect get("/revivals?as_of=0001-01-01").status() == 400
-    expect get("/revivals?as_of=9999-12-31").status() == 200
   })
 }
 
@@ -659,7 +169,7 @@ test "a search for a filing leaves out its family, and goes by that family's ear
 }
 
 test "an earlier relative changes a search only once it's published" {
-  with_offices(["EP", "US", "JP"], [], () => {
+  with_server(() => {
     post_prior_art()
     queries = ["for=US9&field=H04", "for=JP1&field=H04", "before=2011-01-01&known=EP1,JP1"]
     bodies = queries.map(query => search(query).body)
@@ -692,13 +202,6 @@ test "a search follows a late split, merge or sale" {
     sale = transfer("2021-01-01", ["Owner of US11", "Owner of US12"])
     post_filings([filing("EP6", "2007-04-02", "2008-10-08", field: "G06F", transfers: [sale])])
     expect found_together(query) == "US1 EP4 EP3: 2 1 1"
-  })
-}
-
-test "what an older build saved can be searched" {
-  with_server_on([("data/state.0", spellings_0), ("data/state.1", spellings_1)], () => {
-    expect found_by("before=2030-01-01&field=H04") == "EP1 EP2 US1 US2"
-    expect found_together("before=2030-01-01&known=EP1") == "EP2: 1"
   })
 }
 
@@ -762,7 +265,7 @@ test "a search is told the first of its ids that isn't a published filing" {
 
 // US1 and US2 aren't published yet.
 fn with_pending_filings(scene: fn()) {
-  with_offices(["EP", "US", "JP"], [], () => {
+  with_server(() => {
     post_filings([
       filing("EP1", "2005-03-01", "2006-09-06"),
       filing("EP2", "2023-01-10", "2024-07-17"),
@@ -858,7 +361,7 @@ test "another office's filing is a relative only while it's published" {
 
 // EP9 is old, and in another field. US1 and US2 aren't published yet.
 fn with_filings_to_link(scene: fn()) {
-  with_offices(["EP", "US", "JP"], [], () => {
+  with_server(() => {
     post_filings([
       filing("EP1", "2005-03-01", "2006-09-06"),
       filing("EP2", "2024-03-01", "2025-09-03"),
@@ -1241,7 +744,7 @@ test "posts that have waited for minutes get their usual answers" {
 test "whatever fails while offices post at once, each post is whole, and kept if acknowledged" {
   set_time_limit(5m)
   codes: List<Str> = ["EP", "US", "JP"]
-  with_offices(codes, [], () => {
+  with_server(() => {
     replies = simulate(
       () => tasks.map(
         codes,
