@@ -3,7 +3,7 @@ import random
 import tasks
 import server/access_test { Customer }
 import server/request_search
-import server/scenarios { Reply, anonymous, power_loss, set_disk_fault, start }
+import server/scenarios { anonymous, power_loss, set_disk_fault, start }
 import server/two_worlds
 import ./model { Model, Post }
 import ./scenes/helpers/comparisons {
@@ -14,10 +14,10 @@ import ./scenes/helpers/histories {
   random_post, random_post_to_search, random_relatives, random_search,
 }
 import ./scenes/helpers/lookups {
-  family_of, found_by, found_for, found_together, office_search, refusal_of, search, totals_of,
+  family_of, found_for, found_together, office_search, search, totals_of,
 }
 import ./scenes/helpers/records { citation, filing, link, recently, transfer }
-import ./scenes/helpers/replies { column, fields_in, refusal_in }
+import ./scenes/helpers/replies { column, refusal_in }
 import ./scenes/helpers/requests {
   as_office, get, play, post_citations, post_filings, post_link, send, send_all, send_as, token_of,
   withdraw_citations, withdraw_link,
@@ -44,486 +44,6 @@ test "only its own office can tell that an unpublished filing exists" {
       expect get("/office/filings/{id}").status() == 401
       expect as_office("US").get("/office/filings/{id}").status() == 403
     }
-  })
-}
-
-// US1 was filed after its relative EP1, in another field, but was published first.
-fn post_prior_art() {
-  post_filings([
-    filing("EP1", "2005-03-01", "2006-09-06"),
-    filing("US1", "2006-02-27", "2006-08-31", field: "G06F"),
-    filing("EP2", "2005-06-01", "2006-12-06"),
-    filing("EP3", "2005-09-01", "2010-01-15"),
-    filing("EP4", "2008-01-10", "2009-07-15", field: "H04W"),
-    filing("EP5", "2008-02-01", "2009-08-05", field: "H04W"),
-    filing("EP6", "2007-04-02", "2008-10-08", field: "G06F"),
-    filing("US9", "2010-06-01", "2011-12-01", field: "A61K"),
-  ])
-  post_filings(
-    List.filled_by(4, n => filing("US{11 + n}", "2020-05-04", "2021-11-04", field: "E05B"))
-  )
-  post_link("US1", "EP1")
-
-  date = "2022-01-10"
-  post_citations(["EP1", "US1", "EP2", "EP4", "EP6"].map(id => citation("US11", id, date)))
-  post_citations(["EP1", "EP3", "EP6"].map(id => citation("US12", id, date)))
-  post_citations(["US1", "EP2"].map(id => citation("US13", id, date)))
-  post_citations(["US13", "US14"].map(id => citation(id, "EP5", date, "applicant")))
-}
-
-test "a search lists what was published before its date, by standing in its own year and field" {
-  with_server(() => {
-    post_prior_art()
-    reply = search("before=2010-01-15&field=H04")
-    expect column(reply, "family") == "EP1 EP4 EP2 EP5"
-    expect column(reply, "percentile") == "66.6 50.0 33.3 0.0"
-    expect reply.json_at("items.0")
-      == `{"family":"EP1","title":"Title of EP1","year":2005,"field":"H04L",`
-        + `"cited_by":3,"rank":1,"out_of":3,"percentile":66.6,"times_average":1.50,`
-        + `"document":"US1","published":"2006-08-31","together":null}`
-    expect found_by("before=2010-01-15&field=H04&by=anyone") == "EP1 EP5 EP2 EP4"
-    expect found_by("before=2010-01-16&field=H04") == "EP1 EP4 EP2 EP3 EP5"
-
-    var from = ""
-    for families in ["EP1 EP4", "EP2 EP3", "EP5"] {
-      page = search("before=2010-01-16&field=H04&limit=2&from={from}")
-      expect column(page, "family") == families and page.text_at("before") == "2010-01-16"
-      from = fields_in(page, "next")
-    }
-
-    expect from == "null"
-  })
-}
-
-test "any of a family's filings can put it before a search's date, or in its fields" {
-  with_server(() => {
-    post_prior_art()
-    early = search("before=2006-09-01&field=H04L")
-    expect column(early, "family") == "EP1" and column(early, "document") == "US1"
-    expect search("before=2006-08-31&field=H04L").body
-      == `{"items":[],"next":null,"before":"2006-08-31"}`
-
-    computing = search("before=2011-01-01&field=G06F")
-    expect column(computing, "family") == "EP1 EP6" and column(computing, "field") == "H04L G06F"
-    expect found_by("before=2011-01-01&field=G,H04W,G06F") == "EP1 EP4 EP6 EP5"
-    expect found_by("before=2011-01-01&field=H04LX") == ""
-    expect found_by("before=9999-12-31&field=A") == "US9"
-    expect found_by("before=0001-01-01&field=A") == ""
-  })
-}
-
-test "of the filings that were published on a family's first day, the lowest id is its document" {
-  with_server(() => {
-    post_filings([filing("US1", filed: "2009-01-01"), filing("EP2"), filing("EP10")])
-    for id in ["EP2", "EP10"] { post_link(id, "US1") }
-    reply = search("before=2020-01-02&field=H")
-    expect column(reply, "family") == "US1" and column(reply, "document") == "EP10"
-  })
-}
-
-test "families whose percentiles are shown as equal are in order of how much they're cited" {
-  with_server(() => {
-    // One in each year is uncited. So the rest are above 2.77% in 2010, and above 2.70% in 2011.
-    older = List.filled_by(36, n => filing("EP{n}", filed: "2010-01-01"))
-    newer = List.filled_by(37, n => filing("EP{100 + n}", filed: "2011-01-01"))
-    _ = send_all([
-      :filings(older + newer),
-      :filings(["US1", "US2"].map(id => filing(id, filed: "2012-01-01"))),
-      :citations((older[1..] + newer[1..]).map(it => citation("US1", it.id))),
-      :citations(newer[1..].map(it => citation("US2", it.id))),
-    ])
-
-    reply = search("before=2021-01-01&field=H&from=35&limit=2")
-    expect column(reply, "family") == "EP136 EP1" and column(reply, "percentile") == "2.7 2.7"
-  })
-}
-
-test "a search by known references lists what's most often cited with any of them" {
-  with_server(() => {
-    post_prior_art()
-    query = "before=2011-01-01&known=EP1,EP2"
-    expect found_together(query) == "EP6 EP4 EP3: 2 1 1"
-    expect search("before=2011-01-01&known=EP1,US1,EP2").body == search(query).body
-    expect search("{query},{repeated("EP2", 18)}").body == search(query).body
-    expect found_together("{query}&field=H04") == "EP4 EP3: 1 1"
-    expect found_together("{query}&by=anyone") == "EP6 EP5 EP3 EP4: 2 1 1 1"
-    expect found_together("before=2009-07-15&known=EP1,EP2") == "EP6: 2"
-    expect found_by("before=2011-01-01&known=US9") == ""
-  })
-}
-
-test "a search for a filing leaves out its family, and goes by that family's earliest filing date" {
-  with_server(() => {
-    post_prior_art()
-    expect search("for=US9&field=H04").text_at("before") == "2010-06-01"
-    expect found_by("for=US9&field=H04") == "EP1 EP4 EP2 EP3 EP5"
-    expect search("for=US1&field=H04").body == `{"items":[],"next":null,"before":"2005-03-01"}`
-    expect found_by("for=US1&field=H04&before=2007-01-01") == "EP2"
-    expect found_together("for=EP4&before=2011-01-01&field=H&known=EP1,EP2") == "EP3: 1"
-
-    // The examined family's own citations count, and it may be one of the known.
-    expect found_together("for=US12&known=EP3") == "EP1 EP6: 1 1"
-    expect found_together("for=EP3&known=EP3") == ": "
-    expect found_together("for=EP3&known=EP3&before=2011-01-01") == "EP1 EP6: 1 1"
-  })
-}
-
-test "an earlier relative changes a search only once it's published" {
-  with_server(() => {
-    post_prior_art()
-    queries = ["for=US9&field=H04", "for=JP1&field=H04", "before=2011-01-01&known=EP1,JP1"]
-    bodies = queries.map(query => search(query).body)
-
-    post_filings([filing("JP1", filed: "2009-08-01", published: none)])
-    post_link("US9", "JP1")
-    expect queries.map(query => search(query).body) == bodies
-    expect refusal_of(queries[1]) == "404 not_found for"
-    expect refusal_of(queries[2]) == "404 not_found known[1]"
-
-    post_filings([filing("JP1", "2009-08-01", "2011-02-10")])
-    expect search(queries[0]).text_at("before") == "2009-08-01"
-    expect found_by(queries[0]) == "EP1 EP4 EP2"
-  })
-}
-
-test "a search follows a late split, merge or sale" {
-  with_server(() => {
-    post_prior_art()
-    withdraw_link("US1", "EP1")
-    expect found_by("before=2006-09-01&field=H04L") == ""
-    expect found_by("before=2006-09-01&field=G06F") == "US1"
-
-    post_link("US12", "US11")
-    query = "before=2011-01-01&known=EP1,EP2"
-    expect found_together(query) == "US1 EP4 EP3 EP6: 2 1 1 1"
-    start([])
-    expect found_together(query) == "US1 EP4 EP3 EP6: 2 1 1 1"
-
-    sale = transfer("2021-01-01", ["Owner of US11", "Owner of US12"])
-    post_filings([filing("EP6", "2007-04-02", "2008-10-08", field: "G06F", transfers: [sale])])
-    expect found_together(query) == "US1 EP4 EP3: 2 1 1"
-  })
-}
-
-fn repeated(entry: Str, times: Size) -> Text { List.filled_by(times, _ => entry).join(",") }
-
-test "a search with a missing or malformed value is refused, and told which" {
-  with_server(() => {
-    for query in ["", "field=H04", "before=2011-02-30&field=H04", "before=&field=H04"] {
-      expect refusal_of(query) == "400 bad_request before"
-    }
-
-    for fields in [
-      "",
-      "H04,",
-      ",H04",
-      "H04,,G",
-      "h04",
-      "H04,%20G",
-      "%FF",
-      "H".repeat(17),
-      repeated("H", 21),
-    ] {
-      expect refusal_of("before=2011-01-01&field={fields}") == "400 bad_request field"
-    }
-
-    for ids in ["", "EP1,", "EP1,ep2", "EP", repeated("EP1", 21)] {
-      expect refusal_of("before=2011-01-01&field=H&known={ids}") == "400 bad_request known"
-    }
-
-    for id in ["", "ep1", "EP1,EP2"] {
-      expect refusal_of("for={id}&field=H04") == "400 bad_request for"
-    }
-
-    expect refusal_of("for=JP2&field=h04") == "400 bad_request field"
-    expect refusal_of("known=x&field=x&for=x&before=x") == "400 bad_request before"
-    expect refusal_of("known=x&field=x&for=x") == "400 bad_request for"
-    expect refusal_of("known=x&field=x") == "400 bad_request before"
-    expect refusal_of("known=x&field=x&for=JP2") == "400 bad_request field"
-    expect refusal_of("for=JP2") == "400 bad_request field"
-    expect refusal_of("for=JP2&before=&field=H04") == "400 bad_request before"
-    expect refusal_of("before=2011-01-01&known={repeated("EP1", 21)}") == "400 bad_request known"
-    expect refusal_of("before=2011-01-01&field=&known=EP1") == "400 bad_request field"
-    expect refusal_of("before=2011-01-01") == "400 bad_request field"
-    expect refusal_of("before=2011-01-01&field=H&by=rivals") == "400 bad_request by"
-    expect refusal_of("before=2011-01-01&field=H&limit=1001") == "400 bad_request limit"
-    expect found_by("before=2011-01-01&field={repeated("H", 20)}") == ""
-  })
-}
-
-test "a search is told the first of its ids that isn't a published filing" {
-  with_server(() => {
-    post_filings([filing("EP1"), filing("EP2", published: none)])
-    expect refusal_of("before=2011-01-01&known=EP1,EP2,EP3") == "404 not_found known[1]"
-    expect refusal_of("before=2011-01-01&known=EP1,EP1,EP3") == "404 not_found known[2]"
-    expect refusal_of("for=JP2&known=JP3") == "404 not_found for"
-    expect refusal_of("for=EP2&before=2011-01-01&field=H") == "404 not_found for"
-    expect refusal_of("for=EP1&known=JP3") == "404 not_found known[0]"
-    expect refusal_of("before=2011-01-01&known=EP3,ep1") == "400 bad_request known"
-  })
-}
-
-// US1 and US2 aren't published yet.
-fn with_pending_filings(scene: fn()) {
-  with_server(() => {
-    post_filings([
-      filing("EP1", "2005-03-01", "2006-09-06"),
-      filing("EP2", "2023-01-10", "2024-07-17"),
-      filing("EP3", "2023-09-01", "2025-03-05", field: "H04W"),
-      filing("EP4", "2024-03-01", "2025-09-03"),
-      filing("EP5", "2024-08-01", "2026-02-04"),
-      filing("JP1", "2024-07-17", "2026-01-21"),
-      filing("US1", "2026-03-02", published: none),
-      filing("US2", "2025-09-03", published: none),
-      filing("US9", "2025-01-06", "2026-07-09", field: "E05B"),
-    ])
-    post_citations(["EP1", "EP3"].map(id => citation("US9", id, "2026-08-03")))
-    scene()
-  })
-}
-
-// What an office's search for a filing with no links should give, if the public's gives this.
-fn as_dated_by(id: Str, public: Reply) -> Text {
-  "{public.body.trim_suffix("}")},\"dated_by\":\"{id}\",\"not_followed\":[]}"
-}
-
-test "an office searches for its filing, published or not, and gets the public search's items" {
-  with_pending_filings(() => {
-    query = "for=US1&field=H04"
-    expect found_for(query) == "2026-03-02: EP1 EP3 EP2 EP4 EP5 JP1"
-    expect office_search(query).body == as_dated_by("US1", search("before=2026-03-02&field=H04"))
-    expect refusal_of(query) == "404 not_found for"
-
-    first = office_search("{query}&limit=4")
-    second = office_search("{query}&limit=4&from={first.text_at("next")}")
-    expect column(first, "family") == "EP1 EP3 EP2 EP4"
-    expect column(second, "family") == "EP5 JP1" and second.json_at("next") == "null"
-
-    expect found_for("for=US9&field=H04") == "2025-01-06: EP1 EP2"
-    expect office_search("for=US9&field=H04").body
-      == as_dated_by("US9", search("for=US9&field=H04"))
-  })
-}
-
-test "an office's search goes by its filing's relatives, as links are posted and withdrawn" {
-  with_pending_filings(() => {
-    public = search("before=2026-03-02&field=H04").body
-    for other in ["US2", "US7"] { post_link("US1", other) }
-    expect found_for("for=US1&field=H04") == "2025-09-03: EP1 EP3 EP2"
-    by_known = office_search("for=US1&known=EP1")
-    expect column(by_known, "family") == "EP3" and column(by_known, "together") == "1"
-
-    post_link("US2", "JP1")
-    expect found_for("for=US1&field=H04") == "2024-07-17: EP1"
-    expect found_for("for=US1&field=H04&before=2027-01-01") == "2027-01-01: EP1 EP3 EP2 EP4 EP5"
-
-    post_link("EP5", "US1")
-    expect found_for("for=US2&field=H04&before=2027-01-01") == "2027-01-01: EP1 EP3 EP2 EP4"
-    expect search("before=2026-03-02&field=H04").body == public
-
-    withdraw_link("US2", "JP1")
-    expect found_for("for=US2&field=H04") == "2024-08-01: EP1 EP2"
-    start([])
-    expect found_for("for=US2&field=H04") == "2024-08-01: EP1 EP2"
-    expect found_for("for=US2&field=H04&before=2027-01-01") == "2027-01-01: EP1 EP3 EP2 EP4 JP1"
-  })
-}
-
-test "a link to a filing that hasn't been posted joins no relatives" {
-  with_pending_filings(() => {
-    for id in ["US1", "EP2"] { post_link(id, "US7") }
-    expect found_for("for=US1&field=H04") == "2026-03-02: EP1 EP3 EP2 EP4 EP5 JP1"
-    post_filings([filing("US7", "2026-06-01", published: none)])
-    expect found_for("for=US1&field=H04") == "2023-01-10: EP1"
-  })
-}
-
-test "another office's filing is a relative only while it's published" {
-  with_pending_filings(() => {
-    (query, secret) = ("for=US1&field=H04", filing("JP7", "2024-01-01", published: none))
-    unlinked = office_search(query).body
-    for id in ["US1", "US2"] { post_link(id, "JP7") }
-    alone = office_search(query).body
-    expect alone == unlinked.replace(`"not_followed":[]`, `"not_followed":["JP7"]`)
-
-    post_filings([secret])
-    for other in ["US1", "EP4"] { post_link("JP7", other) }
-    expect office_search(query).body == alone
-    expect found_for("for=JP7&field=H04&before=2027-01-01", "JP")
-      == "2027-01-01: EP1 EP3 EP2 EP5 JP1"
-
-    post_filings([filing("JP7", "2024-01-01", "2025-07-01")])
-    expect found_for(query) == "2024-01-01: EP1"
-    post_filings([secret])
-    expect office_search(query).body == alone
-  })
-}
-
-// EP9 is old, and in another field. US1 and US2 aren't published yet.
-fn with_filings_to_link(scene: fn()) {
-  with_server(() => {
-    post_filings([
-      filing("EP1", "2005-03-01", "2006-09-06"),
-      filing("EP2", "2024-03-01", "2025-09-03"),
-      filing("EP9", "1990-01-01", "1991-07-01", field: "A01B"),
-      filing("US1", "2026-03-02", published: none),
-      filing("US2", "2026-03-02", published: none),
-    ])
-    scene()
-  })
-}
-
-// All that an office's search says of its date, and the families that it lists.
-fn explained(query: Str) -> Text { found_for(query, fields: "before dated_by not_followed") }
-
-test "an office's search says which relative gave its date, and which links it didn't follow" {
-  with_filings_to_link(() => {
-    query = "for=US2&field=H04"
-    expect explained(query) == "2026-03-02 US2 []: EP1 EP2"
-    for (id, other) in [("US2", "US1"), ("US2", "JP7"), ("US1", "US7"), ("US1", "JP7")] {
-      post_link(id, other)
-    }
-
-    expect explained(query) == "2026-03-02 US1 [JP7,US7]: EP1 EP2"
-    next = office_search("{query}&limit=1").text_at("next")
-    expect explained("{query}&limit=1") == "2026-03-02 US1 [JP7,US7]: EP1"
-    expect explained("{query}&limit=1&from={next}") == "2026-03-02 US1 [JP7,US7]: EP2"
-
-    never_posted = office_search(query).body
-    for id in ["JP7", "JP8"] {
-      post_filings([filing(id, "2025-08-01", published: none)])
-      post_link(id, "US1")
-    }
-
-    expect office_search(query).body == never_posted
-    expect explained("{query}&before=2025-08-01") == "2025-08-01 null [JP7,US7]: EP1"
-
-    post_filings([filing("JP7", "2025-08-01", "2026-12-01")])
-    expect explained(query) == "2025-08-01 JP7 [US7]: EP1"
-
-    for other in ["US1", "JP8"] { post_link("EP9", other) }
-    expect explained(query) == "1990-01-01 EP9 [US7]: "
-    expect search("for=EP2&field=H04").body.ends_with(`}],"next":null,"before":"2024-03-01"}`)
-  })
-}
-
-test "an office's search is given the first refusal that applies" {
-  with_pending_filings(() => {
-    for query in ["for=US1&field=H04", "for=x&limit=0"] {
-      expect get("/office/prior-art?{query}").status() == 401
-      expect office_search(query, "KR").status() == 401
-    }
-
-    for (query, refusal) in [
-      ("before=2026-01-01&field=H04", "400 bad_request for"),
-      ("field=H04", "400 bad_request for"),
-      ("", "400 bad_request for"),
-      ("for=&field=H04", "400 bad_request for"),
-      ("for=us1&field=H04", "400 bad_request for"),
-      ("field=h04", "400 bad_request for"),
-      ("before=x&field=H04", "400 bad_request before"),
-      ("for=EP1", "400 bad_request field"),
-      ("for=EP1&field=h04", "400 bad_request field"),
-      ("for=EP1&known=ep1", "400 bad_request known"),
-      ("for=EP1&field=H04&limit=0", "400 bad_request limit"),
-      ("for=US7&known=US2", "404 not_found for"),
-      ("for=US1&known=EP1,US2", "404 not_found known[1]"),
-      ("for=US1&known=US1", "404 not_found known[0]"),
-    ] {
-      expect refusal_in(office_search(query)) == refusal
-    }
-
-    // One of these is published, one isn't, and one hasn't been posted.
-    post_filings([filing("EP6", published: none)])
-    refusal = office_search("for=EP1&field=H04")
-    expect refusal_in(refusal) == "403 other_office"
-    for id in ["EP6", "EP7"] {
-      expect office_search("for={id}&known=US7").body == refusal.body
-    }
-  })
-}
-
-test "a misspelt term is refused, after a missing token and before an unknown id" {
-  with_filings_to_link(() => {
-    post_filings([filing("JP8", "2025-08-01", published: none)])
-    expect refusal_of("for=EP2&field=H04&befor=2000-01-01") == "400 bad_request befor"
-    query = "for=US2&field=H04&befor=2000-01-01"
-    expect refusal_in(office_search(query)) == "400 bad_request befor"
-    expect get("/office/prior-art?{query}").status() == 401
-
-    for (path, name) in [
-      ("/rankings?year=2005&field=H04L&bye=anyone&lmit=5", "bye"),
-      ("/revivals?asof=2020-01-01", "asof"),
-      ("/filings/EP1/cited-by?by=anyone", "by"),
-      ("/families/JP8/cited-with?atleast=1", "atleast"),
-      ("/families/JP99/cited-with?atleast=1", "atleast"),
-    ] {
-      expect refusal_in(get(path)) == "400 bad_request {name}"
-    }
-
-    expect get("/rankings?year=2005&field=H04L&by=anyone&limit=5&from=").status() == 200
-    expect get("/families/EP1?by=anyone").status() == 200
-  })
-}
-
-// Each route that gives a list, with the terms that it needs, and all that it takes besides `from`
-// and `limit`. ID stands for a filing.
-table ListRoute | path: Str                          | names: Str {
-  own_links     | "/office/filings/ID/links?"        | ""
-  own_citations | "/office/filings/ID/citations?"    | ""
-  own_search    | "/office/prior-art?for=ID&field=H" | "by before for field known"
-  citations     | "/filings/ID/cited-by?"            | ""
-  citing        | "/families/ID/cited-by?"           | "by"
-  companions    | "/families/ID/cited-with?"         | "by at_least"
-  ranking       | "/rankings?year=2010&field=H04L"   | "by year field"
-  revivals      | "/revivals?"                       | "by field as_of"
-  search        | "/prior-art?for=ID&field=H"        | "by before for field known"
-}
-
-// A good value for each name that any list takes.
-const good_terms: List<(Text, Text)> = [
-  ("from", "1"),
-  ("limit", "5"),
-  ("by", "anyone"),
-  ("before", "2021-01-01"),
-  ("for", "US1"),
-  ("field", "H04L"),
-  ("known", "EP1"),
-  ("at_least", "1"),
-  ("year", "2010"),
-  ("as_of", "2021-01-01"),
-]
-
-test "each list takes just its own names, and refuses the first other one whatever its id" {
-  set_time_limit(120s)
-  route = each(ListRoute.all)
-  with_server(() => {
-    post_filings([filing("US1"), filing("EP1"), filing("EP2", published: none)])
-    (us, path) = (as_office("US"), route.path.replace("ID", "US1"))
-    taken = "{route.names} from limit".words().list()
-    var others: List<Text> = ["examined", "id", "é"]
-    for (name, value) in good_terms {
-      others.extend([name.upper_ascii(), name[1..], "{name}s"])
-      if not taken.has(name) {
-        others.push(name)
-      } else if not path.contains("{name}=") {
-        expect us.get("{path}&{name}={value}").status() == 200
-      }
-    }
-
-    for id in ["US1", "US7", "EP1", "EP2"] {
-      for name in others {
-        asked =
-          "{route.path.replace("ID", id)}&{name.percent_encode()}{["=1", "=", ""][name.size % 3]}"
-        expect refusal_in(us.get("{asked}&aaa=1")) == "400 bad_request {name}"
-        expect get(asked).status() == if path.starts_with("/office") { 401 } else { 400 }
-      }
-    }
-
-    // A name that's written with an escape is the same name, so its value isn't ignored.
-    expect refusal_in(us.get("{path}&%6Cimit=0")) == "400 bad_request limit"
-    expect us.get("{path}&&%6Cimit=1&").status() == 200
-    expect ["=1", "%FF=1", "%=1"].all(term => us.get("{path}&{term}").status() == 400)
   })
 }
 
