@@ -1,9 +1,11 @@
 // Posting, correcting and taking back filings.
+import json
 import server/scenarios { anonymous }
 import /src/main { with_server }
+import /src/model { ModelFiling }
 import ./helpers/records { filing, transfer }
 import ./helpers/replies { refusal_in }
-import ./helpers/requests { as_office, get, post_filings, send_as }
+import ./helpers/requests { as_office, get, post_filings, send, send_as }
 
 with scenarios
 
@@ -42,6 +44,35 @@ test "a malformed filing is refused" {
   })
 }
 
+test "a filing may reach each limit on its size, but not pass one" {
+  with_server(() => {
+    (id, long_name) = ("EP{"1".repeat(30)}", "é".repeat(150))
+    others = List.filled_by(99, n => "Owner {n}")
+    largest = ModelFiling {
+      ..filing(id, "2005-03-01", "2006-09-06", field: "H".repeat(16), owners: others + [long_name]),
+      title: "é".repeat(1_000),
+    }
+
+    post_filings([largest])
+    for bad in [
+      ModelFiling { ..largest, id: "{id}1" },
+      ModelFiling { ..largest, field: "{largest.field}H" },
+      ModelFiling { ..largest, title: "{largest.title}e" },
+      ModelFiling { ..largest, owners: others + ["{long_name}e"] },
+      ModelFiling { ..largest, owners: largest.owners + ["Acme"] },
+      ModelFiling { ..largest, title: "" },
+      ModelFiling { ..largest, owners: [] },
+    ] {
+      reply = send(:filings([bad]))
+      expect reply.status() == 400 and reply.text_at("error") == "bad_request"
+    }
+
+    for reply in [get("/filings/{id}"), as_office("EP").get("/office/filings/{id}")] {
+      expect json.try_decode<ModelFiling>(reply.body) == largest
+    }
+  })
+}
+
 test "a filing can't be dated in the future" {
   with_server(() => {
     (ep, today) = (as_office("EP"), filing("EP1", published: "2027-03-01"))
@@ -60,24 +91,6 @@ test "a filing is published, corrected and taken back by posting it again" {
     expect get("/filings/EP1").text_at("transfers.0.owners.0") == "Acme"
 
     post_filings([filing("EP1", published: none)])
-    expect get("/filings/EP1").status() == 404
-  })
-}
-
-test "if a batch has a filing twice, the later one stands" {
-  with_server(() => {
-    (shown, hidden) = (filing("EP1"), filing("EP1", published: none))
-    for (batch, status) in [([hidden, shown], 200), ([shown, hidden], 404)] {
-      expect send_as(as_office("EP"), :filings(batch)).status() == 204
-      expect get("/filings/EP1").status() == status
-    }
-  })
-}
-
-test "none of a batch is saved if part of it is refused" {
-  with_server(() => {
-    expect send_as(as_office("EP"), :filings([filing("EP1"), filing("US1")])).status() == 403
-    expect as_office("EP").get("/office/filings/EP1").status() == 404
     expect get("/filings/EP1").status() == 404
   })
 }

@@ -1,7 +1,7 @@
 // Posting and withdrawing links, and the families that they make.
 import server/scenarios
 import /src/main { with_server }
-import ./helpers/lookups { family_of }
+import ./helpers/lookups { family_of, found_for }
 import ./helpers/records { filing, link }
 import ./helpers/replies { refusal_in }
 import ./helpers/requests { as_office, get, post_filings, post_link, send, send_as, withdraw_link }
@@ -48,5 +48,18 @@ test "a filing joins two families only while it's published" {
     post_filings([filing("US1", filed: "2001-01-01", published: none)])
     expect ["EP1", "EP2"].all(id => family_of(id) == id)
     expect get("/families/US1").status() == 404
+  })
+}
+
+test "a link from a filing to itself is accepted, and joins nothing" {
+  with_server(() => {
+    post_filings([
+      filing("EP1", "2005-03-01", "2006-09-06"),
+      filing("US1", "2026-03-02", published: none),
+    ])
+    for id in ["EP1", "US1"] { post_link(id, id) }
+    expect get("/families/EP1").json_at("filings") == `["EP1"]`
+    expect found_for("for=US1&field=H04", fields: "before dated_by not_followed")
+      == "2026-03-02 US1 []: EP1"
   })
 }

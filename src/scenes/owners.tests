@@ -4,7 +4,7 @@ import /src/main { with_server }
 import /src/model { ModelFiling }
 import ./helpers/lookups { family_of, totals_of, verdicts_on }
 import ./helpers/records { citation, filing, transfer }
-import ./helpers/requests { get, office_of, post_citations, post_filings, post_link }
+import ./helpers/requests { as_office, get, office_of, post_citations, post_filings, post_link }
 
 with scenarios
 
@@ -41,6 +41,25 @@ test "self-citation goes by the owners on the citation's date, even if a sale is
 
     post_filings([filing("US1", owners: ["Bolt"], transfers: [transfer("2022-01-01", ["Cog"])])])
     expect verdicts_on("EP1") == "counts same_owner counts"
+  })
+}
+
+test "a transfer from before a filing was filed counts, until a posting leaves `transfers` out" {
+  with_server(() => {
+    assigned = transfer("2004-01-01", ["Bolt"])
+    post_filings([
+      filing("EP1", "2005-03-01", "2006-09-06", owners: ["Acme"], transfers: [assigned]),
+      filing("US1", "2005-03-01", "2006-09-06", owners: ["Bolt"]),
+    ])
+    post_citations([citation("US1", "EP1", "2010-01-01")])
+    expect verdicts_on("EP1") == "same_owner" and totals_of("EP1") == (0, 0)
+
+    // This is written out, since a record always has `transfers`.
+    body = `{"filings":[{"id":"EP1","title":"Title of EP1","field":"H04L",`
+      + `"filed":"2005-03-01","published":"2006-09-06","owners":["Acme"]}]}`
+    expect as_office("EP").post("/office/filings", body).status() == 204
+    expect get("/filings/EP1").json_at("transfers") == "[]"
+    expect verdicts_on("EP1") == "counts" and totals_of("EP1") == (1, 1)
   })
 }
 

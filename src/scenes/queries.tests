@@ -2,9 +2,9 @@
 import server/scenarios
 import /src/main { with_server }
 import ./helpers/lookups { office_search, refusal_of }
-import ./helpers/records { filing }
-import ./helpers/replies { refusal_in }
-import ./helpers/requests { as_office, get, post_filings }
+import ./helpers/records { citation, filing }
+import ./helpers/replies { column, refusal_in }
+import ./helpers/requests { as_office, get, post_citations, post_filings, post_link }
 
 with scenarios
 
@@ -90,5 +90,26 @@ test "each list takes just its own names, and refuses the first other one whatev
     expect refusal_in(us.get("{path}&%6Cimit=0")) == "400 bad_request limit"
     expect us.get("{path}&&%6Cimit=1&").status() == 200
     expect ["=1", "%FF=1", "%=1"].all(term => us.get("{path}&{term}").status() == 400)
+  })
+}
+
+test "a name that's given twice is refused" {
+  with_server(() => {
+    expect refusal_of("before=2000-01-01&before=2027-01-01&field=H04") == "400 bad_request before"
+    expect refusal_in(get("/rankings?year=2005&field=H04L&field=G06F")) == "400 bad_request field"
+  })
+}
+
+test "a cursor for a family's citers gives the first page once the family is renamed" {
+  with_server(() => {
+    post_filings([filing("EP1", "2004-01-01", "2006-09-06")])
+    post_filings(["EP2", "US1", "US2"].map(id => filing(id, "2005-03-01", "2006-09-06")))
+    post_citations(["US1", "US2"].map(id => citation(id, "EP2", "2010-01-01")))
+    first_page = "/families/EP2/cited-by?limit=1"
+    second_page = "{first_page}&from={get(first_page).text_at("next")}"
+    expect column(get(second_page), "family") == "US2"
+
+    post_link("EP2", "EP1")
+    expect column(get(second_page), "family") == "US1"
   })
 }
