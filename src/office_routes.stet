@@ -11,7 +11,7 @@ import ./filing { Filing, FilingId }
 import ./link { Link }
 import ./office
 import ./paging { Page, PageQuery, whole_list_limits }
-import ./search { Search, SearchReply, SearchWanted }
+import ./search { Search, SearchReply, SearchQuery }
 import ./state { database }
 import ./turns { in_turn }
 
@@ -92,11 +92,11 @@ fn list_links(
   caller: SignedIn<Text>,
   request: Request,
   id: FilingId,
-  paged: PageQuery,
+  page_query: PageQuery,
 ) -> Page<Link> {
-  wanted = paged.alone_in(request)
+  pager = page_query.checked(request)
   database.read(request, state => {
-    Page(state.register.links_from(office.signed_in(caller), id, wanted.from, wanted.limit))
+    Page(state.register.links_from(office.signed_in(caller), id, pager.from, pager.limit))
   })
 }
 
@@ -122,11 +122,11 @@ fn list_citations(
   caller: SignedIn<Text>,
   request: Request,
   id: FilingId,
-  paged: PageQuery,
+  page_query: PageQuery,
 ) -> Page<Citation> {
-  wanted = paged.alone_in(request)
+  pager = page_query.checked(request)
   database.read(request, state => {
-    Page(state.register.citations_from(office.signed_in(caller), id, wanted.from, wanted.limit))
+    Page(state.register.citations_from(office.signed_in(caller), id, pager.from, pager.limit))
   })
 }
 
@@ -142,22 +142,22 @@ OfficeSearchReply is Json { writes_null = true }
 fn list_prior_art(
   caller: SignedIn<Text>,
   request: Request,
-  asked: SearchWanted,
-  paged: PageQuery,
+  query: SearchQuery,
+  page_query: PageQuery,
 ) -> OfficeSearchReply {
   claim if succeeds {
-    asked.examined is some(id) and office.is_filed_at(id, caller.id)
+    query.examined is some(id) and office.is_filed_at(id, caller.id)
   }
 
-  wanted = paged.beside(asked, request)
-  id = error.check_field("for", asked.examined, "is needed")
-  search = Search(asked)
+  pager = page_query.checked_with(query, request)
+  id = error.check_field("for", query.examined, "is needed")
+  search = Search(query)
   database.read(request, state => {
     relatives = state.register.relatives(office.signed_in(caller), id)
       else fail error.with_field(error.not_found(), "for")
     OfficeSearchReply {
-      found: format.Flat(search.answer(state.catalog, relatives.invention, wanted)),
-      dated_by: if asked.before is none { relatives.first_filed } else { none },
+      found: format.Flat(search.answer(state.catalog, relatives.invention, pager)),
+      dated_by: if query.before is none { relatives.first_filed } else { none },
       not_followed: relatives.not_followed,
     }
   })

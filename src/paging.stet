@@ -9,32 +9,33 @@ import server/store
 
 pub type PageSize = Int where 1 <= it <= 1_000
 
-// `from` is the previous page's `next`.
+// As the caller sent it, like each type whose name ends in Query. `from` is the previous page's
+// `next`.
 pub type PageQuery { from: Text = "", limit: PageSize = 50 }
 pub PageQuery is http.Query
 
-// The library ignores a name that it doesn't know, so a misspelt term would give the wrong list. A
-// route can only get one of these by having its query's names checked.
-pub check PageWanted { pub readonly from: Text, pub readonly limit: PageSize }
+// The page to send. A route can only get one by having its query's names checked, since the library
+// ignores a name that it doesn't know, and a misspelt term would then give the wrong list.
+pub check Pager { pub readonly from: Text, pub readonly limit: PageSize }
 
 const names_in<T: http.Query>: List<Str> = format.names_of<T, http.InQuery>()
 
 // For a list that takes no other terms.
-pub fn PageQuery.alone_in(self, request: http.Request) -> PageWanted { @checked(request, []) }
+pub fn PageQuery.checked(self, request: http.Request) -> Pager { @to_pager(request, []) }
 
-// For a list that also takes these terms.
-pub fn PageQuery.beside<T: http.Query>(self, _terms: T, request: http.Request) -> PageWanted {
-  @checked(request, names_in<T>)
+// For a list that also takes this query's terms.
+pub fn PageQuery.checked_with<T: http.Query>(self, _query: T, request: http.Request) -> Pager {
+  @to_pager(request, names_in<T>)
 }
 
-fn PageQuery.checked(self, request: http.Request, other_names: [Str]) -> PageWanted {
+fn PageQuery.to_pager(self, request: http.Request, other_names: [Str]) -> Pager {
   for param in url.parse_query(request.target().cut('?').1 else "") {
     if not names_in<PageQuery>.has(param.name) and not other_names.has(param.name) {
       fail error.with_field(error.bad_request("isn't a term that this list takes"), param.name)
     }
   }
 
-  PageWanted { from: @from, limit: @limit }
+  Pager { from: @from, limit: @limit }
 }
 
 pub data Page<T> { items: List<T>, next: Text? }
@@ -50,7 +51,7 @@ pub const whole_list_limits = http.Options { memory: system.no_limit, time_limit
 
 // A page of a list that's worked out for each request. Its cursor is a position. As in the store,
 // one that can't be read gives the first page.
-pub fn PageWanted.select<T: Copy + Owned, Item: Owned>(
+pub fn Pager.select<T: Copy + Owned, Item: Owned>(
   self,
   all: [T],
   to_item: fn(T) -> Item,

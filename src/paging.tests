@@ -1,5 +1,5 @@
 fn page_from(from: Str) -> (List<Int>, Text?) {
-  page = PageWanted { from, limit: 2 }.select([10, 20, 30, 40], n => n)
+  page = Pager { from, limit: 2 }.select([10, 20, 30, 40], n => n)
   (page.items, page.next)
 }
 

@@ -16,7 +16,7 @@ import ./pairs { Basis }
 import ./rankings { Cohort, Standing }
 import ./revivals { Periods }
 import ./ruling { Ruling }
-import ./search { Search, SearchReply, SearchWanted, family_named_in }
+import ./search { Search, SearchReply, SearchQuery, family_named_in }
 import ./state { read_catalog }
 
 pub fn add_routes(edit router: http.Router<Text>) {
@@ -61,12 +61,12 @@ fn list_citations(
   _: Anyone,
   request: Request,
   id: FilingId,
-  paged: PageQuery,
+  page_query: PageQuery,
 ) -> Page<CitationReply> {
-  wanted = paged.alone_in(request)
+  pager = page_query.checked(request)
   read_catalog(request, catalog => {
     if not catalog.filings.has(id) { fail error.not_found() }
-    page = catalog.tally.citations_of(id, wanted.from, wanted.limit)
+    page = catalog.tally.citations_of(id, pager.from, pager.limit)
     items = page.items.map(((citation, ruling)) => CitationReply {
       citation: format.Flat(citation),
       verdict: verdict_of(ruling),
@@ -95,20 +95,20 @@ fn show_family(_: Anyone, request: Request, id: FilingId) -> FamilyReply {
   })
 }
 
-data BasisWanted is http.Query { by: Basis = :examiners }
+data BasisQuery is http.Query { by: Basis = :examiners }
 data CitingFamily is Json { label: format.Flat<FamilyLabel>, first_cited: Date }
 
 fn list_citing_families(
   _: Anyone,
   request: Request,
   id: FilingId,
-  basis: BasisWanted,
-  paged: PageQuery,
+  query: BasisQuery,
+  page_query: PageQuery,
 ) -> Page<CitingFamily> {
-  wanted = paged.beside(basis, request)
+  pager = page_query.checked_with(query, request)
   read_catalog(request, catalog => {
     family = find_family(catalog, id)
-    page = catalog.tally.pairs.page_citing(basis.by, family, wanted.from, wanted.limit)
+    page = catalog.tally.pairs.page_citing(query.by, family, pager.from, pager.limit)
     items = page.items.map(((citing, first_cited)) => CitingFamily {
       label: label(catalog, citing),
       first_cited,
@@ -119,40 +119,40 @@ fn list_citing_families(
 }
 
 type Times = Int where it >= 1
-data CompanionsWanted is http.Query { by: Basis = :examiners, at_least: Times = 2 }
+data CompanionsQuery is http.Query { by: Basis = :examiners, at_least: Times = 2 }
 data CompanionReply is Json { label: format.Flat<FamilyLabel>, together: Int }
 
 fn list_companions(
   _: Anyone,
   request: Request,
   id: FilingId,
-  asked: CompanionsWanted,
-  paged: PageQuery,
+  query: CompanionsQuery,
+  page_query: PageQuery,
 ) -> Page<CompanionReply> {
-  wanted = paged.beside(asked, request)
+  pager = page_query.checked_with(query, request)
   read_catalog(request, catalog => {
     family = find_family(catalog, id)
-    found = cocitation.companions(catalog.tally.pairs, asked.by, family, asked.at_least)
-    wanted.select(found, it => CompanionReply {
+    found = cocitation.companions(catalog.tally.pairs, query.by, family, query.at_least)
+    pager.select(found, it => CompanionReply {
       label: label(catalog, it.family),
       together: it.together,
     })
   })
 }
 
-data CohortWanted is http.Query { year: Int, field: Field, by: Basis = :examiners }
+data CohortQuery is http.Query { year: Int, field: Field, by: Basis = :examiners }
 data RankedFamily is Json { label: format.Flat<FamilyLabel>, standing: format.Flat<Standing> }
 
 fn list_ranking(
   _: Anyone,
   request: Request,
-  asked: CohortWanted,
-  paged: PageQuery,
+  query: CohortQuery,
+  page_query: PageQuery,
 ) -> Page<RankedFamily> {
-  wanted = paged.beside(asked, request)
+  pager = page_query.checked_with(query, request)
   read_catalog(request, catalog => {
-    cohort = Cohort { year: asked.year, field: asked.field }
-    page = catalog.rankings.page(asked.by, cohort, wanted.from, wanted.limit)
+    cohort = Cohort { year: query.year, field: query.field }
+    page = catalog.rankings.page(query.by, cohort, pager.from, pager.limit)
     items = page.items.map(((family, standing)) => RankedFamily {
       label: label(catalog, family),
       standing: format.Flat(standing),
@@ -162,21 +162,21 @@ fn list_ranking(
   })
 }
 
-data RevivalsWanted is http.Query { by: Basis = :examiners, field: Field?, as_of: Date? }
+data RevivalsQuery is http.Query { by: Basis = :examiners, field: Field?, as_of: Date? }
 data RevivalReply is Json { label: format.Flat<FamilyLabel>, recent: Int, earlier: Int }
 
 fn list_revivals(
   _: Anyone,
   request: Request,
-  asked: RevivalsWanted,
-  paged: PageQuery,
+  query: RevivalsQuery,
+  page_query: PageQuery,
 ) -> Page<RevivalReply> {
-  wanted = paged.beside(asked, request)
-  as_of = asked.as_of else time.date(Clock.now())
+  pager = page_query.checked_with(query, request)
+  as_of = query.as_of else time.date(Clock.now())
   periods = error.check_field("as_of", Periods.ending(as_of), "is too early")
   read_catalog(request, catalog => {
-    found = revivals.find(catalog, asked.by, periods, asked.field)
-    wanted.select(found, it => RevivalReply {
+    found = revivals.find(catalog, query.by, periods, query.field)
+    pager.select(found, it => RevivalReply {
       label: label(catalog, it.family),
       recent: it.recent,
       earlier: it.earlier,
@@ -187,21 +187,21 @@ fn list_revivals(
 fn list_prior_art(
   _: Anyone,
   request: Request,
-  asked: SearchWanted,
-  paged: PageQuery,
+  query: SearchQuery,
+  page_query: PageQuery,
 ) -> SearchReply {
-  wanted = paged.beside(asked, request)
-  if asked.before is none and asked.examined is none {
+  pager = page_query.checked_with(query, request)
+  if query.before is none and query.examined is none {
     fail error.with_field(error.bad_request("is needed unless `for` is given"), "before")
   }
 
-  search = Search(asked)
+  search = Search(query)
   read_catalog(request, catalog => {
-    examined = asked.examined.map(id => {
+    examined = query.examined.map(id => {
       family = family_named_in(catalog, "for", id)
       Invention { filings: [family], priority_date: catalog.earliest_filing(family).filed }
     })
 
-    search.answer(catalog, examined, wanted)
+    search.answer(catalog, examined, pager)
   })
 }

@@ -8,12 +8,12 @@ import ./catalog { Catalog }
 import ./families { FamilyId }
 import ./filing { Field, FilingId, Invention }
 import ./labels { FamilyLabel, label }
-import ./paging { Page, PageWanted }
+import ./paging { Page, Pager }
 import ./pairs { Basis }
 import ./prior_art { Terms }
 import ./rankings { Standing }
 
-pub data SearchWanted {
+pub data SearchQuery {
   by: Basis = :examiners,
   before: Date?,
   examined: FilingId?,
@@ -22,7 +22,7 @@ pub data SearchWanted {
 }
 
 // An empty value is refused. If it were taken as left out, the search would offer too much.
-pub SearchWanted is http.Query {
+pub SearchQuery is http.Query {
   null_is_none = false
   examined as "for"
 }
@@ -30,12 +30,12 @@ pub SearchWanted is http.Query {
 // A well-formed query, apart from its `for`, which the route looks up.
 pub type Search { by: Basis, before: Date?, fields: List<Field>, known: List<FilingId> }
 
-pub fn Search.new(asked: SearchWanted) -> Search {
-  if asked.field is none and asked.known is none {
+pub fn Search.new(query: SearchQuery) -> Search {
+  if query.field is none and query.known is none {
     fail error.with_field(error.bad_request("is needed unless `known` is given"), "field")
   }
 
-  Search { by: asked.by, before: asked.before, fields: asked.fields(), known: asked.known_ids() }
+  Search { by: query.by, before: query.before, fields: query.fields(), known: query.known_ids() }
 }
 
 const max_entries = 20
@@ -51,12 +51,12 @@ fn read_entries<T: Owned>(text: Str, read: fn(Str) -> T?) -> List<T>? {
   entries
 }
 
-fn SearchWanted.fields(self) -> List<Field> {
+fn SearchQuery.fields(self) -> List<Field> {
   fields = read_entries(@field else return [], entry => Field.of(entry))
   error.check_field("field", fields, "must be 1 to 20 fields, with commas between")
 }
 
-fn SearchWanted.known_ids(self) -> List<FilingId> {
+fn SearchQuery.known_ids(self) -> List<FilingId> {
   ids = read_entries(@known else return [], entry => FilingId.of(entry))
   error.check_field("known", ids, "must be 1 to 20 ids of filings, with commas between")
 }
@@ -78,12 +78,7 @@ MatchReply is Json { writes_null = true }
 
 pub data SearchReply is Json { page: format.Flat<Page<MatchReply>>, before: Date }
 
-pub fn Search.answer(
-  self,
-  catalog: Catalog,
-  examined: Invention?,
-  wanted: PageWanted,
-) -> SearchReply {
+pub fn Search.answer(self, catalog: Catalog, examined: Invention?, pager: Pager) -> SearchReply {
   claim if succeeds { result.before == (@before else examined?.priority_date) }
 
   // Each document in the reply was published before the date that the reply gives.
@@ -111,7 +106,7 @@ pub fn Search.answer(
     examined: Set.of(own_families),
   }
 
-  page = wanted.select(prior_art.search(catalog, terms), it => MatchReply {
+  page = pager.select(prior_art.search(catalog, terms), it => MatchReply {
     label: label(catalog, it.family),
     standing: format.Flat(catalog.rankings.standing_of(@by, it.family)),
     document: it.document.id,
