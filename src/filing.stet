@@ -32,9 +32,6 @@ pub data Filing is Json {
 
 pub type PublishedFiling = Filing where it.published is not none
 
-// Filings for one invention, and the earliest date on which it was filed.
-pub data Invention { filings: List<FilingId>, priority_date: Date }
-
 pub fn Filing.ownership(self) -> Ownership {
   claim result.owners == @owners and result.transfers == @transfers
 

@@ -11,7 +11,7 @@ import ./filing { Filing, FilingId }
 import ./link { Link }
 import ./office
 import ./paging { Page, PageQuery, whole_list_limits }
-import ./search { Search, SearchReply, SearchQuery }
+import ./search { OfficeSearch, OfficeSearchReply, SearchQuery }
 import ./state { database }
 import ./turns { in_turn }
 
@@ -130,15 +130,6 @@ fn list_citations(
   })
 }
 
-// `dated_by` is none if the office gave the date itself.
-data OfficeSearchReply {
-  found: format.Flat<SearchReply>,
-  dated_by: FilingId?,
-  not_followed: List<FilingId>,
-}
-
-OfficeSearchReply is Json { writes_null = true }
-
 fn list_prior_art(
   caller: SignedIn<Text>,
   request: Request,
@@ -146,19 +137,14 @@ fn list_prior_art(
   page_query: PageQuery,
 ) -> OfficeSearchReply {
   claim if succeeds {
-    query.examined is some(id) and office.is_filed_at(id, caller.id)
+    query.for_filing is some(id) and office.is_filed_at(id, caller.id)
   }
 
   pager = page_query.checked_with(query, request)
-  id = error.check_field("for", query.examined, "is needed")
-  search = Search(query)
+  search = OfficeSearch(query)
   database.read(request, state => {
-    relatives = state.register.relatives(office.signed_in(caller), id)
+    relatives = state.register.relatives(office.signed_in(caller), search.for_filing)
       else fail error.with_field(error.not_found(), "for")
-    OfficeSearchReply {
-      found: format.Flat(search.answer(state.catalog, relatives.invention, pager)),
-      dated_by: if query.before is none { relatives.first_filed } else { none },
-      not_followed: relatives.not_followed,
-    }
+    search.answer(state.catalog, relatives, pager)
   })
 }

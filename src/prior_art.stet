@@ -15,7 +15,7 @@ pub data Terms {
   before: Date,
   fields: List<Field>,  // Each covers all the fields that begin with it.
   known: Set<FamilyId>,
-  examined: Set<FamilyId>,
+  examined: Set<FamilyId>,  // These have a filing for the invention that's being examined.
 } where not fields.is_empty() or not known.is_empty()
 
 // All that a search needs of a published filing.

@@ -9,14 +9,14 @@ import ./catalog { Catalog }
 import ./citation { Citation }
 import ./cocitation
 import ./families { FamilyId }
-import ./filing { Field, Filing, FilingId, Invention }
+import ./filing { Field, Filing, FilingId }
 import ./labels { FamilyLabel, label }
 import ./paging { Page, PageQuery, whole_list_limits }
 import ./pairs { Basis }
 import ./rankings { Cohort, Standing }
 import ./revivals { Periods }
 import ./ruling { Ruling }
-import ./search { Search, SearchReply, SearchQuery, family_named_in }
+import ./search { PublicSearch, SearchQuery, SearchReply }
 import ./state { read_catalog }
 
 pub fn add_routes(edit router: http.Router<Text>) {
@@ -191,17 +191,6 @@ fn list_prior_art(
   page_query: PageQuery,
 ) -> SearchReply {
   pager = page_query.checked_with(query, request)
-  if query.before is none and query.examined is none {
-    fail error.with_field(error.bad_request("is needed unless `for` is given"), "before")
-  }
-
-  search = Search(query)
-  read_catalog(request, catalog => {
-    examined = query.examined.map(id => {
-      family = family_named_in(catalog, "for", id)
-      Invention { filings: [family], priority_date: catalog.earliest_filing(family).filed }
-    })
-
-    search.answer(catalog, examined, pager)
-  })
+  search = PublicSearch(query)
+  read_catalog(request, catalog => search.answer(catalog, pager))
 }

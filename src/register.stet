@@ -8,7 +8,7 @@ import server/store
 import ./catalog { Catalog }
 import ./chains { are_linked }
 import ./citation { Citation, CitationKey, CitationTable, citations_at }
-import ./filing { Filing, FilingId, Invention, PublishedFiling }
+import ./filing { Filing, FilingId, PublishedFiling }
 import ./link { Link, LinkKey, LinkTable, links_at, neighbors }
 import ./office { Office, is_filed_at }
 
@@ -72,19 +72,23 @@ pub fn Register.links_from(
   @links.all().under(id).page(cursor, limit, (key, _) => Link.from_key(key))
 }
 
-// `first_filed` gave the invention its date. `not_followed` has each id that the office has linked
-// one of the invention's filings to, and that isn't one of them.
-pub data Relatives { invention: Invention, first_filed: FilingId, not_followed: List<FilingId> }
+pub data Relatives {
+  filings: List<FilingId>,
+  first_filed: FilingId,         // the earliest of them, or the lowest id of a tie
+  priority_date: Date,           // the day on which that one was filed
+  not_followed: List<FilingId>,  // the other ids that the office has linked any of them to
+}
 
 // A filing and its relatives, or none if it hasn't been posted. The chains of links go only through
 // filings that the office may know of, or their dates and families would give the others away.
 pub fn Register.relatives(self, by: Office, id: FilingId) -> Relatives? {
   claim succeeds == is_filed_at(id, by.code)
   claim if succeeds { (result is none) == (@posted(id) is none) }
-  claim if succeeds and result is some(Relatives { invention, first_filed, not_followed }) {
-    @are_relatives(by, id, invention.filings)
-      and @is_first_filed(first_filed, invention.priority_date, invention.filings)
-      and @are_loose_ends(by, invention.filings, not_followed)
+  claim if succeeds
+      and result is some(Relatives { filings, first_filed, priority_date, not_followed }) {
+    @are_relatives(by, id, filings)
+      and @is_first_filed(first_filed, priority_date, filings)
+      and @are_loose_ends(by, filings, not_followed)
   }
 
   by.permit(id)
@@ -92,7 +96,7 @@ pub fn Register.relatives(self, by: Office, id: FilingId) -> Relatives? {
   filings = @linked_to(by, id)
   (priority_date, first_filed) = @first_filed(filings)
   not_followed = @loose_ends(by, filings)
-  Relatives { invention: Invention { filings, priority_date }, first_filed, not_followed }
+  Relatives { filings, first_filed, priority_date, not_followed }
 }
 
 // This isn't `graph.reachable`, for the same reason as `Families.connected_to`.

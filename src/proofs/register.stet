@@ -71,9 +71,9 @@ pub proof fn relatives_keep_secrets(one: Register, other: Register, by: Office, 
 
   claim (one.relatives(by, id) is none) == (other.relatives(by, id) is none)
   claim if one.relatives(by, id) is some(a) and other.relatives(by, id) is some(b) {
-    a.invention.priority_date == b.invention.priority_date
+    a.priority_date == b.priority_date
       and a.first_filed == b.first_filed
-      and every it: FilingId { a.invention.filings.has(it) == b.invention.filings.has(it) }
+      and every it: FilingId { a.filings.has(it) == b.filings.has(it) }
   }
 
   // Nor do they change which of the office's own links are said not to be followed.
@@ -84,7 +84,7 @@ pub proof fn relatives_keep_secrets(one: Register, other: Register, by: Office, 
   }
 
   if one.relatives(by, id) returns some(a) and other.relatives(by, id) returns some(b) {
-    (ours, theirs) = (a.invention.filings, b.invention.filings)
+    (ours, theirs) = (a.filings, b.filings)
     is_found_in_both(one, other, by, id, ours, theirs, ours.size)
     is_found_in_both(other, one, by, id, theirs, ours, theirs.size)
   }

@@ -67,7 +67,7 @@ test "each list takes just its own names, and refuses the first other one whatev
     post_filings([filing("US1"), filing("EP1"), filing("EP2", published: none)])
     (us, path) = (as_office("US"), route.path.replace("ID", "US1"))
     taken = "{route.names} from limit".words().list()
-    var others: List<Text> = ["examined", "id", "é"]
+    var others: List<Text> = ["for_filing", "examined", "id", "é"]
     for (name, value) in good_terms {
       others.extend([name.upper_ascii(), name[1..], "{name}s"])
       if not taken.has(name) {
