@@ -1,5 +1,6 @@
 // Finds the families that are often cited together.
 import ./families { FamilyId }
+import ./filing { sort_key }
 import ./pairs { Basis, Pairs }
 
 // `together` is the number of families that cite both this one and the one that was asked about.
@@ -14,7 +15,7 @@ pub fn companions(pairs: Pairs, basis: Basis, family: FamilyId, at_least: Int) -
     }
   }
 
-  found.sorted_by(companion => (-companion.together, companion.family[..]))
+  found.sorted_by(companion => (-companion.together, sort_key(companion.family)))
 }
 
 pub spec fn cites_any(pairs: Pairs, basis: Basis, citing: FamilyId, known: Set<FamilyId>) -> Bool {

@@ -15,6 +15,10 @@ pub type FilingId = Text
   where 3 <= it.size <= 32 and is_code(it) and is_office_code(it.first_bytes(2)),
     "must be an office's two capital letters, and then 1 to 30 capital letters or digits"
 
+// An id as part of a sort's key. It's borrowed, since a key that owned it would copy each id in a
+// list that may have millions.
+pub fn sort_key(id: FilingId) -> Str { id[..] }
+
 // A field of technology, in whatever classification the offices agree on, such as "H04L".
 pub type Field = Text
   where 1 <= it.size <= 16 and is_code(it), "must be 1 to 16 capital letters or digits"

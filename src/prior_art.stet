@@ -5,7 +5,7 @@ import time { Date }
 import ./catalog { Catalog }
 import ./cocitation { cites_any, count_cited, families_citing_any }
 import ./families { FamilyId }
-import ./filing { Field, FilingId }
+import ./filing { Field, FilingId, sort_key }
 import ./pairs { Basis, Pairs }
 import ./rankings { Percent, Rankings, Score }
 
@@ -50,7 +50,7 @@ pub fn search(catalog: Catalog, terms: Terms) -> List<Match> {
   }
 
   // Lookups are much faster in order of id.
-  in_order = candidates(catalog, terms).sorted_by(((family, _)) => family[..])
+  in_order = candidates(catalog, terms).sorted_by(((family, _)) => sort_key(family))
   prove in_order.all_distinct(it => it.0)
   found = in_order.filter_map(((family, together)) => {
     Match { family, document: try document_to_cite(catalog, terms, family), together }
@@ -140,7 +140,7 @@ fn document_to_cite(catalog: Catalog, terms: Terms, family: FamilyId) -> Documen
   is_covered = documents.any(it => terms.fields.any(field => it.field.starts_with(field)))
   if not terms.fields.is_empty() and not is_covered { return none }
 
-  first = try documents.min_by(it => (it.published, it.id[..]))
+  first = try documents.min_by(it => (it.published, sort_key(it.id)))
   if first.published < terms.before { first } else { none }
 }
 
@@ -168,5 +168,5 @@ fn best_first(take found: List<Match>, rankings: Rankings, basis: Basis) -> List
     ranked.push((place, it))
   }
 
-  ranked.sorted_by(((place, it)) => (place, it.family[..])).map(((_, it)) => it)
+  ranked.sorted_by(((place, it)) => (place, sort_key(it.family))).map(((_, it)) => it)
 }

@@ -2,7 +2,7 @@
 import time { Date }
 import ./catalog { Catalog }
 import ./families { FamilyId }
-import ./filing { Field }
+import ./filing { Field, sort_key }
 import ./pairs { Basis }
 
 const min_age_years = 10
@@ -51,5 +51,5 @@ pub fn find(catalog: Catalog, basis: Basis, periods: Periods, field: Field?) -> 
     if is_sudden(recent, earlier) { found.push(Revival { family, recent, earlier }) }
   }
 
-  found.sorted_by(revival => (-revival.surplus(), revival.family[..]))
+  found.sorted_by(revival => (-revival.surplus(), sort_key(revival.family)))
 }
