@@ -172,18 +172,18 @@ pub fn OfficeSearch.answer(
 ) -> OfficeSearchReply {
   claim if succeeds { result.found.value.is_in_time(catalog) }
   claim if succeeds {
-    result.found.value.before == (@before else relatives.priority_date)
+    result.found.value.before == (@before else relatives.first_filed.filed)
   }
 
   claim if succeeds {
     every id in relatives.filings { result.found.value.leaves_out(catalog, id) }
   }
 
-  before = @before else relatives.priority_date
+  before = @before else relatives.first_filed.filed
   examined = Set.of(relatives.filings.filter_map(id => catalog.families.family_of(id)))
   OfficeSearchReply {
     found: format.Flat(@criteria.answer(catalog, before, examined, pager)),
-    dated_by: if @before is none { relatives.first_filed } else { none },
+    dated_by: if @before is none { relatives.first_filed.id } else { none },
     not_followed: relatives.not_followed,
   }
 }

@@ -27,10 +27,10 @@ pub spec fn Register.are_relatives(self, by: Office, start: FilingId, found: [Fi
   }
 }
 
-// Whether `first` was filed on this date, and is the earliest of `ids`, or the lowest of a tie.
-pub spec fn Register.is_first_filed(self, first: FilingId, date: Date, ids: [FilingId]) -> Bool {
-  ids.has(first) and @posted(first)?.filed == date and every id in ids {
-    @posted(id) is some(filing) and (date, first) <= (filing.filed, id)
+// Whether `first` has its posted date, and is the earliest of `ids`, or the lowest of a tie.
+pub spec fn Register.is_first_filed(self, ids: [FilingId], first: DatedFiling) -> Bool {
+  ids.has(first.id) and @posted(first.id)?.filed == first.filed and every id in ids {
+    @posted(id) is some(filing) and (first.filed, first.id) <= (filing.filed, id)
   }
 }
 
@@ -40,7 +40,7 @@ spec fn Register.has_own_link(self, by: Office, id: FilingId, other: FilingId) -
 
 // Whether `ends` has just the other ids that the office has linked one of `ids` to, in order and
 // once each.
-pub spec fn Register.are_loose_ends(self, by: Office, ids: [FilingId], ends: [FilingId]) -> Bool {
+pub spec fn Register.are_not_followed(self, by: Office, ids: [FilingId], ends: [FilingId]) -> Bool {
   (every i in 1..ends.size { ends[i - 1] < ends[i] }) and every end: FilingId {
     ends.has(end) == (not ids.has(end) and any id in ids { @has_own_link(by, id, end) })
   }
@@ -71,9 +71,7 @@ pub proof fn relatives_keep_secrets(one: Register, other: Register, by: Office, 
 
   claim (one.relatives(by, id) is none) == (other.relatives(by, id) is none)
   claim if one.relatives(by, id) is some(a) and other.relatives(by, id) is some(b) {
-    a.priority_date == b.priority_date
-      and a.first_filed == b.first_filed
-      and every it: FilingId { a.filings.has(it) == b.filings.has(it) }
+    a.first_filed == b.first_filed and every it: FilingId { a.filings.has(it) == b.filings.has(it) }
   }
 
   // Nor do they change which of the office's own links are said not to be followed.

@@ -1,10 +1,11 @@
 // Finds a filing's relatives, for its office's search.
 part of register
 
+pub data DatedFiling { id: FilingId, filed: Date }
+
 pub data Relatives {
   filings: List<FilingId>,
-  first_filed: FilingId,         // the earliest of them, or the lowest id of a tie
-  priority_date: Date,           // the day on which that one was filed
+  first_filed: DatedFiling,      // the earliest of them, or the lowest id of a tie
   not_followed: List<FilingId>,  // the other ids that the office has linked any of them to
 }
 
@@ -13,19 +14,18 @@ pub data Relatives {
 pub fn Register.relatives(self, by: Office, id: FilingId) -> Relatives? {
   claim succeeds == is_filed_at(id, by.code)
   claim if succeeds { (result is none) == (@posted(id) is none) }
-  claim if succeeds
-      and result is some(Relatives { filings, first_filed, priority_date, not_followed }) {
+  claim if succeeds and result is some(Relatives { filings, first_filed, not_followed }) {
     @are_relatives(by, id, filings)
-      and @is_first_filed(first_filed, priority_date, filings)
-      and @are_loose_ends(by, filings, not_followed)
+      and @is_first_filed(filings, first_filed)
+      and @are_not_followed(by, filings, not_followed)
   }
 
   by.permit(id)
   if not @filings.has(id) { return none }
   filings = @linked_to(by, id)
-  (priority_date, first_filed) = @first_filed(filings)
-  not_followed = @loose_ends(by, filings)
-  Relatives { filings, first_filed, priority_date, not_followed }
+  first_filed = @first_filed(filings)
+  not_followed = @not_followed(by, filings)
+  Relatives { filings, first_filed, not_followed }
 }
 
 // This isn't `graph.reachable`, for the same reason as `Families.connected_to`.
@@ -70,18 +70,19 @@ fn Register.is_visible_to(self, by: Office, id: FilingId) -> Bool {
   @filings.read(id, filing => filing.published is not none or is_filed_at(id, by.code)) == true
 }
 
-fn Register.first_filed(self, ids: [FilingId]) -> (Date, FilingId) {
-  claim @is_first_filed(result.1, result.0, ids)
+fn Register.first_filed(self, relatives: [FilingId]) -> DatedFiling {
+  claim @is_first_filed(relatives, result)
 
-  dated = ids.map(id => {
+  dated = relatives.map(id => {
     (@filings.read(id, filing => filing.filed) else panic("each relative has been posted"), id)
   })
 
-  dated.min() else panic("a filing is its own relative")
+  (filed, id) = dated.min() else panic("a filing is its own relative")
+  DatedFiling { id, filed }
 }
 
-fn Register.loose_ends(self, by: Office, relatives: [FilingId]) -> List<FilingId> {
-  claim @are_loose_ends(by, relatives, result)
+fn Register.not_followed(self, by: Office, relatives: [FilingId]) -> List<FilingId> {
+  claim @are_not_followed(by, relatives, result)
 
   followed = Set.of(relatives)
   ends = relatives.flat_map(id => @own_links_from(by, id))
