@@ -12,7 +12,8 @@ import ./families {
 }
 import ./filing { Field, Filing, FilingId, PublishedFiling }
 import ./link { Link }
-import ./ownership { OwnerMatcher, share_an_owner }
+import ./owner_matcher { OwnerMatcher }
+import ./ownership { share_an_owner }
 import ./rankings { Cohort, Rankings }
 import ./ruling { Party, Ruling, judge }
 import ./tally { Tally }

@@ -1,7 +1,8 @@
 // Decides whether a citation counts.
 import time { Date }
 import ./families { FamilyId }
-import ./ownership { OwnerMatcher, Ownership, share_an_owner }
+import ./owner_matcher { OwnerMatcher }
+import ./ownership { Ownership, share_an_owner }
 
 // One family citing another.
 pub data Pair { citing: FamilyId, cited: FamilyId } where citing != cited
