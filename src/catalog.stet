@@ -69,20 +69,11 @@ pub spec fn Catalog.is_right(self, citation: Citation, ruling: Ruling) -> Bool {
   cited = @filings.row(citation.cited) else return false
   citing_family = @families.family_of(citation.citing)
   cited_family = @families.family_of(citation.cited)
-
-  // The proof in `State.rules` can't assume that a call returns, so it needs this `returns`.
-  fits_owners = if share_an_owner(
-    citing.ownership(),
-    cited.ownership(),
-    citation.date,
-  ) returns is_own {
-    is_own == (ruling is :same_owner)
-  }
-
+  is_own = share_an_owner(citing.ownership(), cited.ownership(), citation.date)
   match ruling {
     :same_family => citing_family == cited_family
-    :same_owner => citing_family != cited_family and fits_owners
-    :counts(pair) => citing_family == pair.citing and cited_family == pair.cited and fits_owners
+    :same_owner => citing_family != cited_family and is_own
+    :counts(pair) => citing_family == pair.citing and cited_family == pair.cited and not is_own
   }
 }
 
@@ -421,11 +412,9 @@ fn Catalog.ruling_on(self, citation: Citation, edit matcher: OwnerMatcher) -> Ru
   claim (result is none) == @hides_citation(citation)
   claim if @filings.row(citation.citing) is some(citing)
       and @filings.row(citation.cited) is some(cited) {
-    if share_an_owner(citing.ownership(), cited.ownership(), citation.date) returns is_own {
-      (result is some(:counts(_)))
-        == (@families.family_of(citation.citing) != @families.family_of(citation.cited)
-          and not is_own)
-    }
+    (result is some(:counts(_)))
+      == (@families.family_of(citation.citing) != @families.family_of(citation.cited)
+        and not share_an_owner(citing.ownership(), cited.ownership(), citation.date))
   }
 
   claim if result is some(:counts(pair)) {

@@ -1,6 +1,6 @@
 // Compares owners quickly, by remembering the keys of their names.
 import system
-import ./owner_names { owner_key }
+import ./owner_names { are_two_owners, owner_key }
 import ./ownership { Owner }
 
 // About the most that a matcher needs to remember one name and its key.
@@ -28,7 +28,7 @@ fn OwnerMatcher.key_of(edit self, name: Str) -> Text {
 
 pub fn OwnerMatcher.have_one_in_common(edit self, some_names: [Owner], others: [Owner]) -> Bool {
   claim result == any first in some_names {
-    any second in others { owner_key(first) == owner_key(second) }
+    any second in others { not are_two_owners(first, second) }
   }
 
   var keys = Set<Text>()

@@ -11,6 +11,11 @@ pub fn owner_key(name: Str) -> Text {
   if letters.is_empty() { caseless } else { letters }
 }
 
+// The proof in `State.rules` can't assume that a call returns, so it needs this `returns`.
+pub spec fn are_two_owners(first: Str, second: Str) -> Bool {
+  if owner_key(first) returns key and owner_key(second) returns other_key { key != other_key }
+}
+
 // Whatever else is ignored, it never parts two names that differ only in case.
 pub proof fn case_never_parts_names(first: Str, second: Str) {
   claim if without_case(first) == without_case(second) { owner_key(first) == owner_key(second) }

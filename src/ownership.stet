@@ -2,8 +2,7 @@
 import json { Json }
 import time { Date }
 import unicode
-import ./owner_matcher { OwnerMatcher }
-import ./owner_names { owner_key }
+import ./owner_names { are_two_owners }
 
 pub type Owner = Text
   where it.size <= 300 and not unicode.trim(it).is_empty(), "must be a name of 1 to 300 bytes"
@@ -40,15 +39,11 @@ pub fn Ownership.owners_on(self, date: Date) -> Owners {
   if made == 0 { @owners } else { @transfers[made - 1].owners }
 }
 
-// Whether a citation between two filings, made on this date, is a self-citation. This is for
-// claims and tests. Code that judges citations keeps one matcher for them all.
-pub fn share_an_owner(citing: Ownership, cited: Ownership, date: Date) -> Bool {
-  claim result == any first in citing.owners_on(date) {
-    any second in cited.owners_on(date) { owner_key(first) == owner_key(second) }
+// What the claims mean by a self-citation on this date. `ruling.judge` is proved to agree with it.
+pub spec fn share_an_owner(citing: Ownership, cited: Ownership, date: Date) -> Bool {
+  any first in citing.owners_on(date) {
+    any second in cited.owners_on(date) { not are_two_owners(first, second) }
   }
-
-  var matcher = OwnerMatcher()
-  matcher.have_one_in_common(citing.owners_on(date), cited.owners_on(date))
 }
 
 // A sale can't turn an earlier citation into a self-citation, or clear one that was.

@@ -14,9 +14,9 @@ pub data Party { family: FamilyId, ownership: Ownership }
 
 pub fn judge(citing: Party, cited: Party, date: Date, edit matcher: OwnerMatcher) -> Ruling {
   claim (result is :same_family) == (citing.family == cited.family)
-  claim if share_an_owner(citing.ownership, cited.ownership, date) returns is_own {
-    (result is :counts(_)) == (citing.family != cited.family and not is_own)
-  }
+  claim (result is :counts(_))
+    == (citing.family != cited.family
+      and not share_an_owner(citing.ownership, cited.ownership, date))
 
   claim if result is :counts(pair) { pair.citing == citing.family and pair.cited == cited.family }
 

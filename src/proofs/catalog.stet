@@ -32,9 +32,7 @@ pub proof fn nobody_gains_unfairly(catalog: Catalog, citation: Citation, pair: P
   claim not catalog.families.connects(citation.citing, citation.cited)
   claim if catalog.filings.row(citation.citing) is some(citing)
       and catalog.filings.row(citation.cited) is some(cited) {
-    if share_an_owner(citing.ownership(), cited.ownership(), citation.date) returns is_own {
-      not is_own
-    }
+    not share_an_owner(citing.ownership(), cited.ownership(), citation.date)
   }
 
   has_nothing_hidden(catalog)
@@ -53,7 +51,7 @@ pub proof fn nobody_loses_a_fair_citation(
     catalog.filings.row(citation.cited) == cited
   require not catalog.families.connects(citation.citing, citation.cited)
 
-  claim if share_an_owner(citing.ownership(), cited.ownership(), citation.date) returns false {
+  claim if not share_an_owner(citing.ownership(), cited.ownership(), citation.date) {
     catalog.families.family_of(citation.citing) is some(citing_family)
       and catalog.families.family_of(citation.cited) is some(cited_family)
       and catalog.tally.pairs.date_of(("anyone", cited_family, citing_family)) is not none
