@@ -2,7 +2,7 @@
 // register, so nothing that's worked out here can depend on an unpublished filing.
 //
 // Each edit brings up to date all that depends on it, so a read never has to.
-part proofs/catalog
+part catalog/judging, catalog/repair, proofs/catalog, proofs/catalog_lemmas
 
 import server/saved_state { Tx }
 import server/store
@@ -37,77 +37,6 @@ pub type Catalog {
 pub Catalog is store.Tables
 
 pub fn Catalog.new() -> Catalog { Catalog {} }
-
-pub spec fn Catalog.is_published(self, id: FilingId) -> Bool { @filings.row(id) is not none }
-
-pub spec fn Catalog.hides_link(self, link: Link) -> Bool {
-  not @is_published(link.filing) or not @is_published(link.other)
-}
-
-pub spec fn Catalog.hides_citation(self, citation: Citation) -> Bool {
-  not @is_published(citation.citing) or not @is_published(citation.cited)
-}
-
-pub spec fn Catalog.has_link(self, link: Link) -> Bool { @families.has_link(link) }
-
-pub spec fn Catalog.has_citation(self, citation: Citation) -> Bool {
-  @tally.ruling(citation) is not none
-}
-
-pub spec fn Catalog.has_links_of(self, other: Catalog) -> Bool {
-  every link: Link { @has_link(link) == other.has_link(link) }
-}
-
-pub spec fn Catalog.has_citations_of(self, other: Catalog) -> Bool {
-  every citation: Citation { @has_citation(citation) == other.has_citation(citation) }
-}
-
-// Whether both of the citation's ends are published, and this is the ruling that their present
-// families, and their owners on its date, call for.
-pub spec fn Catalog.is_right(self, citation: Citation, ruling: Ruling) -> Bool {
-  citing = @filings.row(citation.citing) else return false
-  cited = @filings.row(citation.cited) else return false
-  citing_family = @families.family_of(citation.citing)
-  cited_family = @families.family_of(citation.cited)
-  is_own = share_an_owner(citing.ownership(), cited.ownership(), citation.date)
-  match ruling {
-    :same_family => citing_family == cited_family
-    :same_owner => citing_family != cited_family and is_own
-    :counts(pair) => citing_family == pair.citing and cited_family == pair.cited and not is_own
-  }
-}
-
-spec fn Catalog.is_grouped(self) -> Bool {
-  @families.is_valid() and every id: FilingId { @families.filed_on(id) == @filings.row(id)?.filed }
-}
-
-// Whether each stored ruling is right, unless its citation has one of `ids` at either end.
-spec fn Catalog.is_judged_apart_from(self, ids: [FilingId]) -> Bool {
-  every citation: Citation {
-    if @tally.ruling(citation) is some(ruling) {
-      ids.has(citation.citing) or ids.has(citation.cited) or @is_right(citation, ruling)
-    }
-  }
-}
-
-// Whether this id is ranked just if a family goes by it, and then in that filing's year and field.
-spec fn Catalog.is_placed(self, basis: Basis, id: FilingId) -> Bool {
-  cohort = @rankings.cohort_of(basis, id) else return not @families.is_family(id)
-  filing = @filings.row(id) else return false
-  @families.is_family(id) and cohort.year == filing.filed.year and cohort.field == filing.field
-}
-
-spec fn Catalog.is_placed_apart_from(self, ids: [FilingId]) -> Bool {
-  every basis: Basis {
-    every id: FilingId { ids.has(id) or @is_placed(basis, id) }
-  }
-}
-
-// Whether all that's worked out from the filings, links and citations here is up to date.
-pub spec fn Catalog.is_valid(self) -> Bool {
-  opaque
-  @is_grouped() and @tally.is_valid() and @is_judged_apart_from([]) and @is_placed_apart_from([])
-}
 
 pub fn Catalog.earliest_filing(self, family: FamilyId) -> PublishedFiling {
   @filings.get(family) else panic("a family is named for a published filing")
@@ -284,87 +213,6 @@ fn Catalog.public_citations(self, citations: [Citation]) -> List<Citation> {
   citations.filter(citation => @filings.has(citation.citing) and @filings.has(citation.cited))
 }
 
-// The filings that make a citation whose stored ruling is wrong. It goes through all the citations
-// with one matcher, so a long name isn't worked out again for each filing that it's compared with.
-pub fn Catalog.misjudged(self, max_bytes: Int) -> Set<FilingId> {
-  claim every citation: Citation {
-    if @tally.ruling(citation) is some(ruling) and @is_published(citation.citing) {
-      result.has(citation.citing) or @is_right(citation, ruling)
-    }
-  }
-
-  var matcher = OwnerMatcher(max_bytes), found = Set<FilingId>()
-  ids = @filings.all().keys()
-  for done, id in ids {
-    invariant every citation: Citation {
-      if @tally.ruling(citation) is some(ruling) and ids[..done].has(citation.citing) {
-        found.has(citation.citing) or @is_right(citation, ruling)
-      }
-    }
-
-    if not @are_right(@tally.rulings_from(id), edit matcher) { found.add(id) }
-  }
-
-  found
-}
-
-fn Catalog.are_right(self, rulings: [(Citation, Ruling)], edit matcher: OwnerMatcher) -> Bool {
-  claim if result {
-    every given in rulings { @is_right(given.0, given.1) }
-  }
-
-  for (citation, ruling) in rulings {
-    if @ruling_on(citation, edit matcher) != ruling { return false }
-  }
-
-  true
-}
-
-// Judges afresh each citation that has one of these filings at either end.
-pub fn Catalog.rejudge(edit self, ids: [FilingId]) {
-  claim if (old self).is_valid() { @is_valid() and @has_citations_of(old self) }
-  claim identical(@filings, old @filings) and identical(@families, old @families)
-
-  // This doesn't assume that the stored rulings were right.
-  claim every citation: Citation {
-    if @tally.ruling(citation) is some(ruling) {
-      if ids.has(citation.citing) or ids.has(citation.cited) { @is_right(citation, ruling) }
-    }
-  }
-
-  @judge_all(@tally.citations_at(ids))
-}
-
-spec fn Catalog.is_due(self, citation: Citation, ruling: Ruling?) -> Bool {
-  if ruling is some(given) { @is_right(citation, given) } else { @hides_citation(citation) }
-}
-
-// This drops any citation of a filing that has been taken back out.
-fn Catalog.judge_all(edit self, citations: [Citation]) {
-  claim if @is_grouped() { @has_placed(old self, []) }
-  claim if (old @tally).is_valid() { @tally.is_valid() }
-  claim every citation: Citation {
-    if not citations.has(citation) {
-      @tally.ruling(citation) == (old @tally).ruling(citation)
-    } else {
-      (old self).is_due(citation, @tally.ruling(citation))
-    }
-  }
-
-  cited = @tally.record(@rulings_on(citations))
-  @rescore(cited)
-}
-
-fn Catalog.rulings_on(self, citations: [Citation]) -> List<(Citation, Ruling?)> {
-  claim result.size == citations.size
-  claim every at, given in result { given.0 == citations[at] and @is_due(given.0, given.1) }
-  claim every given in result { (given.1 is none) == @hides_citation(given.0) }
-
-  var matcher = OwnerMatcher(), rulings = List<(Citation, Ruling?)>()
-  for citation in citations { rulings.push((citation, @ruling_on(citation, edit matcher))) }
-  rulings
-}
-
 // Brings up to date all that depends on these filings' families, owners, dates and fields.
 fn Catalog.revisit(edit self, ids: [FilingId]) {
   claim every citation: Citation {
@@ -383,15 +231,6 @@ fn Catalog.revisit(edit self, ids: [FilingId]) {
   @rescore(ids)
 }
 
-// Whether each of `ids` is placed now, and so is each that was before.
-spec fn Catalog.has_placed(self, before: Catalog, ids: [FilingId]) -> Bool {
-  every basis: Basis {
-    every id: FilingId {
-      if ids.has(id) or before.is_placed(basis, id) { @is_placed(basis, id) }
-    }
-  }
-}
-
 // A family has the year and the field of its earliest filing, which is the one that it's named for.
 fn Catalog.rescore(edit self, ids: [FilingId]) {
   claim if @is_grouped() { @has_placed(old self, ids) }
@@ -404,38 +243,6 @@ fn Catalog.rescore(edit self, ids: [FilingId]) {
     cohort = earliest.map(filing => Cohort { year: filing.filed.year, field: filing.field })
     @rankings.rescore(id, cohort, @tally.pairs)
   }
-}
-
-// Returns none unless both of the citation's ends are published.
-fn Catalog.ruling_on(self, citation: Citation, edit matcher: OwnerMatcher) -> Ruling? {
-  claim @is_due(citation, result)
-  claim (result is none) == @hides_citation(citation)
-  claim if @filings.row(citation.citing) is some(citing)
-      and @filings.row(citation.cited) is some(cited) {
-    (result is some(:counts(_)))
-      == (@families.family_of(citation.citing) != @families.family_of(citation.cited)
-        and not share_an_owner(citing.ownership(), cited.ownership(), citation.date))
-  }
-
-  claim if result is some(:counts(pair)) {
-    @families.family_of(citation.citing) == pair.citing
-      and @families.family_of(citation.cited) == pair.cited
-  }
-
-  // `get` would copy both filings, with all their transfers, for each citation.
-  try @filings.read(citation.citing, citing => @filings.read(citation.cited, cited => {
-    judge(
-      @party(citation.citing, citing),
-      @party(citation.cited, cited),
-      citation.date,
-      edit matcher,
-    )
-  }))
-}
-
-fn Catalog.party(self, id: FilingId, filing: Filing) -> Party {
-  family = @families.family_of(id) else panic("each published filing is in a family")
-  Party { family, ownership: filing.ownership() }
 }
 
 pub fn Catalog.guard_rules(self, before: Catalog, edit tx: Tx) {

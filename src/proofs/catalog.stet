@@ -1,121 +1,86 @@
-// Lemmas about the catalog. The first four say what a valid one spares its readers.
+// What the claims about the catalog mean.
 part of catalog
 
-// Citations between the same two inventions never count toward two pairs on one basis, whichever of
-// their filings they name.
-pub proof fn nothing_counts_twice(
-  catalog: Catalog,
-  a: Citation,
-  b: Citation,
-  first: PairKey,
-  second: PairKey,
-) {
-  require catalog.is_valid(),
-    catalog.tally.shows(a, first),
-    catalog.tally.shows(b, second),
-    first.0 == second.0
-  require catalog.families.connects(a.citing, b.citing), catalog.families.connects(a.cited, b.cited)
+pub spec fn Catalog.is_published(self, id: FilingId) -> Bool { @filings.row(id) is not none }
 
-  claim first == second
-
-  has_nothing_hidden(catalog)
-  family_is_what_links_connect(catalog.families, a.citing, b.citing)
-  family_is_what_links_connect(catalog.families, a.cited, b.cited)
+pub spec fn Catalog.hides_link(self, link: Link) -> Bool {
+  not @is_published(link.filing) or not @is_published(link.other)
 }
 
-// A citation gains nobody a pair if it names an unpublished filing, or its filings are for one
-// invention, or they had an owner in common.
-pub proof fn nobody_gains_unfairly(catalog: Catalog, citation: Citation, pair: PairKey) {
-  require catalog.is_valid(), catalog.tally.shows(citation, pair)
-
-  claim not catalog.hides_citation(citation)
-  claim not catalog.families.connects(citation.citing, citation.cited)
-  claim if catalog.filings.row(citation.citing) is some(citing)
-      and catalog.filings.row(citation.cited) is some(cited) {
-    not share_an_owner(citing.ownership(), cited.ownership(), citation.date)
-  }
-
-  has_nothing_hidden(catalog)
-  family_is_what_links_connect(catalog.families, citation.citing, citation.cited)
+pub spec fn Catalog.hides_citation(self, citation: Citation) -> Bool {
+  not @is_published(citation.citing) or not @is_published(citation.cited)
 }
 
-// Any other citation does give the cited family its pair.
-pub proof fn nobody_loses_a_fair_citation(
-  catalog: Catalog,
-  citation: Citation,
-  citing: PublishedFiling,
-  cited: PublishedFiling,
-) {
-  require catalog.is_valid(), catalog.has_citation(citation)
-  require catalog.filings.row(citation.citing) == citing,
-    catalog.filings.row(citation.cited) == cited
-  require not catalog.families.connects(citation.citing, citation.cited)
+pub spec fn Catalog.has_link(self, link: Link) -> Bool { @families.has_link(link) }
 
-  claim if not share_an_owner(citing.ownership(), cited.ownership(), citation.date) {
-    catalog.families.family_of(citation.citing) is some(citing_family)
-      and catalog.families.family_of(citation.cited) is some(cited_family)
-      and catalog.tally.pairs.date_of(("anyone", cited_family, citing_family)) is not none
-  }
+pub spec fn Catalog.has_citation(self, citation: Citation) -> Bool {
+  @tally.ruling(citation) is not none
+}
 
-  family_is_what_links_connect(catalog.families, citation.citing, citation.cited)
-  if catalog.tally.ruling(citation) is some(:counts(pair)) {
-    prove catalog.tally.shows(citation, ("anyone", pair.cited, pair.citing))
+pub spec fn Catalog.has_links_of(self, other: Catalog) -> Bool {
+  every link: Link { @has_link(link) == other.has_link(link) }
+}
+
+pub spec fn Catalog.has_citations_of(self, other: Catalog) -> Bool {
+  every citation: Citation { @has_citation(citation) == other.has_citation(citation) }
+}
+
+// Whether both of the citation's ends are published, and this is the ruling that their present
+// families, and their owners on its date, call for.
+pub spec fn Catalog.is_right(self, citation: Citation, ruling: Ruling) -> Bool {
+  citing = @filings.row(citation.citing) else return false
+  cited = @filings.row(citation.cited) else return false
+  citing_family = @families.family_of(citation.citing)
+  cited_family = @families.family_of(citation.cited)
+  is_own = share_an_owner(citing.ownership(), cited.ownership(), citation.date)
+  match ruling {
+    :same_family => citing_family == cited_family
+    :same_owner => citing_family != cited_family and is_own
+    :counts(pair) => citing_family == pair.citing and cited_family == pair.cited and not is_own
   }
 }
 
-// A family isn't left citing another under two names, as it might be after a late merge. So
-// whatever counts the names that cite a family counts each invention once.
-pub proof fn nobody_cites_under_two_names(
-  catalog: Catalog,
-  basis: Basis,
-  a: FamilyId,
-  b: FamilyId,
-  cited: FamilyId,
-) {
-  require catalog.is_valid(), catalog.families.connects(a, b)
-  require catalog.tally.pairs.cites(basis, a, cited), catalog.tally.pairs.cites(basis, b, cited)
-
-  claim a == b
-
-  prove every name in [a, b] {
-    any citation: Citation { catalog.tally.shows(citation, (basis.name, cited, name)) }
-  }
-
-  prove every name in [a, b] {
-    any id: FilingId { catalog.families.family_of(id) == name }
-  }
-
-  prove every id: FilingId {
-    if catalog.families.family_of(id) is some(name) { catalog.families.is_family(name) }
-  } by {
-    is_named_for_a_member(catalog.families, id)
-  }
-
-  family_is_what_links_connect(catalog.families, a, b)
+spec fn Catalog.is_due(self, citation: Citation, ruling: Ruling?) -> Bool {
+  if ruling is some(given) { @is_right(citation, given) } else { @hides_citation(citation) }
 }
 
-proof fn has_nothing_hidden(catalog: Catalog) {
-  claim if catalog.is_valid() {
-    every link: Link { not (catalog.has_link(link) and catalog.hides_link(link)) }
-  }
+spec fn Catalog.is_grouped(self) -> Bool {
+  @families.is_valid() and every id: FilingId { @families.filed_on(id) == @filings.row(id)?.filed }
+}
 
-  claim if catalog.is_valid() {
-    every citation: Citation {
-      not (catalog.has_citation(citation) and catalog.hides_citation(citation))
+// Whether each stored ruling is right, unless its citation has one of `ids` at either end.
+spec fn Catalog.is_judged_apart_from(self, ids: [FilingId]) -> Bool {
+  every citation: Citation {
+    if @tally.ruling(citation) is some(ruling) {
+      ids.has(citation.citing) or ids.has(citation.cited) or @is_right(citation, ruling)
     }
   }
 }
 
-// A ruling depends only on its two filings and their families, and a cohort on one.
-proof fn others_stay_right(before: Catalog, after: Catalog, ids: [FilingId]) {
-  require identical(after.tally, before.tally), identical(after.rankings, before.rankings)
-  require every id: FilingId {
-    ids.has(id)
-      or (after.filings.row(id) == before.filings.row(id)
-        and after.families.family_of(id) == before.families.family_of(id))
-  }
+// Whether this id is ranked just if a family goes by it, and then in that filing's year and field.
+spec fn Catalog.is_placed(self, basis: Basis, id: FilingId) -> Bool {
+  cohort = @rankings.cohort_of(basis, id) else return not @families.is_family(id)
+  filing = @filings.row(id) else return false
+  @families.is_family(id) and cohort.year == filing.filed.year and cohort.field == filing.field
+}
 
-  claim if before.is_valid() {
-    after.is_judged_apart_from(ids) and after.is_placed_apart_from(ids)
+spec fn Catalog.is_placed_apart_from(self, ids: [FilingId]) -> Bool {
+  every basis: Basis {
+    every id: FilingId { ids.has(id) or @is_placed(basis, id) }
   }
+}
+
+// Whether each of `ids` is placed now, and so is each that was before.
+spec fn Catalog.has_placed(self, before: Catalog, ids: [FilingId]) -> Bool {
+  every basis: Basis {
+    every id: FilingId {
+      if ids.has(id) or before.is_placed(basis, id) { @is_placed(basis, id) }
+    }
+  }
+}
+
+// Whether all that's worked out from the filings, links and citations here is up to date.
+pub spec fn Catalog.is_valid(self) -> Bool {
+  opaque
+  @is_grouped() and @tally.is_valid() and @is_judged_apart_from([]) and @is_placed_apart_from([])
 }
