@@ -9,7 +9,7 @@ fn Catalog.judge_all(edit self, citations: [Citation]) {
     if not citations.has(citation) {
       @tally.ruling(citation) == (old @tally).ruling(citation)
     } else {
-      (old self).is_due(citation, @tally.ruling(citation))
+      (old self).is_right_or_hidden(citation, @tally.ruling(citation))
     }
   }
 
@@ -19,7 +19,10 @@ fn Catalog.judge_all(edit self, citations: [Citation]) {
 
 fn Catalog.rulings_on(self, citations: [Citation]) -> List<(Citation, Ruling?)> {
   claim result.size == citations.size
-  claim every at, given in result { given.0 == citations[at] and @is_due(given.0, given.1) }
+  claim every at, given in result {
+    given.0 == citations[at] and @is_right_or_hidden(given.0, given.1)
+  }
+
   claim every given in result { (given.1 is none) == @hides_citation(given.0) }
 
   var matcher = OwnerMatcher(), rulings = List<(Citation, Ruling?)>()
@@ -29,8 +32,11 @@ fn Catalog.rulings_on(self, citations: [Citation]) -> List<(Citation, Ruling?)> 
 
 // Returns none unless both of the citation's ends are published.
 fn Catalog.ruling_on(self, citation: Citation, edit matcher: OwnerMatcher) -> Ruling? {
-  claim @is_due(citation, result)
+  claim @is_right_or_hidden(citation, result)
   claim (result is none) == @hides_citation(citation)
+
+  // The other claims about rulings here all rest on `is_right`, and would share a mistake in it.
+  // These two say without it which citations count, and for whom.
   claim if @filings.row(citation.citing) is some(citing)
       and @filings.row(citation.cited) is some(cited) {
     (result is some(:counts(_)))

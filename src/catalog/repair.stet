@@ -20,13 +20,18 @@ pub fn Catalog.misjudged(self, max_bytes: Int) -> Set<FilingId> {
       }
     }
 
-    if not @are_right(@tally.rulings_from(id), edit matcher) { found.add(id) }
+    if not @would_judge_the_same(@tally.rulings_from(id), edit matcher) { found.add(id) }
   }
 
   found
 }
 
-fn Catalog.are_right(self, rulings: [(Citation, Ruling)], edit matcher: OwnerMatcher) -> Bool {
+// Whether judging these citations afresh gives each the ruling that it has.
+fn Catalog.would_judge_the_same(
+  self,
+  rulings: [(Citation, Ruling)],
+  edit matcher: OwnerMatcher,
+) -> Bool {
   claim if result {
     every given in rulings { @is_right(given.0, given.1) }
   }
@@ -43,7 +48,6 @@ pub fn Catalog.rejudge(edit self, ids: [FilingId]) {
   claim if (old self).is_valid() { @is_valid() and @has_citations_of(old self) }
   claim identical(@filings, old @filings) and identical(@families, old @families)
 
-  // This doesn't assume that the stored rulings were right.
   claim every citation: Citation {
     if @tally.ruling(citation) is some(ruling) {
       if ids.has(citation.citing) or ids.has(citation.cited) { @is_right(citation, ruling) }

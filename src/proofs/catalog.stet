@@ -40,7 +40,8 @@ pub spec fn Catalog.is_right(self, citation: Citation, ruling: Ruling) -> Bool {
   }
 }
 
-spec fn Catalog.is_due(self, citation: Citation, ruling: Ruling?) -> Bool {
+// The same for a citation that may get no ruling, which is right just if one end isn't published.
+spec fn Catalog.is_right_or_hidden(self, citation: Citation, ruling: Ruling?) -> Bool {
   if ruling is some(given) { @is_right(citation, given) } else { @hides_citation(citation) }
 }
 
