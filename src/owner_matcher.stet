@@ -3,24 +3,29 @@ import system
 import ./owner_names { are_two_owners, owner_key }
 import ./ownership { Owner }
 
-// About the most that a matcher needs to remember one name and its key.
-const bytes_per_name = 1_500
-
 // Compares owners for many citations. It remembers the keys of the names that it has met, since a
-// long name's key takes far longer to work out than the rest of a ruling.
-pub type OwnerMatcher { max_bytes: Int, keys: Map<Text, Text> = Map() }
+// long name's key takes far longer to work out than the rest of a ruling. Once it has `max_names`,
+// it forgets them all.
+pub type OwnerMatcher { max_names: Int, keys: Map<Text, Text> = Map() }
   claim every name, key in @keys { owner_key(name) returns _ and key == owner_key(name) }
 
-// It forgets what it has met whenever that could take more than `max_bytes`.
-pub fn OwnerMatcher.new(max_bytes: Int = system.no_limit) -> OwnerMatcher {
-  OwnerMatcher { max_bytes }
+// For one change to the store. It remembers every name.
+pub fn OwnerMatcher.new() -> OwnerMatcher { OwnerMatcher { max_names: system.no_limit } }
+
+// A start meets the owners of every stored citation. A server that's full has a quarter of its
+// memory left, and still has to start, so this takes at most half of that quarter. That comes to
+// one name for each 12 KB of the limit.
+pub fn OwnerMatcher.for_startup(memory_limit: Int) -> OwnerMatcher {
+  spare_bytes = memory_limit / 4
+  bytes_per_name = 1_500  // about the most that a name and its key take
+  OwnerMatcher { max_names: spare_bytes / 2 / bytes_per_name }
 }
 
 fn OwnerMatcher.key_of(edit self, name: Str) -> Text {
   claim owner_key(name) returns _ and result == owner_key(name)
 
   if @keys.get(name) is some(key) { return key }
-  if @keys.size >= @max_bytes / bytes_per_name { @keys.clear() }
+  if @keys.size >= @max_names { @keys.clear() }
   key = owner_key(name)
   @keys[name] = key
   key

@@ -14,6 +14,7 @@ import ./citation { Citation }
 import ./filing { Filing, FilingId, PublishedFiling }
 import ./link { Link }
 import ./office { Office }
+import ./owner_matcher { OwnerMatcher }
 import ./register { Register }
 
 pub type State {
@@ -48,9 +49,8 @@ pub fn read_catalog<T: Copy + Owned>(
 // The stored rulings may be those of a build that matched owners' names differently, if only by
 // another version of Unicode. This saves just those that turn out to be wrong.
 pub fn rejudge_stored_citations() {
-  // A server that's full has a quarter of its memory left, and still has to start.
-  spare_bytes = (runtime.read(:memory_limit) else system.no_limit) / 8
-  ids = database.state().catalog.misjudged(spare_bytes).keys()
+  matcher = OwnerMatcher.for_startup(runtime.read(:memory_limit) else system.no_limit)
+  ids = database.state().catalog.misjudged(matcher).keys()
   for some_ids in ids.chunks(filings_per_change) {
     database.change(rules.no_caller(), (state, _) => state.rejudge(some_ids))
   }

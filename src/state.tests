@@ -73,7 +73,7 @@ fn expect_quick_steps(cited: Filing, citing: Filing, limit: Duration) {
       var after = copy state
       match step {
         :cite => after.post_citations(us, citations)
-        :restart => expect after.catalog.misjudged(system.no_limit).is_empty()
+        :restart => expect after.catalog.misjudged(OwnerMatcher()).is_empty()
         :rejudge => after.rejudge(["EP1", "US1"])
         :correct => after.post_filing("EP1", Filing { ..cited, title: "A gadget" })
         :merge => after.post_links(ep, [link])

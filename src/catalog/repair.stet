@@ -4,14 +4,14 @@ part of catalog
 
 // The filings that make a citation whose stored ruling is wrong. It goes through all the citations
 // with one matcher, so a long name isn't worked out again for each filing that it's compared with.
-pub fn Catalog.misjudged(self, max_bytes: Int) -> Set<FilingId> {
+pub fn Catalog.misjudged(self, take matcher: OwnerMatcher) -> Set<FilingId> {
   claim every citation: Citation {
     if @tally.ruling(citation) is some(ruling) and @is_published(citation.citing) {
       result.has(citation.citing) or @is_right(citation, ruling)
     }
   }
 
-  var matcher = OwnerMatcher(max_bytes), found = Set<FilingId>()
+  var found = Set<FilingId>()
   ids = @filings.all().keys()
   for done, id in ids {
     invariant every citation: Citation {
