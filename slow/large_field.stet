@@ -1,8 +1,7 @@
 // Asks for each list that's worked out whole, in a field of 1,500,000 families. It takes about
 // seven minutes, so the gate doesn't run it. README.md says how to.
-import exec
 import web
-import /test/driver { Citation, Filing, client, plain_filing, post_all, start, token }
+import /test/driver { Citation, Filing, client, plain_filing, post_all, start, stop_cleanly, timed }
 
 const family_count = 1_500_000
 const citing_ids: List<Text> = ["EPA", "EPB", "EPC"]
@@ -12,15 +11,15 @@ fn id_of(n: Int) -> Text { "EP{n.zero_pad(30)}" }
 
 // Whether the list's first page came, and has more to follow.
 fn gets_page(api: web.Client, name: Str, path: Url) -> Bool {
-  began = Clock.monotonic()
-  :response(response) = api.send(path, web.Request {}) else panic("a read got no reply")
-  Console.print("{name}: {response.status} in {Clock.monotonic() - began}")
+  :response(response) =
+    timed(name, () => api.send(path, web.Request {})) else panic("a read got no reply")
+  if response.status != 200 { Console.print("{name} got {response.status}") }
   response.status == 200 and response.body.contains(`"next":"1"`)
 }
 
 fn main() {
-  var server = start()
-  ep = client(token)
+  server = start()
+  ep = client("EP")
   post_all(ep, "filings", List.filled_by(family_count, n => plain_filing(id_of(n))))
   post_all(ep, "filings", citing_ids.map(id => plain_filing(id)))
   post_all(ep, "filings", [
@@ -48,5 +47,5 @@ fn main() {
   ]
 
   if came.has(false) { panic("a list was refused") }
-  if exec.stop(server, :term, 1m) is not :exited(0) { panic("the server didn't stop cleanly") }
+  stop_cleanly(server, time_limit: 1m)
 }

@@ -1,29 +1,32 @@
 // Merges and splits a family that 250,000 others cite, while another office posts and the public
 // reads. It takes a few minutes, so the gate doesn't run it. README.md says how to.
-import exec
 import tasks
 import web
 import /test/driver {
-  Citation, Link, check, client, other_token, plain_filing, post_all, start, status_of_post, token,
+  Citation, Link, check, client, plain_filing, post_all, start, status_of_post, stop_cleanly, timed,
 }
 
 const citing_count = 250_000
 
 // Sends EP's link to this path, and two seconds later a read and two of US's posts.
 fn post_link_amid_others(ep: web.Client, us: web.Client, path: Url, family: Str, was: Str) {
-  began = Clock.monotonic()
-  (linked, accepted, refused, _) = tasks.all(
-    () => status_of_post(ep, path, "links", [Link { filing: "EPB", other: "EPA" }]),
-    () => post_soon(us, "US1"),
-    () => post_soon(us, "EP1"),
-    () => {
-      _ = tasks.sleep(2s)
-      check(us, "/filings/EPB", "\"family\":\"{was}\"")
-    },
+  (linked, accepted, refused, _) = timed(
+    "from {was} to {family}",
+    () => tasks.all(
+      () => status_of_post(ep, path, "links", [Link { filing: "EPB", other: "EPA" }]),
+      () => post_soon(us, "US1"),
+      () => post_soon(us, "EP1"),
+      () => {
+        _ = tasks.sleep(2s)
+        check(us, "/filings/EPB", "\"family\":\"{was}\"")
+      },
+    ),
   )
 
-  Console.print("{linked}, {accepted} and {refused} in {Clock.monotonic() - began}")
-  if (linked, accepted, refused) != (204, 204, 403) { panic("a post didn't get its usual answer") }
+  if (linked, accepted, refused) != (204, 204, 403) {
+    panic("the posts got {linked}, {accepted} and {refused}")
+  }
+
   check(ep, "/filings/EPB", "\"family\":\"{family}\"")
   check(ep, "/families/EPB", "\"cited_by\":{citing_count},")
 }
@@ -34,8 +37,8 @@ fn post_soon(api: web.Client, id: Str) -> Int {
 }
 
 fn main() {
-  var server = start()
-  (ep, us) = (client(token), client(other_token))
+  server = start()
+  (ep, us) = (client("EP"), client("US"))
   post_all(ep, "filings", [plain_filing("EPA", filed: "2004-01-01"), plain_filing("EPB")])
   post_all(ep, "filings", List.filled_by(citing_count, n => plain_filing("EP{n}")))
   post_all(ep, "citations", List.filled_by(citing_count, n => Citation {
@@ -47,5 +50,5 @@ fn main() {
 
   post_link_amid_others(ep, us, "/office/links", family: "EPA", was: "EPB")
   post_link_amid_others(ep, us, "/office/links/withdraw", family: "EPB", was: "EPA")
-  if exec.stop(server, :term, 10s) is not :exited(0) { panic("the server didn't stop cleanly") }
+  stop_cleanly(server)
 }

@@ -1,10 +1,8 @@
 // Times the widest searches for prior art, with 200,000 filings and a million citations. It takes
 // a few minutes, so the gate doesn't run it. README.md says how to.
-import exec
 import random
-import settings
 import web
-import /test/driver { Citation, Filing, Link, check, post_all, start, token }
+import /test/driver { Citation, Filing, Link, check, client, post_all, start, stop_cleanly, timed }
 
 const filing_count = 200_000
 const known_count = 20
@@ -33,16 +31,12 @@ fn random_citation(edit rng: random.Rng, n: Int) -> Citation {
   }
 }
 
-fn time_page(api: web.Client, name: Str, path: Url, expected: Str) {
-  began = Clock.monotonic()
-  check(api, path, expected)
-  took = Clock.monotonic() - began
-  Console.print("{name}: {took}")
-  if took > 2s { panic("a page took over two seconds") }
+fn time_page(ep: web.Client, name: Str, path: Url, expected: Str) {
+  timed(name, 2s, () => check(ep, path, expected))
 }
 
 // Times it in public, and then for the office's unpublished filing.
-fn time_search(api: web.Client, name: Str, fields: [Text], known: [Text]) {
+fn time_search(ep: web.Client, name: Str, fields: [Text], known: [Text]) {
   (field_list, known_list) = (fields.join(","), known.join(","))
   public: Url = if known.is_empty() {
     "/prior-art?before=2030-01-01&limit=1000&from=150000&field={field_list}"
@@ -56,27 +50,24 @@ fn time_search(api: web.Client, name: Str, fields: [Text], known: [Text]) {
     "/office/prior-art?for=EPNEW&limit=1000&from=150000&field={field_list}&known={known_list}"
   }
 
-  time_page(api, name, public, `"next":"151000"`)
-  time_page(api, "{name}, for an office", own, `"next":"151000"`)
+  time_page(ep, name, public, `"next":"151000"`)
+  time_page(ep, "{name}, for an office", own, `"next":"151000"`)
 }
 
 // Links the unpublished filing to each of the others, so that they're all its relatives.
-fn time_most_relatives(api: web.Client) {
-  post_all(api, "links", List.filled_by(filing_count, n => Link {
-    filing: "EPNEW",
-    other: "EP{n}",
-  }))
+fn time_most_relatives(ep: web.Client) {
+  post_all(ep, "links", List.filled_by(filing_count, n => Link { filing: "EPNEW", other: "EP{n}" }))
 
   path: Url = "/office/prior-art?for=EPNEW&before=2030-01-01&field={sections.join(",")}"
-  time_page(api, "every field, and every filing a relative", path, `"items":[]`)
+  time_page(ep, "every field, and every filing a relative", path, `"items":[]`)
 }
 
 fn main() {
-  url = settings.url("URL") else panic("URL isn't set")
-  var api = web.Client { site: web.site(url) }, server = start(), rng = random.new(1)
-  api.auth = web.bearer_from_secret(token, url)
-  post_all(api, "filings", List.filled_by(filing_count, n => random_filing(edit rng, n)))
-  post_all(api, "citations", List.filled_by(5 * filing_count, n => random_citation(edit rng, n)))
+  server = start()
+  ep = client("EP", timeout: 10s)
+  var rng = random.new(1)
+  post_all(ep, "filings", List.filled_by(filing_count, n => random_filing(edit rng, n)))
+  post_all(ep, "citations", List.filled_by(5 * filing_count, n => random_citation(edit rng, n)))
   pending = Filing {
     ..random_filing(edit rng, 0),
     id: "EPNEW",
@@ -84,16 +75,16 @@ fn main() {
     published: none,
   }
 
-  post_all(api, "filings", [pending])
+  post_all(ep, "filings", [pending])
 
-  time_search(api, "every field", sections, [])
+  time_search(ep, "every field", sections, [])
   time_search(
-    api,
+    ep,
     "fields that overlap",
     sections + sections.map(it => "{it}04") + sections[..4],
     [],
   )
-  time_search(api, "every field, and known", sections, List.filled_by(known_count, n => "EP{n}"))
-  time_most_relatives(api)
-  if exec.stop(server, :term, 10s) is not :exited(0) { panic("the server didn't stop cleanly") }
+  time_search(ep, "every field, and known", sections, List.filled_by(known_count, n => "EP{n}"))
+  time_most_relatives(ep)
+  stop_cleanly(server)
 }

@@ -4,8 +4,6 @@ import json { Json }
 import settings
 import web
 
-pub const token = "a-long-token-for-the-test"
-pub const other_token = "a-long-token-for-another-office"
 const batch_size = 1_000
 
 pub data Filing is Json {
@@ -22,14 +20,17 @@ pub data Transfer is Json { date: Text, owners: List<Text> }
 pub data Citation is Json { citing: Text, cited: Text, date: Text, source: Text }
 pub data Link is Json { filing: Text, other: Text }
 
-// Starts the server, and waits until it says that it's ready.
+fn token_of(code: Str) -> Text { "the-long-token-of-{code}" }
+
+// Starts the server with tokens for EP and US, and waits until it says that it's ready.
 pub fn start() -> exec.Child {
   program = settings.program("PROGRAM") else panic("PROGRAM isn't set")
+  tokens = ["EP", "US"].map(code => "{code}:{token_of(code)}").join(",")
   options = exec.Start {
     output: :pipe,
     error: :inherit,
     overrides: exec.any_environment(),
-    env: [exec.Variable { name: "OFFICE_TOKENS", value: "EP:{token},US:{other_token}" }],
+    env: [exec.Variable { name: "OFFICE_TOKENS", value: tokens }],
   }
 
   :started(server) = exec.start(program, options) else panic("the server didn't start")
@@ -37,10 +38,26 @@ pub fn start() -> exec.Child {
   server
 }
 
-// A client that's signed in by this token, and waits for a long post.
-pub fn client(secret: Str) -> web.Client {
+pub fn stop_cleanly(server: exec.Child, time_limit: Duration = 10s) {
+  if exec.stop(server, :term, time_limit) is not :exited(0) {
+    panic("the server didn't stop cleanly")
+  }
+}
+
+// Prints how long a step took, and panics if that's over the limit.
+pub fn timed<T: Owned, E>(name: Str, limit: Duration = forever, step: fn() -> T fails E) -> T {
+  began = Clock.monotonic()
+  outcome = step()
+  took = Clock.monotonic() - began
+  Console.print("{name}: {took}")
+  if took > limit { panic("{name} took over {limit}") }
+  outcome
+}
+
+// A client that's signed in as the office with this code. By default it waits for a long post.
+pub fn client(code: Str, timeout: Duration = 5m) -> web.Client {
   url = settings.url("URL") else panic("URL isn't set")
-  web.Client { site: web.site(url), auth: web.bearer_from_secret(secret, url), timeout: 5m }
+  web.Client { site: web.site(url), auth: web.bearer_from_secret(token_of(code), url), timeout }
 }
 
 // A published filing with an owner of its own.

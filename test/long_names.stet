@@ -3,21 +3,15 @@ import exec
 import time { Date }
 import web
 import ./driver {
-  Citation, Filing, Link, check, client, other_token, plain_filing, post_all, start, status_of_post,
-  token,
+  Citation, Filing, Link, check, client, plain_filing, post_all, start, status_of_post,
+  stop_cleanly, timed,
 }
 
 const citing_count = 20
 const days = 3_500
 
 // Each step takes about a second, and took 100 s or more when names were read for each citation.
-fn timed<E>(name: Str, step: fn() fails E) {
-  began = Clock.monotonic()
-  step()
-  took = Clock.monotonic() - began
-  Console.print("{name}: {took}")
-  if took > 30s { panic("{name} took over 30 s") }
-}
+const step_limit = 30s
 
 fn expect_family(api: web.Client, family: Str) {
   check(api, "/families/EP2", "\"family\":\"{family}\"")
@@ -26,7 +20,7 @@ fn expect_family(api: web.Client, family: Str) {
 
 fn main() {
   var server = start()
-  (ep, us) = (client(token), client(other_token))
+  (ep, us) = (client("EP"), client("US"))
   (first, link) = (plain_filing("EP1", filed: "2004-01-01"), Link { filing: "EP2", other: "EP1" })
   post_all(ep, "filings", [first, plain_filing("EP2")])
 
@@ -38,6 +32,7 @@ fn main() {
 
   timed(
     "the citations",
+    step_limit,
     () => post_all(us, "citations", List.filled_by(citing_count * days, n => Citation {
       citing: "US{n / days}",
       cited: "EP2",
@@ -46,9 +41,9 @@ fn main() {
     })),
   )
 
-  timed("a merge", () => post_all(ep, "links", [link]))
+  timed("a merge", step_limit, () => post_all(ep, "links", [link]))
   expect_family(ep, "EP1")
-  timed("a split", () => {
+  timed("a split", step_limit, () => {
     if status_of_post(ep, "/office/links/withdraw", "links", [link]) != 204 {
       panic("it was refused")
     }
@@ -56,9 +51,11 @@ fn main() {
 
   expect_family(ep, "EP2")
   post_all(ep, "links", [link])
-  timed("taking back", () => post_all(ep, "filings", [Filing { ..first, published: none }]))
+  timed("taking back", step_limit, () => post_all(ep, "filings", [
+    Filing { ..first, published: none },
+  ]))
   _ = exec.stop(server, :kill, 0s)
-  timed("a restart", () => { server = start() })
+  timed("a restart", step_limit, () => { server = start() })
   expect_family(ep, "EP2")
-  if exec.stop(server, :term, 10s) is not :exited(0) { panic("the server didn't stop cleanly") }
+  stop_cleanly(server)
 }
