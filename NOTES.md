@@ -27,9 +27,6 @@ None.
 
 ## Other rules
 ### Filings
-- An id has up to 32 characters, a field 16 and a title 2,000 bytes. A filing has 1 to 100 owners at a
-  time, whose names have up to 300 bytes.
-- Posting a filing without `published` takes it back out of public view.
 - Ids and fields are capital letters and digits. A filing has one field. Fields are compared whole, so
   H04 and H04L are different, except in a search.
 - No posted date may be after today in UTC, and a filing can't be published before it's filed.
@@ -52,8 +49,6 @@ None.
   and the correction can't be saved, the server doesn't start.
 
 ### Links and families
-- A family is all the published filings that a chain of links connects. It has the id, the filing
-  year and the field of its earliest.
 - An office posts a filing before its links and citations, or gets 409. Their other end may be
   unpublished or not yet posted, and they take effect in public once both ends are published.
 - A link needs no agreement from the other office, and only the office that posted it can withdraw
@@ -75,8 +70,6 @@ None.
   earliest that came from an examiner.
 
 ### Lists
-- `percentile` is the share of a family's year and field that's cited less, and `times_average`
-  compares it with their mean.
 - Families that tie share a rank, as in 1, 2, 2, 4, and are listed by id. Uncited families are
   ranked too. `percentile` is rounded down, and `times_average` is null if no family of that year and
   field is cited.

@@ -1,15 +1,28 @@
 # Patent Citations That Count
 
-An HTTP service that joins patent filings into families, counts the citations between families, and
-ranks each against others of its year and field. Examiners can search it for prior art. Offices post
-with a token. Anyone may read, and sees only what's published. NOTES.md has the rules.
+This HTTP service helps patent examiners find the earlier documents that their colleagues rely on.
+Patent offices post their filings, the links between filings for the same invention, and the citations
+that their filings make. Anyone may then read rankings, see which documents are cited together, find
+old inventions that are being cited again, and search for prior art.
+
+The service counts inventions and not documents:
+- A **family** is all the published filings that a chain of links connects. It has the id, the title,
+  the filing year and the field of its earliest filing.
+- One family citing another **counts once**, however many of their filings cite each other.
+- A **self-citation** doesn't count. That's a citation within one family, or between filings that had
+  an owner in common on its date.
+- An **unpublished filing** adds to no family and no figure, and only its own office can see it.
+
+NOTES.md has the rules that must always hold, and the finer ones that this page leaves out.
 
 ## Running it
+Build the server, and start it with each office's code, which is two capital letters, and its token:
+
     stet build
     OFFICE_TOKENS=EP:[REDACTED],US:[REDACTED] tmp/main
 
-`OFFICE_TOKENS` lists each office's two-letter code and its token. `HOST`, `PORT` and `DATA` default
-to 127.0.0.1, 8080 and ./data.
+It listens on 127.0.0.1:8080 and keeps its data in ./data, unless you set `HOST`, `PORT` or `DATA`.
+In another terminal, post three filings, a link and a citation, and ask for a ranking:
 
     curl 127.0.0.1:8080/office/filings -H 'Authorization: Bearer [REDACTED]' --json '{"filings": [
       {"id": "EP100", "title": "Key exchange", "field": "H04L", "filed": "2005-03-01",
@@ -26,29 +39,41 @@ to 127.0.0.1, 8080 and ./data.
       {"citing": "US300", "cited": "EP100", "date": "2022-01-10", "source": "examiner"}]}'
     curl '127.0.0.1:8080/rankings?year=2005&field=H04L'
 
-Acme had sold EP100 by the date of the citation, so it counts:
+The link makes one family of EP100 and US200. Acme owns US300, but it had sold EP100 by the date of
+the citation, so the citation counts:
 
     {"items":[{"family":"EP100","title":"Key exchange","year":2005,"field":"H04L","cited_by":1,"rank":1,"out_of":1,"percentile":0.0,"times_average":1.00}],"next":null}
 
+A family is compared only with those of its own year and field. `cited_by` is the number of families
+that cite it, `percentile` is the share of its year and field that's cited less, and `times_average`
+compares it with their mean.
+
 ## Routes
-| For offices | |
+### For offices
+An office sends its token with each request, as above.
+
+| Route | What it does |
 |-|-|
 | `POST /office/filings` | Adds filings, or replaces them whole. Leave out `published` for one that isn't yet. An id begins with the office's code |
 | `POST /office/links` | Says that `filing`, which is the office's own, and `other` are for the same invention |
-| `POST /office/citations` | `citing` is the office's own, and `source` is `examiner` or `applicant` |
+| `POST /office/citations` | Says that `citing`, which is the office's own, cites `cited`. The `source` is `examiner` or `applicant` |
 | `POST /office/links/withdraw`, `/office/citations/withdraw` | Takes back what was posted with the same body |
-| `GET /office/filings/:id`, and its `/links` and `/citations` | What the office has posted, published or not |
-| `GET /office/prior-art?for=&before=&field=&known=` | A search for one of the office's own filings, published or not, as below |
+| `GET /office/filings/:id`, and its `/links` and `/citations` | Reads back what the office has posted, published or not |
+| `GET /office/prior-art?for=&before=&field=&known=` | Searches for one of the office's own filings, published or not, as below |
 
-A post has up to 1,000 records in 4 MiB, and gets 204. Sending it twice does no harm. A batch
+A post is a batch of records, which is saved whole or not at all, and gets 204 once it's saved. A batch
 with a citation that's dated before its citing filing's `filed` gets 400, `before_filing`, and its
 `field` names the first, as in `citations[1]`. The filing day itself is allowed.
 
-Posts are saved one at a time, in the order that they come, and reads go on meanwhile. A post waits up
-to 10 minutes for its turn, and otherwise gets 503, `busy`, with nothing saved. It then has 2 minutes
-for its own work, however long it waited. So give a client that posts a timeout of over 12 minutes.
+A post that gets a 5xx or no reply may still have been saved. **It's safe to send it again only if
+nothing has been posted about those records in between,** because the latest posting stands. For
+example, an old batch that has a filing without `published` takes that filing back out of public view,
+even if it has been published since.
 
-| For anyone | |
+Posts are saved one at a time, in the order that they come, and reads go on meanwhile.
+
+### For anyone
+| Route | What it gives |
 |-|-|
 | `GET /filings/:id` | A filing and its family |
 | `GET /filings/:id/cited-by` | Each citation of it, with a `verdict` of `counts`, `same_family` or `same_owner` |
@@ -69,6 +94,8 @@ a well-formed id. If a value is also missing or malformed, either may be named. 
 their query.
 
 ## Searching for prior art
+With the filings above, this lists the family of EP100, which was published before US300 was filed:
+
     curl '127.0.0.1:8080/prior-art?for=US300&field=H04'
 
 A search needs `before` or `for`, and `field` or `known`. It may have all four.
@@ -92,11 +119,13 @@ The highest `together` comes first, then the highest `percentile` as shown, then
 is `for` or else names the first such entry, as in `known[1]`.
 
 ### Before a filing is published
+An office can search for one of its own filings, even one that the public can't see yet:
+
     curl '127.0.0.1:8080/office/prior-art?for=US300&field=H04' -H 'Authorization: Bearer [REDACTED]'
 
-An office's search has the same terms, items, order and pages, but it needs `for`, which is one of the
-office's own filings, published or not. That filing's relatives take the place of its family. They're
-the filing itself, and those that a chain of links connects it to, whichever end posted each link.
+An office's search has the same terms, items, order and pages, but it needs `for`. That filing's
+relatives take the place of its family. They're the filing itself, and those that a chain of links
+connects it to, whichever end posted each link.
 - Without `before`, the date is the earliest `filed` among them.
 - A family that has one of them is never listed.
 - A relative is either published or the office's own. **Another office's unpublished filing joins
@@ -133,21 +162,64 @@ as ø and ł, are letters of their own. So a citation counts between "Acme" and 
 and "Mueller", or "Ørsted" and "Orsted". And two real owners whose names differ only in what's
 ignored, such as "A&B" and "AB", are taken for one, so citations between them don't count.
 
-## What's proved, and what isn't
-The proofs say nothing of a request that panics. They trust the store's library, which saves a post
-whole or not at all. A post that gets a 5xx or no reply may still have been saved.
+## What to allow, and the limits
+**Memory.** All of the data is kept in memory, and is saved to disk before each reply. Set the server's
+memory limit, `STET_MEMORY`, to **three times the size of the data**. 200,000 filings with a million
+citations take 700 to 850 MB, so they need about `STET_MEMORY=3G`. With too little, wide searches,
+`cited-with` and `/revivals` are the first to fail, with 503. Once memory is full, posts get 507.
 
-These are only tested, though the rules below rely on them:
-- Reading a request, signing in, telling a filing's office from its id, and choosing the refusal.
-- That a valid post is accepted and stored as it was sent.
-- That a reply shows what was stored or found, with the right ranks, percentiles, order and pages.
-- Whether two names are one owner. It's proved only that names which match once case is taken out
-  stay matched. Taking case out, matching other spellings and keeping real owners apart are tested.
-- That a date in the future is refused. To the proofs, a filing is published if it has a `published`
-  date, whatever that is.
+**Time.** Give a client that posts a timeout of **over 12 minutes**, which covers a post's longest wait
+and its longest work.
 
-**Proved of the stored data.** Each of these is true of an empty server, and every route keeps it
-true, through any late transfer, correction, merge, split or filing that's taken back:
+| What | Limit | Past the limit |
+|-|-|-|
+| A batch | 1,000 records | 400 |
+| A post's body | 4 MiB | 413 |
+| An id, and a field | 32 and 16 characters | 400 |
+| A title, and an owner's name | 2,000 and 300 bytes | 400 |
+| A filing's owners at one time | 1 to 100 | 400 |
+| A post's wait for earlier posts | 10 minutes | 503, `busy`, and nothing is saved |
+| A post's own work, however long it waited | 2 minutes | It's refused whole |
+| A search, `cited-with` or `/revivals` | 10 minutes, for any number of families | It's cut short |
+
+Two things can be too large, though nothing refuses them as they grow:
+- A merge, a split or the taking back of a filing is one post, however many citations it moves. So for
+  a family with a million citations or more, it may not fit in two minutes. Once memory is full, it
+  gets 507 at a much smaller size.
+- A start remembers one owner's name for each 12 KB of the memory limit, and is slower if the cited
+  and citing filings have more names than that.
+
+These times were measured on four cores, with 200,000 filings and a million citations unless a row
+says otherwise. Each page of a search is worked out afresh, and searches share the cores.
+
+| Job | Time |
+|-|-|
+| Posting full batches | 6,700 citations a second |
+| Posting one filing at a time, from any number of clients | 3,000 a second |
+| A restart | 11 s |
+| A page of a ranking | 4 ms |
+| A search of a field that has 2,500 filings | 20 ms |
+| The widest searches, alone and 40 at once | Under 2 s, and 11 s |
+| A search, `cited-with` or `/revivals`, with 1,500,000 families | 1.5 to 4 s |
+| A link that moves 250,000 citations, while other posts wait | 25 s |
+
+The scripts `search`, `long_post` and `large_field` in slow/ try these sizes, and take some minutes
+each. To run one:
+
+    stet build && stet build slow/search.stet -o tmp/slow
+    DATA=$(mktemp -d) PORT=8099 URL=http://127.0.0.1:8099 PROGRAM=tmp/main tmp/slow
+
+## What's proved, and what's only tested
+`stet prove --thorough` checks the proofs, which hold for every input. `stet test --thorough --scripts`
+runs the tests, which try many inputs but not all.
+
+### Proved
+The proofs say nothing of a request that panics, and they trust the library that stores the data. To
+them, a filing is published if it has a `published` date.
+
+**The stored data.** Each of these is true of an empty server, and every route keeps it true, through
+any late transfer, correction, merge, split or filing that's taken back. A start judges each public
+citation again, and assumes the rest of data that's already on disk.
 - The public filings are exactly the published ones, each as its office has it stored. The public
   links and citations are exactly the posted ones whose two ends are published.
 - Two published filings are in one family exactly when a chain of public links connects them. A
@@ -155,93 +227,59 @@ true, through any late transfer, correction, merge, split or filing that's taken
 - A public citation counts exactly when its filings are in different families, and had no owner in
   common on its date. A filing's owners on a date are those of its last transfer by then, or else its
   first owners, so a later sale doesn't change them.
-- One family is stored as citing another exactly when a citation between them counts. That's called a
-  pair. For the examiners' figures, the citation has to be an examiner's.
-- So citations between the same two families make one pair, whichever filings they name. None makes
-  a pair if it names an unpublished filing or stays within one family.
-- A pair has the date of one of its citations that count. That it's the earliest is only tested.
+- One family is stored as citing another exactly when a citation between them counts. It's stored
+  once, whichever of their filings are named, with the date of one such citation. For the examiners'
+  figures, the citation has to be an examiner's.
 
-At startup, each public citation is judged again. The rest is assumed of data that's already on disk.
-
-**Proved of posts:**
+**Posts.**
 - No office can change what another has posted, though its link can change the other's family, and
   the date of the other's search. The lookups under `/office/filings/:id` refuse any other office.
-- No citation is added with a date before its citing filing's `filed`. If that filing is posted again
-  with a later date, the citation stays. A batch passes this check exactly when each citation is from
-  a filing that the office has posted, and isn't dated before it.
+- No citation is added with a date before its citing filing's `filed`. A batch passes this check
+  exactly when each citation is from a filing that the office has posted, and isn't dated before it.
 - A batch of unpublished filings leaves the public data exactly as it was, unless it takes one back.
   So does a batch of links or citations that each name an unpublished filing. The compiler lets the
   public routes read only the public data.
-- A route changes the data only while it holds a semaphore's permit. That this gives the posts one
-  turn at a time, and so lets a long one finish while others wait, is only tested.
+- No route changes the data without first getting its turn.
 
-**Proved of searches and revivals:**
+**Searches and revivals.**
 - Given its terms, a search finds exactly the families that meet them, once each, with each one's
-  first published filing. Making the terms from the query, such as the date from the public search's
-  `for`, is only tested.
-- Each document in a search's reply was published before the reply's `before`.
-- A search's `together` is the number of families that have a pair with both the listed family and a
+  first published filing. Each document in its reply was published before the reply's `before`.
+- A search's `together` is the number of families that count as citing both the listed family and a
   known one. So no self-citation adds to it, and no family is counted twice after a merge.
+- A public search for a filing never lists that filing's family, and without `before` it uses that
+  family's earliest `filed`.
 - An office's search succeeds only if `for` is that office's own.
 - A filing's relatives are exactly what links connect it to, through filings that are published or
   the office's own. The one that gives the date, and the links that aren't followed, are as described
-  above. Other offices' unpublished filings change none of these. Putting them in the reply as
-  `dated_by` and `not_followed` is only tested.
-- Given the relatives, a search lists no family that has one, and without `before` it uses their
-  earliest `filed`. That an office's search is given them is only tested.
-- A steady or falling rate of citations is never taken for a revival. Counting the rates, and that
-  real revivals are found, are only tested.
+  above. Other offices' unpublished filings change none of these.
+- Given the relatives, an office's search lists no family that has one, and without `before` it uses
+  their earliest `filed`.
+- A steady or falling rate of citations is never taken for a revival.
 
-**Checked at every change,** which is refused otherwise: each family's total is the number of pairs
-that cite it. That isn't proved. These are both proved and checked: each pair is two different
-families under their present names; linked filings are in one family; no new citation is dated before
-its filing; and the public data has only published filings, and links and citations between them.
+### Checked at every change
+A change is refused unless each family's total is the number of families that are stored as citing it.
+That isn't proved. Several of the proved rules are checked in the same way too.
 
-**What the tests cover:**
-- That each public reply matches a plain model on random histories of posts. That covers joint
-  owners, ranks, percentiles, `times_average`, co-citations, revivals by `field` and `as_of`, searches
-  and their refusals, and every page of each public list. An office's search is compared with it too.
-- That outsiders get the same bytes with and without an unpublished filing, whether it came alone or
-  in a batch with published ones, or was published and taken back. Four random histories are
-  compared in the same way with their outcomes, posted afresh without one office's secrets. That
-  includes another office's searches. Nothing checks how long a reply takes.
-- That each list takes just its own query names.
-- That a start corrects the verdicts that an older build saved, and that neither a long list of
-  transfers nor long names make a filing's citations slow.
-- How long a post may wait and work. That a long post outlasts others', and that the largest lists
-  are answered, are tested only by the scripts in slow/, which the gate doesn't run.
-- Posts that race, even through a crash, and searches that race a merge or a batch of links. Also a
-  crash, a power loss or a failing disk during a batch of citations, a merge, a split, a publication,
-  a sale or the taking back of a filing.
-
-## Size
-The data is kept in memory, and saved before each reply. On a four-core machine, 200,000 filings
-with a million citations took 700 to 850 MB, loaded at 6,700 citations a second, and restarted in
-11 s. A page of a ranking took 4 ms, and revivals 0.1 to 0.4 s.
-
-A search took 20 ms for a field of 2,500 filings, 0.6 to 0.8 s for all fields, and 0.9 to 1.1 s for
-known references that every family cites. With the longest ids, 60 owners for each filing and a field
-for each family, the last took 1.4 to 1.8 s. Each page is searched afresh, and wide searches share
-the cores, so 40 at once took 11 s. An office's search took as long as the public one, plus 2 µs
-for each relative, or 0.6 s when all 200,000 filings were relatives.
-
-A search, `cited-with` and `/revivals` aren't refused for how many families they cover. Each may take
-10 minutes, and any memory that the server can spare. A search of 800,000 families took 1 to 2 s and
-270 MB, and each of these lists took 1.5 to 4 s with 1,500,000. They get 503 when the server's memory
-runs short, which happens before posts are refused, so set `STET_MEMORY` to three times the data's size.
-That search worked with 320 MB of data and a limit of 1G, but not with 800M.
-
-A link that moves 250,000 citations took 25 s, during which other posts wait. A post that needs over
-two minutes is refused whole, so a family with a million citations or more may be too large to merge,
-split or take a filing back from. Once memory is full, such posts get 507 at a much smaller size.
-Posts of one filing each were saved at about 3,000 a second, however many clients sent them.
-
-Long names add little, since a post or a start works out how each name matches just once. That took
-2 ms for a filing that had 100 owners with the longest names allowed, in accented Greek. With 70,000
-citations from 20 such filings, a merge, a split and a taking back each took under 2 s, and a restart
-1 s. A start remembers one name for each 12 KB of the memory limit, and is slower if there are more.
-
-The scripts in slow/ try these sizes: `search`, `long_post` and `large_field`. To run one:
-
-    stet build && stet build slow/search.stet -o tmp/slow
-    DATA=$(mktemp -d) PORT=8099 URL=http://127.0.0.1:8099 PROGRAM=tmp/main tmp/slow
+### Only tested
+The proofs rely on the first four of these.
+- **Requests.** Reading a request or a search's terms, signing in, telling a filing's office from its
+  id, refusing a future date or an unknown query name, and choosing among refusals.
+- **Valid posts.** That each is accepted, and stored as it was sent.
+- **Names.** Whether two names are one owner. It's proved only that names which match once case is
+  taken out stay matched.
+- **Saving.** That a post is saved whole or not at all, and stays saved, through other offices' posts,
+  a crash, a power loss or a failing disk.
+- **Replies.** That each shows what was stored or found, with the right ranks, percentiles, averages,
+  order and pages, and that `first_cited` is the earliest date. Which families are cited together, how
+  a revival's citations are counted, and that real revivals are found. That an office's search is given
+  its filing's relatives, and shows them as `dated_by` and `not_followed`. All of these are compared
+  with a plain model, on random histories of posts.
+- **Secrecy from end to end.** That outsiders get the same bytes with and without an unpublished
+  filing, even one that shared a batch with published ones or was taken back. Nothing checks how long
+  a reply takes.
+- **Turns.** That posts go one at a time, how long each may wait and work, and that a search sees all
+  of a post or none of it.
+- **Old data.** That a start corrects the verdicts that an older build saved.
+- **Speed.** That neither a long list of transfers nor long names make a filing's citations slow. Only
+  the scripts in slow/, which are run by hand, test that a long post outlasts others and that the
+  largest lists are answered.
