@@ -200,8 +200,8 @@ says otherwise. Each page of a search is worked out afresh, and searches share t
 | A page of a ranking | 4 ms |
 | A search of a field that has 2,500 filings | 20 ms |
 | The widest searches, alone and 40 at once | Under 2 s, and 11 s |
-| A search, `cited-with` or `/revivals`, with 1,500,000 families | 1.5 to 4 s |
-| A link that moves 250,000 citations, while other posts wait | 25 s |
+| A search, `cited-with` or `/revivals`, with 1,500,000 families | 1.5 to 5 s |
+| A link that moves 250,000 citations, while other posts wait | 25 to 35 s |
 
 The scripts `search`, `long_post` and `large_field` in slow/ try these sizes, and take some minutes
 each. To run one:
