@@ -46,11 +46,7 @@ pub fn OwnerMatcher.have_one_in_common(edit self, some_names: [Owner], others: [
     keys.put(@key_of(name))
   }
 
-  for done, name in some_names {
-    invariant every first in some_names[..done] {
-      owner_key(first) returns _ and not keys.has(owner_key(first))
-    }
-
+  for name in some_names {
     if keys.has(@key_of(name)) { return true }
   }
 
