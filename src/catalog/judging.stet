@@ -35,8 +35,8 @@ fn Catalog.ruling_on(self, citation: Citation, edit matcher: OwnerMatcher) -> Ru
   claim @is_right_or_hidden(citation, result)
   claim (result is none) == @hides_citation(citation)
 
-  // The other claims about rulings here all rest on `is_right`, and would share a mistake in it.
-  // These two say without it which citations count, and for whom.
+  // The first claim rests on `is_right`, as `is_valid` does, so neither would notice a mistake in
+  // it. These two say without it which citations count, and for whom.
   claim if @filings.row(citation.citing) is some(citing)
       and @filings.row(citation.cited) is some(cited) {
     (result is some(:counts(_)))
